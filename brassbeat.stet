@@ -1,0 +1,1 @@
+// Finds the beats in a street recording whose tempo drifts, and suggests practice loops.
