@@ -1,0 +1,116 @@
+// A synthetic band and street for the tests, which knows where its beats really are.
+
+import math { tau }
+import random
+import ./sound { SampleRate, Sound }
+
+// Each character is a sixteenth note, and a digit is how hard it's played.
+pub table Groove | bass: Str                          | snare: Str                         | horns: Str {
+  march          | "9...7..."                         | "....8..."                         | "."
+  tresillo       | "9..8..8."                         | "2.2.8.2."                         | "...5..5."
+  second_line    | "9..6..7.8...9.5.9..6..7...7.9..." | "62262262226272226226622262228232" | "..6...6....6..6."
+  bass_alone     | "9...8..69...8..."                 | "."                                | "."
+  snare_alone    | "."                                | "8.3.8.338.3.8..3"                 | "."
+}
+
+// `now` and `beats` are in seconds.
+pub data Take { rate: SampleRate, rng: random.Rng, wave: List<F64>, now: F64, beats: List<F64> }
+
+pub fn Take.new(seed: Int = 1, rate: SampleRate = 8000) -> Take {
+  Take { rate, rng: random.new(seed), wave: [], now: 0.0, beats: [] }
+}
+
+// Plays while the tempo slides from one value to the other. Each note is up to 8 ms early or late,
+// and up to a fifth softer than written.
+pub fn Take.play(edit self, groove: Groove, beats: Int, from_bpm: F64, to_bpm: F64) {
+  for note in 0..4 * beats {
+    if note % 4 == 0 { @beats.push(@now) }
+    if @stroke(groove.bass, note) is some((time, force)) { @bass_drum(time, force) }
+    if @stroke(groove.snare, note) is some((time, force)) { @snare(time, force) }
+    if @stroke(groove.horns, note) is some((time, force)) { @horn(time, force) }
+    @wait(15.0 / (from_bpm + (to_bpm - from_bpm) * F64(note) / F64(4 * beats)))
+  }
+}
+
+// Claps, thumps and shouts at random times, as loud as the band.
+pub fn Take.mill_about(edit self, seconds: F64, per_second: F64) {
+  for _ in 0..whole(seconds * per_second) {
+    time = @now + seconds * @rng.float()
+    force = 0.2 + 0.7 * @rng.float()
+    match @rng.below(3) {
+      0 => @bass_drum(time, force)
+      1 => @snare(time, force)
+      else => @horn(time, force)
+    }
+  }
+
+  @wait(seconds)
+}
+
+pub fn Take.wait(edit self, seconds: F64) {
+  @now += seconds
+  @wave.grow_to(whole(@now * F64(@rate)), 0.0)
+}
+
+// Lays hiss and the rumble of wind over all that's been played. The hardest drum stroke is near 1.
+pub fn Take.add_street_noise(edit self, level: F64) {
+  var rumble = 0.0
+  for i in 0..@wave.size {
+    rumble = 0.97 * rumble + 0.25 * (2.0 * @rng.float() - 1.0)
+    @wave[i] += level * (rumble + 2.0 * @rng.float() - 1.0)
+  }
+}
+
+// Too much gain clips, as a phone does next to a bass drum.
+pub fn Take.samples(self, gain: F64 = 0.3) -> List<i16> {
+  @wave.map(level => i16((level * gain * 32768.0).to_int_clamped(-32768, 32767)))
+}
+
+pub fn mono(samples: [i16], rate: SampleRate = 8000) -> Sound {
+  Sound { samples, rate, channels: 1 }
+}
+
+// The seconds from `time` to the nearest real beat.
+pub fn Take.error_at(self, time: F64) -> F64 {
+  @beats.map(beat => (beat - time).abs()).min() else F64.infinity()
+}
+
+pub fn Take.bass_drum(edit self, time: F64, force: F64) {
+  for i in 0..@rate / 4 {
+    t = F64(i) / F64(@rate)
+    @mix(time, i, force * (-t / 0.06).exp() * (tau * (70.0 - 40.0 * t) * t).sin())
+  }
+}
+
+pub fn Take.snare(edit self, time: F64, force: F64) {
+  for i in 0..@rate / 8 {
+    t = F64(i) / F64(@rate)
+    rattle = 2.0 * @rng.float() - 1.0
+    @mix(time, i, force * (-t / 0.025).exp() * (0.7 * rattle + 0.3 * (tau * 220.0 * t).sin()))
+  }
+}
+
+// A sawtooth, from a sousaphone's range up to a trumpet's, that takes 20 ms to speak.
+fn Take.horn(edit self, time: F64, force: F64) {
+  pitch = 58.0 * (F64(@rng.below(40)) / 12.0).exp2()
+  for i in 0..@rate / 5 {
+    t = F64(i) / F64(@rate)
+    swell = min(min(t / 0.02, (0.2 - t) / 0.05), 1.0)
+    @mix(time, i, force * swell * ((pitch * t).floor_mod(1.0) - 0.5))
+  }
+}
+
+// When and how hard a part plays this note, if it does.
+fn Take.stroke(edit self, part: Str, note: Int) -> (F64, F64)? {
+  written = try part[note % part.size].to_digit(10)
+  time = max(@now + 0.016 * (@rng.float() - 0.5), 0.0)
+  (time, F64(written) / 9.0 * (1.0 - 0.2 * @rng.float()))
+}
+
+fn Take.mix(edit self, time: F64, offset: Int, level: F64) {
+  at = whole(time * F64(@rate)) + offset
+  @wave.grow_to(at + 1, 0.0)
+  @wave[at] += level
+}
+
+fn whole(x: F64) -> Int { x.round().to_int() else panic("a take has a finite length") }

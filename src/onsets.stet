@@ -1,0 +1,111 @@
+// Measures sudden rises in low sound (bass drum, sousaphone) and high sound (snare, cymbal, bell).
+
+import math { pi }
+import ./sound { SampleRate, Sound, silence_level }
+
+// The analysis moves in steps of 5 ms, rounded down to a whole number of frames.
+pub const steps_per_second = 200
+
+pub type StepFrames = Int where 40 <= it <= 3840
+
+pub fn step_frames(rate: SampleRate) -> StepFrames { rate / steps_per_second }
+
+// Returns how strongly a sound begins at each whole step. It's 0 for a steady or fading sound, and
+// about 1 or more for a drum stroke, however loud the recording is.
+pub fn strength(sound: Sound) -> List<F32> {
+  (low, high) = band_powers(sound)
+  low_rises = rises(low)
+  high_rises = rises(high)
+  List.filled_by(low.size, step => low_rises[step] + high_rises[step])
+}
+
+// The mean power of each step, from 40 to 160 Hz and above 2 kHz. Below those is wind, and between
+// them are voices and the horns' held notes. Channels are filtered apart, since a mix of two
+// microphones can cancel.
+fn band_powers(sound: Sound) -> (List<F32>, List<F32>) {
+  step_size = step_frames(sound.rate)
+  steps = sound.frames() / step_size
+  var low = List.filled(steps, F32(0)), high = List.filled(steps, F32(0))
+  if steps == 0 { return (low, high) }
+
+  count = F64(step_size) * F64(sound.channels)
+  for channel in 0..sound.channels {
+    var wind_cut = Filter.new(40.0, sound.rate)
+    var bass = Filter.new(160.0, sound.rate)
+    var treble = Filter.new(2000.0, sound.rate)
+    for step in 0..steps {
+      var low_sum = 0.0, high_sum = 0.0
+      for frame in step * step_size..(step + 1) * step_size {
+        sample = F64(sound.samples[frame * sound.channels + channel])
+        low_sum += bass.split(wind_cut.split(sample).above).below.powi(2)
+        high_sum += treble.split(sample).above.powi(2)
+      }
+
+      low[step] += F32(low_sum / count)
+      high[step] += F32(high_sum / count)
+      wind_cut.settle()
+      bass.settle()
+      treble.settle()
+    }
+  }
+
+  (low, high)
+}
+
+// A two-pole Butterworth filter in state-variable form, which gives both sides of its cutoff.
+type Filter { gain: F64, scale: F64, first: F64 = 0.0, second: F64 = 0.0 }
+data Split { below: F64, above: F64 }
+
+const damping = 2.0.sqrt()
+
+fn Filter.new(cutoff_hz: F64, rate: SampleRate) -> Filter {
+  gain = (pi * cutoff_hz / F64(rate)).tan()
+  Filter { gain, scale: 1.0 / (1.0 + gain * (gain + damping)) }
+}
+
+fn Filter.split(edit self, sample: F64) -> Split {
+  above = (sample - (damping + @gain) * @first - @second) * @scale
+  middle = @gain * above + @first
+  below = @gain * middle + @second
+  @first = @gain * above + middle
+  @second = @gain * middle + below
+  Split { below, above }
+}
+
+// In digital silence the state would decay into subnormal floats, which are many times slower.
+fn Filter.settle(edit self) {
+  if @first.abs() < 1e-12 { @first = 0.0 }
+  if @second.abs() < 1e-12 { @second = 0.0 }
+}
+
+// 20 ms holds a whole cycle of a low note, so that its waves aren't taken for onsets.
+const attack_steps = 4
+const lead_in_steps = 6
+
+// Noise and held notes waver by about this factor, so a rise is only counted beyond it.
+const waver: F32 = 1.25
+
+// Returns how far the amplitude just after each step exceeds the amplitude just before it. That's
+// measured against the band's level within a second or so, which keeps an accent stronger than a
+// ghost note while the band marches toward the microphone and away again.
+fn rises(power: [F32]) -> List<F32> {
+  claim result.size == power.size
+
+  List.filled_by(power.size, step => {
+    before = amplitude(power, step - lead_in_steps, step)
+    after = amplitude(power, step, step + attack_steps)
+    rise = after - waver * before
+    if rise <= 0.0 { return 0.0 }
+
+    level = amplitude(power, step - steps_per_second, step + steps_per_second)
+    rise / (level + F32(silence_level))
+  })
+}
+
+// The root of the mean power, over as much of `from..to` as the recording has.
+fn amplitude(power: [F32], from: Int, to: Int) -> F32 {
+  start = max(from, 0)
+  end = min(to, power.size)
+  if start >= end { return 0.0 }
+  (math.sum(power[start..end]) / F32(end - start)).sqrt()
+}
