@@ -1,6 +1,7 @@
 // Measures sudden rises in low sound (bass drum, sousaphone) and high sound (snare, cymbal, bell).
 
 import math { pi }
+import ./signal { mean, window }
 import ./sound { SampleRate, Sound, silence_level }
 
 // The analysis moves in steps of 5 ms, rounded down to a whole number of frames.
@@ -103,9 +104,17 @@ fn rises(power: [F32]) -> List<F32> {
 }
 
 // The root of the mean power, over as much of `from..to` as the recording has.
-fn amplitude(power: [F32], from: Int, to: Int) -> F32 {
-  start = max(from, 0)
-  end = min(to, power.size)
-  if start >= end { return 0.0 }
-  (math.sum(power[start..end]) / F32(end - start)).sqrt()
+fn amplitude(power: [F32], from: Int, to: Int) -> F32 { mean(window(power, from, to)).sqrt() }
+
+// Spreads each onset over 15 ms to either side, since players are never exactly together, and takes
+// away the mean of the nearest two seconds, so that a busy passage scores no better than a sparse
+// one.
+pub fn contour(onsets: [F32]) -> List<F32> {
+  claim result.size == onsets.size
+
+  List.filled_by(onsets.size, step => {
+    near =
+      math.sum(window(onsets, step - 1, step + 2)) + math.sum(window(onsets, step - 3, step + 4))
+    near / 10.0 - mean(window(onsets, step - steps_per_second, step + steps_per_second))
+  })
 }

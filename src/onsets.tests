@@ -55,3 +55,12 @@ test "there is one strength for each whole step" {
   samples = List.filled(size, i16(0))
   expect strength(mono(samples)) == List.filled(size / 40, F32(0))
 }
+
+test "a contour peaks at an onset, and is below zero between onsets" {
+  var onsets = List.filled(100, F32(0))
+  onsets[50] = 10.0
+  curve = contour(onsets)
+  expect curve[50] == peak(curve)
+  expect curve[50] > curve[47] > 0.0 > curve[46]
+  expect curve[47] == curve[53]
+}
