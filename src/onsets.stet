@@ -106,15 +106,27 @@ fn rises(power: [F32]) -> List<F32> {
 // The root of the mean power, over as much of `from..to` as the recording has.
 fn amplitude(power: [F32], from: Int, to: Int) -> F32 { mean(window(power, from, to)).sqrt() }
 
-// Spreads each onset over 15 ms to either side, since players are never exactly together, and takes
-// away the mean of the nearest two seconds, so that a busy passage scores no better than a sparse
-// one.
+// The spread of a contour that has next to nothing in it. It keeps faint noise from being scaled
+// up.
+const least_spread: F32 = 0.03
+
+// Returns the onsets in the form that the later stages compare. Each is spread over 15 ms to either
+// side, since players are never exactly together. The curve then has a mean near 0 and a spread
+// near 1 everywhere, so that the same costs suit a lone drum and a full band.
 pub fn contour(onsets: [F32]) -> List<F32> {
   claim result.size == onsets.size
 
-  List.filled_by(onsets.size, step => {
-    near =
-      math.sum(window(onsets, step - 1, step + 2)) + math.sum(window(onsets, step - 3, step + 4))
-    near / 10.0 - mean(window(onsets, step - steps_per_second, step + steps_per_second))
+  centered = List.filled_by(onsets.size, step => {
+    near = math.sum(around(onsets, step, 1)) + math.sum(around(onsets, step, 3))
+    near / 10.0 - mean(around(onsets, step, steps_per_second))
   })
+
+  squares = centered.map(value => value * value)
+  List.filled_by(onsets.size, step => {
+    centered[step] / (mean(around(squares, step, 2 * steps_per_second)).sqrt() + least_spread)
+  })
+}
+
+fn around(curve: [F32], step: Size, reach: Size) -> [F32] {
+  window(curve, step - reach, step + reach + 1)
 }
