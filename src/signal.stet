@@ -35,3 +35,8 @@ pub fn best_of(values: [F32]) -> Size {
 
   best
 }
+
+// Goes in a straight line from 0 at `zero` to 1 at `one`, and is level beyond them.
+pub fn ramp(value: F32, zero: F32, one: F32) -> F32 {
+  ((value - zero) / (one - zero)).clamp(0.0, 1.0)
+}

@@ -1,7 +1,7 @@
 // Estimates the tempo as it drifts, from the distances at which the onsets repeat.
 
 import ./onsets { StepFrames, steps_per_second }
-import ./signal { best_of, likeness }
+import ./signal { best_of, likeness, ramp }
 import ./spacing { Spacing }
 
 // There is one estimate for each half second, from the six seconds around it.
@@ -98,4 +98,23 @@ fn repetition(contour: [F32], center: Int, lag: Size) -> F32 {
   end = min(center + reach - lag / 2, contour.size - lag)
   if start >= end { return 0.0 }
   likeness(contour[start..end], contour[start + lag..end + lag])
+}
+
+// Random claps and shouts fit their best tempo about this well, and a band at least twice as well.
+const chance_fit: F32 = 0.12
+
+// Returns how plainly the music around `center` has this period, from 0 to 1. If the band's tempo
+// is outside the range, the best that's inside it is often three, five or six of the band's
+// sixteenths. Those repeat too, so the period is also set against the tempos that it could be
+// mistaken for.
+pub fn clarity(contour: [F32], center: Size, period: F64) -> F32 {
+  own = fit(contour, center, period)
+  if own <= chance_fit { return 0.0 }
+
+  var rival = own
+  for sixteenths in [3.0, 5.0, 6.0] {
+    rival = max(rival, fit(contour, center, period * 4.0 / sixteenths))
+  }
+
+  ramp(own, chance_fit, 2.0 * chance_fit) * ramp(own / rival, 0.7, 0.95)
 }

@@ -1,0 +1,130 @@
+// Judges how sure each beat of a chain is, and where the chain has lost the pulse.
+
+import ./signal { likeness, mean, ramp, window }
+import ./tempo
+
+// Returns a confidence from 0 to 1 for each beat. A chain will find loud moments even in a crowd's
+// noise, so loudness shows little. What shows a pulse is that the rhythm within a beat comes round
+// again on other beats, and that the chain didn't have to lurch to reach it.
+pub fn confidences(contour: [F32], periods: [F64], chain: [Size]) -> List<F32> {
+  require chain.size >= 2
+  claim result.size == chain.size
+
+  rhythms =
+    List.filled_by(chain.size, beat => { rhythm(contour, chain[beat], gap_after(chain, beat)) })
+
+  List.filled_by(chain.size, beat => {
+    // The better side counts, so that the beats next to a pause aren't marked down for it.
+    echo = max(recurrence(rhythms, beat, -1), recurrence(rhythms, beat, 1))
+    clarity = tempo.clarity(contour, chain[beat], periods[chain[beat] / tempo.block_steps])
+    (echo * clarity * steadiness(chain, beat)).clamp(0.0, 1.0)
+  })
+}
+
+// The last beat has no gap after it, and takes the one before.
+fn gap_after(chain: [Size], beat: Size) -> Int {
+  require beat < chain.size, chain.size >= 2
+
+  from = min(beat, chain.size - 2)
+  chain[from + 1] - chain[from]
+}
+
+// Both sixteenths and triplets fall on these.
+const cells = 24
+
+type Rhythm = [F32; cells]
+
+// The contour over one beat, stretched to a fixed size. It begins an eighth of a beat early, so
+// that it has all of the beat's own stroke and none of the next one's.
+fn rhythm(contour: [F32], step: Size, gap: Int) -> Rhythm {
+  var levels = [F32(0); cells]
+  for cell in 0..cells {
+    from = step + (gap * (cell - cells / 8)).floor_div(cells)
+    levels[cell] = mean(window(contour, from, from + gap.ceil_div(cells)))
+  }
+
+  average = mean(levels)
+  for edit level in levels { level -= average }
+  levels
+}
+
+// How like a beat is to those half a bar, a bar and two bars away, before it or after it.
+fn recurrence(rhythms: [Rhythm], beat: Size, direction: Int) -> F32 {
+  require beat < rhythms.size, -1 <= direction <= 1
+
+  var usual = [F32(0); cells]
+  for distance in [2, 4, 8] {
+    other = rhythms.get(beat + direction * distance) else continue
+    for cell in 0..cells { usual[cell] += other[cell] }
+  }
+
+  likeness(rhythms[beat], usual)
+}
+
+// Players' gaps differ by a few percent from one to the next. Twice that is a slip.
+const human_unevenness: F32 = 0.05
+
+// 1 if the gaps on either side of a beat are about equal, falling to 0 as they differ.
+fn steadiness(chain: [Size], beat: Size) -> F32 {
+  require beat < chain.size, chain.size >= 2
+
+  before = F32(gap_after(chain, max(beat - 1, 0)))
+  after = F32(gap_after(chain, beat))
+  unevenness = (after - before).abs() / max(before, after)
+  ramp(unevenness, 2.0 * human_unevenness, human_unevenness)
+}
+
+// The beats `from..to` of a chain.
+pub data Run { from: Size, to: Size } where from <= to
+
+// A beat that's surer than this counts toward a pulse, and one that's less sure counts against it.
+const even_odds: F32 = 0.45
+
+// How much may count against a pulse before it's lost. That's more than one missed beat, and less
+// than two.
+const patience: F32 = 0.8
+
+// Random noise can keep time for a few beats, but seldom for two bars.
+pub const shortest_run = 8
+
+// Returns the runs of beats in which the pulse is held, in order.
+pub fn held_runs(confidences: [F32]) -> List<Run> {
+  claim every run in result { run.to <= confidences.size }
+
+  var runs = List<Run>(), from = 0
+  while from < confidences.size {
+    to = from + held_count(confidences[from..])
+    run = trimmed(confidences, Run { from, to })
+    if run.to - run.from >= shortest_run { runs.push(run) }
+    from = to + 1
+  }
+
+  runs
+}
+
+// How many beats from the first one make the strongest case for a pulse.
+fn held_count(confidences: [F32]) -> Size {
+  claim result <= confidences.size
+
+  var total = F32(0), peak = F32(0), count = 0
+  for beat, confidence in confidences {
+    total += confidence - even_odds
+    if total > peak { (peak, count) = (total, beat + 1) }
+    if total <= max(peak - patience, 0.0) { break }
+  }
+
+  count
+}
+
+// Claps next to the music can half resemble it. So a run has to begin and end with two beats that
+// are nearly as sure as its average.
+fn trimmed(confidences: [F32], run: Run) -> Run {
+  require run.to <= confidences.size
+  claim result.to <= run.to
+
+  least = 0.85 * mean(confidences[run.from..run.to])
+  var from = run.from, to = run.to
+  while to - from >= 2 and min(confidences[from], confidences[from + 1]) < least { from += 1 }
+  while to - from >= 2 and min(confidences[to - 2], confidences[to - 1]) < least { to -= 1 }
+  Run { from, to }
+}
