@@ -15,9 +15,20 @@ pub const silence_level = 32
 
 pub fn Sound.frames(self) -> Size { @samples.size / @channels }
 
+// Whether some sample within a fiftieth of a second of `position` is louder than -60 dB.
+pub spec fn has_sound_near(samples: [i16], rate: Int, channels: Int, position: Int) -> Bool {
+  any i in 0..samples.size {
+    not -32 <= samples[i] <= 32
+      and (position - rate / 50) * channels <= i < (position + rate / 50 + 1) * channels
+  }
+}
+
 // Whether `position` is in the recording, and any channel rises above silence within 20 ms of it.
 // The margin lets a beat sit just ahead of a drum's attack.
 pub fn Sound.is_audible_at(self, position: Int) -> Bool {
+  claim if result { 0 <= position < @frames() }
+  claim if result { has_sound_near(@samples, @rate, @channels, position) }
+
   if not 0 <= position < @frames() { return false }
 
   reach = @rate / 50

@@ -1,0 +1,110 @@
+// The beats that were found, and the stretches that they divide the recording into. The analysis
+// only makes guesses. This module decides which become beats, so the rules hold whatever it
+// guesses.
+
+import ./sound { Sound, has_sound_near }
+import ./spacing { Spacing }
+
+// The frames from `start` up to but not including `end`. A tracked stretch runs from its first beat
+// to just past its last. Any other is uncertain: the pulse is lost there, and it has no beats.
+pub data Stretch { start: Int, end: Int, is_tracked: Bool }
+
+// `stretch` is the index of the stretch that the beat is in.
+pub data Beat { position: Size, confidence: F32, stretch: Size }
+
+// A guess `follows` if the pulse was held from the guess before it.
+pub data Guess { position: Int, confidence: F32, follows: Bool }
+
+// The beats and stretches of one recording. It keeps no reference to the samples.
+pub type Track {
+  pub readonly beats: List<Beat>,
+  pub readonly stretches: List<Stretch>,
+  pub readonly spacing: Spacing,
+}
+  // Beats strictly increase.
+  claim every i in 1..@beats.size { @beats[i - 1].position < @beats[i].position }
+
+  // Each beat lies in a tracked stretch, and neighbours in one stretch keep to the tempo range.
+  claim every beat in @beats {
+    beat.stretch < @stretches.size
+      and @stretches[beat.stretch].is_tracked
+      and @stretches[beat.stretch].start <= beat.position < @stretches[beat.stretch].end
+  }
+  claim every i in 1..@beats.size {
+    if @beats[i - 1].stretch == @beats[i].stretch {
+      @spacing.allows(@beats[i].position - @beats[i - 1].position)
+    }
+  }
+
+  // Stretches follow each other from frame 0 with no gap or overlap, and take turns to be tracked.
+  claim if @stretches.size > 0 { @stretches[0].start == 0 }
+  claim every stretch in @stretches { 0 <= stretch.start < stretch.end }
+  claim every i in 1..@stretches.size {
+    @stretches[i - 1].end == @stretches[i].start
+      and @stretches[i - 1].is_tracked != @stretches[i].is_tracked
+  }
+  claim every j in 0..@stretches.size {
+    every i in 0..j { @stretches[i].end <= @stretches[j].start }
+  }
+
+// Keeps each guess that has sound under it and comes after the beats so far. Where a guess is left
+// out, or is too near or too far from the last for the tempo range, the pulse is marked as lost.
+pub fn Track.from_guesses(sound: Sound, spacing: Spacing, guesses: [Guess]) -> Track {
+  claim result.spacing == spacing
+  claim result.end() == sound.frames()
+  claim every beat in result.beats {
+    has_sound_near(sound.samples, sound.rate, sound.channels, beat.position)
+  }
+
+  var track = Track { beats: [], stretches: [], spacing }
+  var kept_previous = false
+  for guess in guesses {
+    invariant track.spacing == spacing and track.end() <= sound.frames() and track.ends_on_beat()
+    invariant every beat in track.beats {
+      has_sound_near(sound.samples, sound.rate, sound.channels, beat.position)
+    }
+
+    kept_previous = sound.is_audible_at(guess.position)
+      and track.offer(guess.position, guess.confidence, guess.follows and kept_previous)
+  }
+
+  track.add_uncertain_until(sound.frames())
+  track
+}
+
+// The frame at which the stretches end.
+pub fn Track.end(self) -> Int {
+  if @stretches.last() is some(last) { last.end } else { 0 }
+}
+
+// This is so while a track is being built, until its uncertain tail is added.
+spec fn Track.ends_on_beat(self) -> Bool {
+  last = @beats.last() else return @stretches.is_empty()
+  last.stretch == @stretches.size - 1 and last.position + 1 == @end()
+}
+
+// Returns whether the beat was added.
+fn Track.offer(edit self, position: Size, confidence: F32, follows: Bool) -> Bool {
+  proved require @ends_on_beat()
+  claim @ends_on_beat() and @spacing == old @spacing
+  claim if result { @end() == position + 1 } else { identical(self, old self) }
+
+  if follows and @beats.last() is some(last) and @spacing.allows(position - last.position) {
+    @stretches[last.stretch].end = position + 1
+  } else if position > @end() or @stretches.is_empty() {
+    @add_uncertain_until(position)
+    @stretches.push(Stretch { start: position, end: position + 1, is_tracked: true })
+  } else {
+    return false
+  }
+
+  @beats.push(Beat { position, confidence, stretch: @stretches.size - 1 })
+  true
+}
+
+fn Track.add_uncertain_until(edit self, end: Int) {
+  proved require @ends_on_beat()
+
+  start = @end()
+  if start < end { @stretches.push(Stretch { start, end, is_tracked: false }) }
+}
