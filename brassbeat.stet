@@ -1,1 +1,111 @@
 // Finds the beats in a street recording whose tempo drifts, and suggests practice loops.
+
+import ./src/listen
+import ./src/sound { Channels, SampleRate, Sound, has_sound_near }
+import ./src/spacing { Bpm, Spacing }
+import ./src/track { Stretch, Track }
+
+// What the samples are, and the tempos to look for in beats per minute. These are plain numbers so
+// that a bad one is reported as a Problem, where a ranged type would abort the caller.
+pub data Settings { sample_rate: Int, channels: Int, slowest_bpm: Int, fastest_bpm: Int }
+
+// Why a call did nothing.
+pub type Problem =
+  | bad_sample_rate  // It isn't from min_sample_rate to max_sample_rate.
+  | bad_channels     // There are none, or the samples stop partway through a frame.
+  // It's backward, isn't within min_bpm to max_bpm, or holds no whole number of frames.
+  | bad_tempo_range
+  | array_too_small
+
+// Finds the beats in a whole recording of 16-bit samples, whose channels are interleaved.
+export fn find_beats(samples: [i16], settings: Settings) -> Track fails Problem {
+  // The beats strictly increase, and lie inside the recording.
+  claim if succeeds {
+    every i in 1..result.beats.size { result.beats[i - 1].position < result.beats[i].position }
+  }
+
+  claim if succeeds {
+    every beat in result.beats { beat.position < samples.size / settings.channels }
+  }
+
+  // Two neighbouring beats in one tracked stretch keep to the tempo range.
+  claim if succeeds {
+    every stretch in result.stretches {
+      every i in 1..result.beats.size {
+        if stretch.start <= result.beats[i - 1].position
+            and result.beats[i].position < stretch.end {
+          is_in_tempo(result.beats[i].position - result.beats[i - 1].position, settings)
+        }
+      }
+    }
+  }
+
+  // Silence gets no beats.
+  claim if succeeds {
+    every beat in result.beats {
+      has_sound_near(samples, settings.sample_rate, settings.channels, beat.position)
+    }
+  }
+
+  claim if succeeds and samples.all(sample => sample == 0) { result.beats.is_empty() }
+
+  // The stretches cover the whole recording.
+  claim if succeeds { result.end() == samples.size / settings.channels }
+
+  rate = SampleRate.of(settings.sample_rate) else fail :bad_sample_rate
+  channels = Channels.of(settings.channels) else fail :bad_channels
+  if samples.size % channels != 0 { fail :bad_channels }
+  slowest = Bpm.of(settings.slowest_bpm) else fail :bad_tempo_range
+  fastest = Bpm.of(settings.fastest_bpm) else fail :bad_tempo_range
+  spacing = Spacing.for_tempos(slowest, fastest, rate) else fail :bad_tempo_range
+
+  sound = Sound { samples, rate, channels }
+  Track.from_guesses(sound, spacing, listen.guesses(sound, spacing))
+}
+
+spec fn is_in_tempo(gap: Int, settings: Settings) -> Bool {
+  gap * settings.slowest_bpm <= 60 * settings.sample_rate <= gap * settings.fastest_bpm
+}
+
+// How many items fill_beats needs room for.
+export fn beat_count(track: Track) -> Int { track.beats.size }
+
+// Writes each beat's frame and its confidence, which is from 0 to 1, and returns how many there
+// are.
+export fn fill_beats(track: Track, edit positions: [Int], edit confidences: [F32]) -> Int
+    fails Problem {
+  claim fails == (min(positions.size, confidences.size) < track.beats.size)
+  claim if fails {
+    positions == old positions and identical(confidences, old confidences)
+  }
+
+  claim if succeeds { result == track.beats.size }
+  claim if succeeds {
+    every i, beat in track.beats {
+      positions[i] == beat.position and identical(confidences[i], beat.confidence)
+    }
+  }
+
+  if min(positions.size, confidences.size) < track.beats.size { fail :array_too_small }
+  for i, beat in track.beats {
+    (positions[i], confidences[i]) = (beat.position, beat.confidence)
+  }
+
+  track.beats.size
+}
+
+// How many items fill_stretches needs room for.
+export fn stretch_count(track: Track) -> Int { track.stretches.size }
+
+// Writes the stretches in order, and returns how many there are. Together they cover the recording.
+export fn fill_stretches(track: Track, edit stretches: [Stretch]) -> Int fails Problem {
+  claim fails == (stretches.size < track.stretches.size)
+  claim if fails { stretches == old stretches }
+  claim if succeeds {
+    result == track.stretches.size and stretches[..result] == track.stretches
+  }
+
+  if stretches.size < track.stretches.size { fail :array_too_small }
+  stretches[..track.stretches.size].copy_from(track.stretches)
+  track.stretches.size
+}

@@ -1,0 +1,46 @@
+// Runs the stages of the analysis, from samples to guesses at the beats.
+
+import ./chain
+import ./onsets { StepFrames }
+import ./pulse
+import ./sound { Sound }
+import ./spacing { Spacing }
+import ./tempo
+import ./track { Guess }
+
+// Returns the beats that seem to follow a real pulse, in order.
+pub fn guesses(sound: Sound, spacing: Spacing) -> List<Guess> {
+  step_frames = onsets.step_frames(sound.rate)
+  contour = onsets.contour(onsets.strength(sound))
+  periods = tempo.periods(contour, spacing, step_frames)
+
+  var found = List<Guess>()
+  for steps in chain.chains(contour, periods, spacing, step_frames) {
+    if steps.size < pulse.shortest_run { continue }
+
+    confidences = pulse.confidences(contour, periods, steps)
+    for run in pulse.held_runs(confidences) {
+      var previous: Int? = none
+      for beat in run.from..run.to {
+        position = place(steps[beat], previous, spacing, step_frames)
+        found.push(Guess { position, confidence: confidences[beat], follows: previous is not none })
+        previous = position
+      }
+    }
+  }
+
+  found
+}
+
+// 20 ms, which is about as far as a beat can move and still be heard on its stroke.
+const furthest_nudge_steps = 4
+
+// Returns the frame for a beat at this step. Steps are coarser than frames, so at the edge of the
+// tempo range a beat may have to be nudged to keep its distance from the previous one. If that
+// would take it off its stroke, it stays, and the track marks the pulse as lost there.
+fn place(step: Size, previous: Int?, spacing: Spacing, step_frames: StepFrames) -> Int {
+  heard = step * step_frames
+  before = previous else return heard
+  nudged = heard.clamp(before + spacing.shortest, before + spacing.longest)
+  if (nudged - heard).abs() <= furthest_nudge_steps * step_frames { nudged } else { heard }
+}

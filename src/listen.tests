@@ -1,0 +1,13 @@
+// At 40 frames a step, a beat may move by 160.
+fn placed(step: Size, previous: Int?) -> Int {
+  place(step, previous, Spacing { shortest: 4010, longest: 4090 }, 40)
+}
+
+test placed {
+  100, none => 4000
+  101, 0    => 4040
+  100, 0    => 4010
+  106, 0    => 4090
+  107, 0    => 4280
+  96, 0     => 3840
+}
