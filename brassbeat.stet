@@ -1,6 +1,7 @@
 // Finds the beats in a street recording whose tempo drifts, and suggests practice loops.
 
 import ./src/listen
+import ./src/loops { Loop, LoopBeats, PerMille }
 import ./src/sound { Channels, SampleRate, Sound, has_sound_near }
 import ./src/spacing { Bpm, Spacing }
 import ./src/track { Stretch, Track }
@@ -16,6 +17,8 @@ pub type Problem =
   // It's backward, isn't within min_bpm to max_bpm, or holds no whole number of frames.
   | bad_tempo_range
   | array_too_small
+  | bad_loop_length  // It's less than one beat.
+  | bad_tolerance    // It isn't from 0 to 1000.
 
 // Finds the beats in a whole recording of 16-bit samples, whose channels are interleaved.
 export fn find_beats(samples: [i16], settings: Settings) -> Track fails Problem {
@@ -108,4 +111,31 @@ export fn fill_stretches(track: Track, edit stretches: [Stretch]) -> Int fails P
   if stretches.size < track.stretches.size { fail :array_too_small }
   stretches[..track.stretches.size].copy_from(track.stretches)
   track.stretches.size
+}
+
+// Writes loops of `beats` beats, best first, and returns how many. They don't overlap, and it stops
+// when the array is full. The tempos at a loop's two ends differ by at most `tolerance_per_mille`
+// thousandths of the slower one, so 20 allows 2%.
+export fn suggest_loops(
+  track: Track,
+  beats: Int,
+  tolerance_per_mille: Int,
+  edit suggestions: [Loop],
+) -> Int fails Problem {
+  claim fails == (beats < 1 or not 0 <= tolerance_per_mille <= 1000)
+  claim if fails { identical(suggestions, old suggestions) }
+  claim if succeeds { 0 <= result <= suggestions.size }
+  claim if succeeds {
+    every i in 0..result {
+      loops.spans_exactly(track, suggestions[i], beats)
+        and loops.avoids_uncertainty(track, suggestions[i])
+        and loops.has_matching_ends(track, suggestions[i].first_beat, beats, tolerance_per_mille)
+    }
+  }
+
+  length = LoopBeats.of(beats) else fail :bad_loop_length
+  tolerance = PerMille.of(tolerance_per_mille) else fail :bad_tolerance
+  found = loops.best(track, length, tolerance, suggestions.size)
+  suggestions[..found.size].copy_from(found)
+  found.size
 }

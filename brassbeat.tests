@@ -136,3 +136,35 @@ test "arrays are filled from the front, or left alone if they're too small" {
   expect fill_stretches(track, edit stretches) == 3
   expect stretches[1] == Stretch { start: positions[0], end: positions[11] + 1, is_tracked: true }
 }
+
+const blank = Loop {
+  start: -1,
+  end: -1,
+  first_beat: -1,
+  start_bpm: 0.0,
+  end_bpm: 0.0,
+  confidence: 0.0,
+}
+
+test "loops are cut where the tempo holds, and not where the band speeds up" {
+  var recording = Take.new()
+  recording.play(:second_line, 32, 92.0, 124.0)
+  settled = recording.now
+  recording.play(:second_line, 40, 124.0, 124.0)
+  recording.add_street_noise(0.05)
+  track = find_beats(recording.samples(), usual)
+
+  var found = [blank; 8]
+  count = suggest_loops(track, 16, 15, edit found)
+  expect 1 <= count <= 2 and found[count] == blank
+  for suggestion in found[..count] {
+    expect seconds(suggestion.start) > settled - 2.5
+    expect seconds(suggestion.end - suggestion.start).is_near(16.0 * 60.0 / 124.0, 0.05)
+    expect suggestion.end_bpm.is_near(124.0, 1.5)
+  }
+
+  expect suggest_loops(track, 4, 15, edit found[..3]) == 3
+  expect suggest_loops(track, 4, 15, edit found[..0]) == 0
+  expect suggest_loops(track, each(-1, 0), 15, edit found) fails :bad_loop_length
+  expect suggest_loops(track, 4, each(-1, 1001), edit found) fails :bad_tolerance
+}

@@ -2,7 +2,7 @@
 // only makes guesses. This module decides which become beats, so the rules hold whatever it
 // guesses.
 
-import ./sound { Sound, has_sound_near }
+import ./sound { SampleRate, Sound, has_sound_near }
 import ./spacing { Spacing }
 
 // The frames from `start` up to but not including `end`. A tracked stretch runs from its first beat
@@ -20,9 +20,12 @@ pub type Track {
   pub readonly beats: List<Beat>,
   pub readonly stretches: List<Stretch>,
   pub readonly spacing: Spacing,
+  pub readonly rate: SampleRate,
 }
   // Beats strictly increase.
-  claim every i in 1..@beats.size { @beats[i - 1].position < @beats[i].position }
+  claim every j in 0..@beats.size {
+    every i in 0..j { @beats[i].position < @beats[j].position }
+  }
 
   // Each beat lies in a tracked stretch, and neighbours in one stretch keep to the tempo range.
   claim every beat in @beats {
@@ -56,7 +59,7 @@ pub fn Track.from_guesses(sound: Sound, spacing: Spacing, guesses: [Guess]) -> T
     has_sound_near(sound.samples, sound.rate, sound.channels, beat.position)
   }
 
-  var track = Track { beats: [], stretches: [], spacing }
+  var track = Track { beats: [], stretches: [], spacing, rate: sound.rate }
   var kept_previous = false
   for guess in guesses {
     invariant track.spacing == spacing and track.end() <= sound.frames() and track.ends_on_beat()

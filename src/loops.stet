@@ -1,0 +1,112 @@
+// Suggests practice loops that can be repeated without a lurch at the join.
+
+import math
+import ./track { Track }
+
+pub type LoopBeats = Int where it >= 1
+pub type PerMille = Int where 0 <= it <= 1000
+
+// Play the frames from `start` up to but not including `end`. Both are beats, and `first_beat` is
+// the index of the one at `start`. Each tempo is measured over the four beats at that end of the
+// loop, or over half of a shorter loop. `confidence` is the mean of its beats'.
+pub data Loop {
+  start: Int,
+  end: Int,
+  first_beat: Int,
+  start_bpm: F32,
+  end_bpm: F32,
+  confidence: F32,
+}
+
+// The loop begins on a beat, ends on one, and has `beats` of them inside it and no others.
+pub spec fn spans_exactly(track: Track, suggestion: Loop, beats: Int) -> Bool {
+  first = suggestion.first_beat
+  0 <= first < first + beats < track.beats.size
+    and suggestion.start == track.beats[first].position
+    and suggestion.end == track.beats[first + beats].position
+    and every i, beat in track.beats {
+      (suggestion.start <= beat.position < suggestion.end) == (first <= i < first + beats)
+    }
+}
+
+// No frame of the loop, nor the beat that it ends on, is in an uncertain stretch.
+pub spec fn avoids_uncertainty(track: Track, suggestion: Loop) -> Bool {
+  every stretch in track.stretches {
+    stretch.is_tracked or stretch.end <= suggestion.start or suggestion.end < stretch.start
+  }
+}
+
+// The loop's first few beats and its last few take the same time, to within the tolerance.
+pub spec fn has_matching_ends(track: Track, first: Int, beats: Int, per_mille: Int) -> Bool {
+  last = first + beats
+  if not 0 <= first < last < track.beats.size { return false }
+
+  few = if beats >= 8 { 4 } else if beats >= 2 { beats / 2 } else { 1 }
+  opening = track.beats[first + few].position - track.beats[first].position
+  closing = track.beats[last].position - track.beats[last - few].position
+  1000 * opening <= (1000 + per_mille) * closing and 1000 * closing <= (1000 + per_mille) * opening
+}
+
+// Returns up to `room` loops, best first, leaving out any that overlaps a better one.
+pub fn best(track: Track, beats: LoopBeats, tolerance: PerMille, room: Size) -> List<Loop> {
+  claim result.size <= room
+  claim every suggestion in result {
+    spans_exactly(track, suggestion, beats)
+      and avoids_uncertainty(track, suggestion)
+      and has_matching_ends(track, suggestion.first_beat, beats, tolerance)
+  }
+
+  var candidates = List<Loop>()
+  for first in 0..track.beats.size - beats {
+    if loop_from(track, first, beats, tolerance) is some(candidate) { candidates.push(candidate) }
+  }
+
+  candidates.sort_by(candidate => -merit(candidate))
+
+  var chosen = List<Loop>(), is_used = List.filled(track.beats.size, false)
+  for candidate in candidates {
+    if chosen.size == room { break }
+
+    // All the loops are the same length, so one that overlaps another has an end inside it.
+    first = candidate.first_beat
+    if is_used[first] or is_used[first + beats - 1] { continue }
+    is_used[first..first + beats].fill(true)
+    chosen.push(candidate)
+  }
+
+  chosen
+}
+
+// The loop that begins on this beat, if it stays in one stretch and its ends match.
+fn loop_from(track: Track, first: Size, beats: LoopBeats, tolerance: PerMille) -> Loop? {
+  require first < track.beats.size - beats
+
+  last = first + beats
+  if track.beats[first].stretch != track.beats[last].stretch { return none }
+
+  measured = (beats / 2).clamp(1, 4)
+  start = track.beats[first].position
+  end = track.beats[last].position
+  opening = track.beats[first + measured].position - start
+  closing = end - track.beats[last - measured].position
+  if i128((opening - closing).abs()) * 1000 > i128(min(opening, closing)) * tolerance {
+    return none
+  }
+
+  bpm_times_frames = F32(60 * track.rate * measured)
+  Loop {
+    start,
+    end,
+    first_beat: first,
+    start_bpm: bpm_times_frames / F32(opening),
+    end_bpm: bpm_times_frames / F32(closing),
+    confidence: math.sum_of(track.beats[first..last], beat => beat.confidence) / F32(beats),
+  }
+}
+
+// A mismatch of 1% between the ends counts as much as a tenth less confidence.
+fn merit(candidate: Loop) -> F32 {
+  mismatch =
+    (candidate.start_bpm - candidate.end_bpm).abs() / min(candidate.start_bpm, candidate.end_bpm)
+  candidate.confidence - 10.0 * mismatch
+}
