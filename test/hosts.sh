@@ -1,0 +1,41 @@
+#!/bin/sh
+# Builds the library for C, and runs its callers. It runs in the package's folder.
+set -eu
+
+work=$(mktemp -d)
+trap 'rm -rf "$work"' EXIT
+
+stet build --lib c brassbeat.stet -o "$work"
+for program in make_parade find_loops; do
+  cc -O2 -Wall -Wextra -Werror -iquote "$work" "hosts/c/$program.c" "$work/libbrassbeat.a" \
+    -pthread -lm -o "$work/$program"
+done
+cd "$work"
+
+./make_parade > parade.raw
+./find_loops parade.raw 44100 2 85 140 16 > found.txt
+test "$(grep -c ' beats, ' found.txt)" = 2
+test "$(grep -c 'uncertain' found.txt)" = 3
+# Each tune's tempo rises and falls, so a loop's ends match around its one peak and its one trough.
+test "$(grep -c '^loop: ' found.txt)" = 4
+
+: > empty.raw
+./find_loops empty.raw 44100 2 85 140 16 > found.txt
+test ! -s found.txt
+
+# Takes the message that's expected, and then the arguments.
+refuses() {
+  message=$1
+  shift
+  status=0
+  ./find_loops "$@" 2> error.txt || status=$?
+  test "$status" = 1
+  grep -q "$message" error.txt
+}
+
+refuses "can't read" missing.raw 44100 2 85 140 16
+refuses "whole number" empty.raw 44.1k 2 85 140 16
+refuses "sample rate" empty.raw 100 2 85 140 16
+refuses "channels" parade.raw 44100 11 85 140 16
+refuses "tempos" empty.raw 44100 2 140 85 16
+refuses "one beat" empty.raw 44100 2 85 140 0
