@@ -73,6 +73,35 @@ test "a band at the very edge of the range is tracked" {
   expect track.beats.size >= 30
 }
 
+test "a fast tune that's counted in half time stays on the beat" {
+  var recording = Take.new(4)
+  recording.play(:tresillo, 48, 175.0, 177.0)
+  recording.add_street_noise(0.05)
+  track = find_beats(recording.samples(), Settings { ..usual, slowest_bpm: 60, fastest_bpm: 200 })
+  expect track.is_true_to(recording)
+  expect track.beats.size >= 22
+}
+
+test "runs of three sixteenths in a slow tune aren't taken for a faster beat" {
+  var recording = Take.new(4)
+  recording.play(:second_line, 96, 75.0, 76.5)
+  recording.add_street_noise(0.05)
+  track = find_beats(recording.samples(), Settings { ..usual, slowest_bpm: 95, fastest_bpm: 125 })
+  expect track.beats.is_empty()
+}
+
+test "a recorder that's switched on one beat before the band isn't taken for a beat" {
+  var recording = Take.new()
+  recording.wait(2.0)
+  recording.play(:march, 16, 120.0, 120.0)
+  recording.add_street_noise(0.02)
+  var samples = recording.samples()
+  samples[..12_000].fill(0)
+  track = find_beats(samples, usual)
+  expect track.is_true_to(recording)
+  expect track.beats.size == 16
+}
+
 test "silence, an offset and street noise are each one uncertain stretch" {
   var street = Take.new()
   street.mill_about(20.0, 4.0)
@@ -167,4 +196,75 @@ test "loops are cut where the tempo holds, and not where the band speeds up" {
   expect suggest_loops(track, 4, 15, edit found[..0]) == 0
   expect suggest_loops(track, each(-1, 0), 15, edit found) fails :bad_loop_length
   expect suggest_loops(track, 4, each(-1, 1001), edit found) fails :bad_tolerance
+}
+
+// Checks the rules against the samples, using only what a caller in C can see.
+fn expect_rules(samples: [i16], settings: Settings) {
+  track = find_beats(samples, settings)
+  var positions = List.filled(beat_count(track), 0)
+  var confidences = List.filled(beat_count(track), F32(0))
+  _ = fill_beats(track, edit positions, edit confidences)
+  expect confidences.all(confidence => 0.0 <= confidence <= 1.0)
+
+  for position in positions {
+    reach = settings.sample_rate / 50
+    near = samples[max(position - reach, 0)..min(position + reach + 1, samples.size)]
+    expect near.any(sample => sample > 32 or sample < -32)
+  }
+
+  for i in 1..positions.size {
+    gap = positions[i] - positions[i - 1]
+    is_lost = track.stretches.any(stretch => {
+      not stretch.is_tracked and positions[i - 1] < stretch.start < positions[i]
+    })
+
+    bpm = 60.0 * F64(settings.sample_rate) / F64(gap)
+    expect gap > 0 and (is_lost or F64(settings.slowest_bpm) <= bpm <= F64(settings.fastest_bpm))
+  }
+}
+
+type Tempo = Int where 60 <= it <= 200
+type Passage = tune(Groove, Tempo) | crowd | dropout
+type Parade = List<Passage> where it.size <= 4
+
+test "the rules hold for any parade and any range" (parade: Parade, one: Bpm, other: Bpm) {
+  set_time_limit(120s)
+  var recording = Take.new()
+  for passage in parade {
+    match passage {
+      :tune(groove, bpm) => recording.play(groove, 12, F64(bpm), F64(bpm) * 1.04)
+      :crowd => recording.mill_about(2.1, 6.0)
+      :dropout => recording.wait(0.9)
+    }
+  }
+
+  samples = recording.samples()
+  expect_rules(samples, usual)
+
+  // Equal tempos have a test of their own, since most of them fit no whole number of frames.
+  if one != other {
+    expect_rules(samples, Settings {
+      ..usual,
+      slowest_bpm: min(one, other),
+      fastest_bpm: max(one, other),
+    })
+  }
+}
+
+test "a metronome in dead silence gets a beat on each click, and none where it's muted" {
+  samples = List.filled_by(160_000, frame => {
+    if frame % 4100 == 2017 and not 60_000 < frame < 66_000 { i16(20_000) } else { i16(0) }
+  })
+
+  expect_rules(samples, usual)
+  track = find_beats(samples, usual)
+  expect track.beats.size == samples.count(sample => sample != 0)
+  expect track.tracked_count() == 2
+}
+
+test "a band that's below the level of silence gets no beats" {
+  var recording = Take.new()
+  recording.play(:march, 24, 120.0, 120.0)
+  samples = recording.samples(0.001).map(sample => sample.clamp(-32, 32))
+  expect find_beats(samples, usual).beats.is_empty()
 }

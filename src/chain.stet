@@ -11,6 +11,10 @@ const stiffness = 400.0
 // A gap is never more than this factor from the estimate.
 const widest_stretch = 1.2
 
+// A stroke halfway between two beats earns this share of one on the beat. Without it, a chain that
+// counts a fast tune in half time would settle on the loudest syncopated note.
+const halfway_weight = 0.3
+
 // What it costs to give up on a chain and begin another, as when the band comes back in off the old
 // beat.
 const restart_cost = 12.0
@@ -47,7 +51,8 @@ pub fn chains(
     furthest = min((period * widest_stretch).to_int_clamped(0, longest), step)
     for gap in nearest..=furthest {
       strain = F64(gap) / period - 1.0
-      total = links[step - gap].total - stiffness * strain * strain
+      halfway = halfway_weight * F64(contour[step - gap / 2])
+      total = links[step - gap].total + halfway - stiffness * strain * strain
       if total > best.total { best = Link { before: step - gap, is_restart: false, total } }
     }
 

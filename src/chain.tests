@@ -47,6 +47,9 @@ test "the chain finds each beat of a band that speeds up" {
   contour = onsets.contour(onsets.strength(mono(samples)))
   found = chains(contour, tempo.periods(contour, wide, 40), wide, 40)
   expect found.size == 1
-  expect found[0].size == 48
-  expect found[0].all(step => recording.error_at(F64(step) / 200.0) < 0.025)
+
+  // A chain may run on to where the next beat would have been, once the band has stopped.
+  played = found[0].filter(step => F64(step) / 200.0 < recording.now - 0.025)
+  expect played.size == 48
+  expect played.all(step => recording.error_at(F64(step) / 200.0) < 0.025)
 }

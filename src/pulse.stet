@@ -1,6 +1,6 @@
 // Judges how sure each beat of a chain is, and where the chain has lost the pulse.
 
-import ./signal { likeness, mean, ramp, window }
+import ./signal { likeness, magnitude, mean, ramp, window }
 import ./tempo
 
 // Returns a confidence from 0 to 1 for each beat. A chain will find loud moments even in a crowd's
@@ -52,13 +52,19 @@ fn rhythm(contour: [F32], step: Size, gap: Int) -> Rhythm {
 fn recurrence(rhythms: [Rhythm], beat: Size, direction: Int) -> F32 {
   require beat < rhythms.size, -1 <= direction <= 1
 
-  var usual = [F32(0); cells]
+  var usual = [F32(0); cells], count = F32(0)
   for distance in [2, 4, 8] {
     other = rhythms.get(beat + direction * distance) else continue
     for cell in 0..cells { usual[cell] += other[cell] }
+    count += 1.0
   }
 
-  likeness(rhythms[beat], usual)
+  if magnitude(usual) == 0.0 { return 0.0 }
+
+  // A faint click, such as a recorder being switched on, can have a beat's shape without its
+  // weight.
+  weight = magnitude(rhythms[beat]) / (magnitude(usual) / count)
+  likeness(rhythms[beat], usual) * ramp(weight, 0.1, 0.4)
 }
 
 // Players' gaps differ by a few percent from one to the next. Twice that is a slip.

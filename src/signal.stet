@@ -14,12 +14,14 @@ pub fn mean(values: [F32]) -> F32 {
   if values.is_empty() { 0.0 } else { math.sum(values) / F32(values.size) }
 }
 
+pub fn magnitude(curve: [F32]) -> F32 { math.dot(curve, curve).sqrt() }
+
 // Returns 1 for two curves of the same shape, and about 0 for unrelated ones or if either is flat.
 // Each should already have a mean of about 0.
 pub fn likeness(a: [F32], b: [F32]) -> F32 {
   require a.size == b.size
 
-  scale = math.dot(a, a).sqrt() * math.dot(b, b).sqrt()
+  scale = magnitude(a) * magnitude(b)
   if scale > 0.0 { math.dot(a, b) / scale } else { 0.0 }
 }
 

@@ -116,5 +116,5 @@ pub fn clarity(contour: [F32], center: Size, period: F64) -> F32 {
     rival = max(rival, fit(contour, center, period * 4.0 / sixteenths))
   }
 
-  ramp(own, chance_fit, 2.0 * chance_fit) * ramp(own / rival, 0.7, 0.95)
+  ramp(own, chance_fit, 2.0 * chance_fit) * ramp(own / rival, 0.8, 1.0)
 }

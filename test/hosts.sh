@@ -6,11 +6,14 @@ work=$(mktemp -d)
 trap 'rm -rf "$work"' EXIT
 
 stet build --lib c brassbeat.stet -o "$work"
-for program in make_parade find_loops; do
+for program in make_parade find_loops test_parade; do
   cc -O2 -Wall -Wextra -Werror -iquote "$work" "hosts/c/$program.c" "$work/libbrassbeat.a" \
     -pthread -lm -o "$work/$program"
 done
 cd "$work"
+
+# An hour of stereo, which takes 640 MB.
+./test_parade 60
 
 ./make_parade > parade.raw
 ./find_loops parade.raw 44100 2 85 140 16 > found.txt
