@@ -22,11 +22,7 @@ pub type Problem =
 
 // Finds the beats in a whole recording of 16-bit samples, whose channels are interleaved.
 export fn find_beats(samples: [i16], settings: Settings) -> Track fails Problem {
-  // The beats strictly increase, and lie inside the recording.
-  claim if succeeds {
-    every i in 1..result.beats.size { result.beats[i - 1].position < result.beats[i].position }
-  }
-
+  // The beats lie inside the recording. That they strictly increase is a claim of every Track.
   claim if succeeds {
     every beat in result.beats { beat.position < samples.size / settings.channels }
   }

@@ -47,17 +47,21 @@ pub spec fn has_matching_ends(track: Track, first: Int, beats: Int, per_mille: I
   1000 * opening <= (1000 + per_mille) * closing and 1000 * closing <= (1000 + per_mille) * opening
 }
 
+spec fn is_valid(track: Track, suggestion: Loop, beats: Int, per_mille: Int) -> Bool {
+  spans_exactly(track, suggestion, beats)
+    and avoids_uncertainty(track, suggestion)
+    and has_matching_ends(track, suggestion.first_beat, beats, per_mille)
+}
+
 // Returns up to `room` loops, best first, leaving out any that overlaps a better one.
 pub fn best(track: Track, beats: LoopBeats, tolerance: PerMille, room: Size) -> List<Loop> {
   claim result.size <= room
-  claim every suggestion in result {
-    spans_exactly(track, suggestion, beats)
-      and avoids_uncertainty(track, suggestion)
-      and has_matching_ends(track, suggestion.first_beat, beats, tolerance)
-  }
+  claim every suggestion in result { is_valid(track, suggestion, beats, tolerance) }
 
   var candidates = List<Loop>()
   for first in 0..track.beats.size - beats {
+    invariant every candidate in candidates { is_valid(track, candidate, beats, tolerance) }
+
     if loop_from(track, first, beats, tolerance) is some(candidate) { candidates.push(candidate) }
   }
 
@@ -65,6 +69,8 @@ pub fn best(track: Track, beats: LoopBeats, tolerance: PerMille, room: Size) -> 
 
   var chosen = List<Loop>(), is_used = List.filled(track.beats.size, false)
   for candidate in candidates {
+    invariant every suggestion in chosen { is_valid(track, suggestion, beats, tolerance) }
+
     if chosen.size == room { break }
 
     // All the loops are the same length, so one that overlaps another has an end inside it.
@@ -80,6 +86,7 @@ pub fn best(track: Track, beats: LoopBeats, tolerance: PerMille, room: Size) -> 
 // The loop that begins on this beat, if it stays in one stretch and its ends match.
 fn loop_from(track: Track, first: Size, beats: LoopBeats, tolerance: PerMille) -> Loop? {
   require first < track.beats.size - beats
+  claim if result is some(suggestion) { is_valid(track, suggestion, beats, tolerance) }
 
   last = first + beats
   if track.beats[first].stretch != track.beats[last].stretch { return none }
