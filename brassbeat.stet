@@ -1,5 +1,7 @@
 // Finds the beats in a street recording whose tempo drifts, and suggests practice loops.
 
+must not panic
+
 import ./src/listen
 import ./src/loops { Loop, LoopBeats, PerMille }
 import ./src/sound { Channels, SampleRate, Sound, has_sound_near }
@@ -22,6 +24,14 @@ pub type Problem =
 
 // Finds the beats in a whole recording of 16-bit samples, whose channels are interleaved.
 export fn find_beats(samples: [i16], settings: Settings) -> Track fails Problem {
+  // No recording is refused if its settings make sense.
+  claim if 8000 <= settings.sample_rate <= 768_000
+      and settings.channels >= 1
+      and samples.size % settings.channels == 0
+      and 20 <= settings.slowest_bpm < settings.fastest_bpm <= 600 {
+    succeeds
+  }
+
   // The beats lie inside the recording. That they strictly increase is a claim of every Track.
   claim if succeeds {
     every beat in result.beats { beat.position < samples.size / settings.channels }

@@ -30,22 +30,31 @@ pub fn chains(
   spacing: Spacing,
   step_frames: StepFrames,
 ) -> List<List<Size>> {
-  require periods.size == contour.size.ceil_div(block_steps)
+  require periods.size == contour.size.ceil_div(block_steps), spacing.shortest >= step_frames
+  claim every chain in result {
+    every step in chain { step < contour.size }
+  }
 
   // These are rounded outward, so that a tempo at the edge of the range can still be followed.
   shortest = spacing.shortest / step_frames
   longest = spacing.longest.ceil_div(step_frames)
 
   var links = List<Link>()
-  var leader: Size? = none
+  var restart = Link { before: none, is_restart: true, total: 0.0 }
   for step in 0..contour.size {
-    if step >= shortest { leader = better(links, leader, step - shortest) }
+    invariant links.size == step
+    invariant all_point_back(links)
+    invariant if restart.before is some(before) { before < step }
 
-    var best = Link { before: none, is_restart: true, total: 0.0 }
-    if leader is some(before) and links[before].total > restart_cost {
-      best = Link { before, is_restart: true, total: links[before].total - restart_cost }
+    // A new chain can follow the best one that ended at least a beat ago.
+    if step >= shortest {
+      total = links[step - shortest].total - restart_cost
+      if total > restart.total {
+        restart = Link { before: step - shortest, is_restart: true, total }
+      }
     }
 
+    var best = restart
     period = periods[step / block_steps]
     nearest = max((period / widest_stretch).to_int_clamped(0, longest), shortest)
     furthest = min((period * widest_stretch).to_int_clamped(0, longest), step)
@@ -62,14 +71,24 @@ pub fn chains(
   walk_back(links)
 }
 
-fn better(links: [Link], leader: Size?, step: Size) -> Size {
-  if leader is some(at) and links[at].total >= links[step].total { at } else { step }
+spec fn all_point_back(links: [Link]) -> Bool {
+  every step, link in links {
+    if link.before is some(before) { before < step }
+  }
 }
 
 fn walk_back(links: [Link]) -> List<List<Size>> {
+  proved require all_point_back(links)
+  claim every chain in result {
+    every step in chain { step < links.size }
+  }
+
   var found = List<List<Size>>(), chain = List<Size>()
   var next = links.find_max_by(link => link.total)
   while next is some(step) {
+    invariant if next is some(at) { at < links.size }
+    decreases if next is some(at) { at + 1 } else { 0 }
+
     chain.push(step)
     if links[step].is_restart {
       chain.reverse()

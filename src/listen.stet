@@ -8,8 +8,13 @@ import ./spacing { Spacing }
 import ./tempo
 import ./track { Guess }
 
+// A position in the recording, with room for a nudge past its end.
+type Frame = Int where 0 <= it <= 1 << 57
+
 // Returns the beats that seem to follow a real pulse, in order.
 pub fn guesses(sound: Sound, spacing: Spacing) -> List<Guess> {
+  require spacing.shortest >= onsets.step_frames(sound.rate)
+
   step_frames = onsets.step_frames(sound.rate)
   contour = onsets.contour(onsets.strength(sound))
   periods = tempo.periods(contour, spacing, step_frames)
@@ -20,7 +25,7 @@ pub fn guesses(sound: Sound, spacing: Spacing) -> List<Guess> {
 
     confidences = pulse.confidences(contour, periods, steps)
     for run in pulse.held_runs(confidences) {
-      var previous: Int? = none
+      var previous: Frame? = none
       for beat in run.from..run.to {
         position = place(steps[beat], previous, spacing, step_frames)
         found.push(Guess { position, confidence: confidences[beat], follows: previous is not none })
@@ -38,7 +43,9 @@ const furthest_nudge_steps = 4
 // Returns the frame for a beat at this step. Steps are coarser than frames, so at the edge of the
 // tempo range a beat may have to be nudged to keep its distance from the previous one. If that
 // would take it off its stroke, it stays, and the track marks the pulse as lost there.
-fn place(step: Size, previous: Int?, spacing: Spacing, step_frames: StepFrames) -> Int {
+fn place(step: Size, previous: Frame?, spacing: Spacing, step_frames: StepFrames) -> Frame {
+  proved require step * step_frames <= 1 << 56
+
   heard = step * step_frames
   before = previous else return heard
   nudged = heard.clamp(before + spacing.shortest, before + spacing.longest)

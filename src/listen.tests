@@ -1,5 +1,5 @@
 // At 40 frames a step, a beat may move by 160.
-fn placed(step: Size, previous: Int?) -> Int {
+fn placed(step: Size, previous: Frame?) -> Int {
   place(step, previous, Spacing { shortest: 4010, longest: 4090 }, 40)
 }
 

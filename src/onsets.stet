@@ -14,6 +14,8 @@ pub fn step_frames(rate: SampleRate) -> StepFrames { rate / steps_per_second }
 // Returns how strongly a sound begins at each whole step. It's 0 for a steady or fading sound, and
 // about 1 or more for a drum stroke, however loud the recording is.
 pub fn strength(sound: Sound) -> List<F32> {
+  claim result.size * step_frames(sound.rate) <= sound.frames()
+
   (low, high) = band_powers(sound)
   low_rises = rises(low)
   high_rises = rises(high)
@@ -24,6 +26,8 @@ pub fn strength(sound: Sound) -> List<F32> {
 // them are voices and the horns' held notes. Channels are filtered apart, since a mix of two
 // microphones can cancel.
 fn band_powers(sound: Sound) -> (List<F32>, List<F32>) {
+  claim result.0.size == result.1.size == sound.frames() / step_frames(sound.rate)
+
   step_size = step_frames(sound.rate)
   steps = sound.frames() / step_size
   var low = List.filled(steps, F32(0)), high = List.filled(steps, F32(0))

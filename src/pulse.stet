@@ -7,7 +7,8 @@ import ./tempo
 // noise, so loudness shows little. What shows a pulse is that the rhythm within a beat comes round
 // again on other beats, and that the chain didn't have to lurch to reach it.
 pub fn confidences(contour: [F32], periods: [F64], chain: [Size]) -> List<F32> {
-  require chain.size >= 2
+  require chain.size >= 2, periods.size == contour.size.ceil_div(tempo.block_steps)
+  proved require every step in chain { step < contour.size }
   claim result.size == chain.size
 
   rhythms =
@@ -37,6 +38,8 @@ type Rhythm = [F32; cells]
 // The contour over one beat, stretched to a fixed size. It begins an eighth of a beat early, so
 // that it has all of the beat's own stroke and none of the next one's.
 fn rhythm(contour: [F32], step: Size, gap: Int) -> Rhythm {
+  proved require gap.abs() <= contour.size
+
   var levels = [F32(0); cells]
   for cell in 0..cells {
     from = step + (gap * (cell - cells / 8)).floor_div(cells)

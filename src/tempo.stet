@@ -27,9 +27,14 @@ pub fn periods(contour: [F32], spacing: Spacing, step_frames: StepFrames) -> Lis
   var totals = List.filled(tried.size, F32(0))
   var origins = List<List<Size>>()
   for block in 0..blocks {
+    invariant totals.size == tried.size and origins.size == block
+    invariant every row in origins {
+      row.size == tried.size and every from in row { from < tried.size }
+    }
+
     leader = best_of(totals)
     arrivals = List.filled_by(tried.size, at => best_arrival(totals, leader, at))
-    center = block * block_steps + block_steps / 2
+    center = min(block * block_steps + block_steps / 2, contour.size)
     totals = List.filled_by(tried.size, at => {
       arrivals[at].total + tried[at].favor * fit(contour, center, tried[at].period)
     })
@@ -39,6 +44,8 @@ pub fn periods(contour: [F32], spacing: Spacing, step_frames: StepFrames) -> Lis
 
   var path = List.filled(blocks, 0.0), at = best_of(totals)
   for block in reverse 0..blocks {
+    invariant 0 <= at < tried.size
+
     path[block] = tried[at].period
     at = origins[block][at]
   }
@@ -84,7 +91,7 @@ fn best_arrival(totals: [F32], leader: Size, at: Size) -> Arrival {
 
 // How well the music around `center` repeats after one beat, half a bar and a bar. A syncopated
 // figure such as 3+3+2 repeats after three sixteenths too, but only the real beat fits the bar.
-fn fit(contour: [F32], center: Int, period: F64) -> F32 {
+fn fit(contour: [F32], center: Size, period: F64) -> F32 {
   var total = F32(0)
   for beats in [1.0, 2.0, 4.0] {
     total += repetition(contour, center, (beats * period).round().to_int_clamped(0, contour.size))
@@ -93,7 +100,7 @@ fn fit(contour: [F32], center: Int, period: F64) -> F32 {
   total / 3.0
 }
 
-fn repetition(contour: [F32], center: Int, lag: Size) -> F32 {
+fn repetition(contour: [F32], center: Size, lag: Size) -> F32 {
   start = max(center - reach - lag / 2, 0)
   end = min(center + reach - lag / 2, contour.size - lag)
   if start >= end { return 0.0 }
