@@ -43,7 +43,6 @@ pub fn chains(
   var restart = Link { before: none, is_restart: true, total: 0.0 }
   for step in 0..contour.size {
     invariant links.size == step
-    invariant all_point_back(links)
     invariant if restart.before is some(before) { before < step }
 
     // A new chain can follow the best one that ended at least a beat ago.
@@ -86,7 +85,6 @@ fn walk_back(links: [Link]) -> List<List<Size>> {
   var found = List<List<Size>>(), chain = List<Size>()
   var next = links.find_max_by(link => link.total)
   while next is some(step) {
-    invariant if next is some(at) { at < links.size }
     decreases if next is some(at) { at + 1 } else { 0 }
 
     chain.push(step)

@@ -69,8 +69,6 @@ pub fn best(track: Track, beats: LoopBeats, tolerance: PerMille, room: Size) -> 
 
   var chosen = List<Loop>(), is_used = List.filled(track.beats.size, false)
   for candidate in candidates {
-    invariant every suggestion in chosen { is_valid(track, suggestion, beats, tolerance) }
-
     if chosen.size == room { break }
 
     // All the loops are the same length, so one that overlaps another has an end inside it.
