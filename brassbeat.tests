@@ -1,4 +1,5 @@
 import ./src/band { Groove, Take }
+import ./src/drums { Drums }
 
 const usual = Settings { sample_rate: 8000, channels: 1, slowest_bpm: 80, fastest_bpm: 150 }
 
@@ -267,4 +268,80 @@ test "a band that's below the level of silence gets no beats" {
   recording.play(:march, 24, 120.0, 120.0)
   samples = recording.samples(0.001).map(sample => sample.clamp(-32, 32))
   expect find_beats(samples, usual).beats.is_empty()
+}
+
+// Ends a drum line's recording, and looks for its beats at 85 to 140 a minute.
+fn track_of(edit recording: Take) -> Track {
+  samples = drums.finish(edit recording)
+  find_beats(samples, Settings {
+    sample_rate: recording.rate,
+    channels: 1,
+    slowest_bpm: 85,
+    fastest_bpm: 140,
+  })
+}
+
+fn is_on_a_beat(frame: Int, recording: Take) -> Bool {
+  recording.error_at(F64(frame) / F64(recording.rate)) < 0.025
+}
+
+// Expects the band's beats and no others, with at most six missing, in so many tracked stretches.
+fn expect_followed(track: Track, recording: Take, stretches: Int = 1) {
+  expect track.beats.count(beat => not is_on_a_beat(beat.position, recording)) == 0
+  expect track.tracked_count() == stretches
+  expect track.beats.size >= recording.beats.size - 6
+}
+
+test "a cymbal between the beats doesn't pull the beats or the loops off the bass" {
+  var recording = drums.start(48_000)
+  Drums {}.play(edit recording, 96)
+  track = track_of(edit recording)
+  expect_followed(track, recording)
+
+  var found = [blank; 8]
+  count = suggest_loops(track, 16, 15, edit found)
+  expect count >= 1
+  expect found[..count].all(
+    cut => is_on_a_beat(cut.start, recording) and is_on_a_beat(cut.end, recording)
+  )
+}
+
+test "a cymbal that's twice as loud, or at 8 kHz, doesn't pull the beats off" {
+  (rate, cymbal_peak) = each((48_000, 14_000.0), (8000, 7000.0), (8000, 14_000.0))
+  var recording = drums.start(rate)
+  Drums { cymbal_peak }.play(edit recording, 96)
+  expect_followed(track_of(edit recording), recording)
+}
+
+test "a cymbal doesn't pull the beats off an uneven band that speeds up" {
+  var recording = drums.start(48_000)
+  Drums { slop: 0.008 }.play(edit recording, 96, 104.0, 124.0)
+  expect_followed(track_of(edit recording), recording)
+}
+
+test "a cymbal that comes in late doesn't break the stretch" {
+  var recording = drums.start(48_000)
+  Drums { cymbal: "." }.play(edit recording, 16)
+  Drums {}.play(edit recording, 80)
+  expect_followed(track_of(edit recording), recording)
+}
+
+test "two bars of bass with the cymbal don't move the beat" {
+  var recording = drums.start(48_000)
+  Drums {}.play(edit recording, 48)
+  Drums { bass: "..9." }.play(edit recording, 8)
+  Drums {}.play(edit recording, 40)
+  expect_followed(track_of(edit recording), recording)
+}
+
+test "a band with no cymbal is followed, whether its bass favors the beat, is even or is absent" {
+  var recording = drums.start(48_000)
+  line = each(
+    Drums { cymbal: "." },
+    Drums { cymbal: ".", bass: ".", snare: "8.3.8.338.3.8..3" },
+    Drums { cymbal: ".", bass: "9.....7...9.....9.......9.9.....", snare: "2121912121219121" },
+  )
+
+  line.play(edit recording, 96)
+  expect_followed(track_of(edit recording), recording)
 }
