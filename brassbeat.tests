@@ -345,3 +345,104 @@ test "a band with no cymbal is followed, whether its bass favors the beat, is ev
   line.play(edit recording, 96)
   expect_followed(track_of(edit recording), recording)
 }
+
+type Rate = Int where it == 8000 or it == 11_025 or it == 22_050
+type DrumTempo = Int where 88 <= it <= 136
+type Accent = Int where 4 <= it <= 9
+type Ninths = Int where 0 <= it <= 9
+type CymbalPeak = Int where 0 <= it <= 28
+type Bar = Int where 0 <= it <= 20
+
+// A bar of bass with these strokes on the beats. Those halfway are softened until they total no
+// more than half as much.
+fn favoring(on_beats: [Accent; 4], halfway: [Ninths; 4]) -> Text {
+  var softened = halfway.map(ninths => Int(ninths))
+  while 2 * softened.sum() > on_beats.sum() {
+    softened[softened.find_max_by(ninths => ninths) else panic("a bar has beats")] -= 1
+  }
+
+  List.filled_by(4, beat => "{on_beats[beat]}.{softened[beat]}.").join("")
+}
+
+test "bass that's twice as strong on the beats keeps them, wherever and however loud a cymbal is" (
+  on_beats: [Accent; 4],
+  halfway: [Ninths; 4],
+  thousands: CymbalPeak,
+  comes_in: Bar,
+  drops_out: Bar,
+  bpm: DrumTempo,
+  rate: Rate,
+  seed: Int,
+) {
+  set_time_limit(120s)
+  var recording = drums.start(rate, seed)
+  for bar in 0..20 {
+    is_playing = if comes_in < drops_out {
+      comes_in <= bar < drops_out
+    } else {
+      not drops_out <= bar < comes_in
+    }
+
+    line = Drums {
+      bass: favoring(on_beats, halfway),
+      cymbal: if is_playing { "..9." } else { "." },
+      cymbal_peak: 1000.0 * F64(thousands),
+      slop: 0.008,
+    }
+
+    line.play(edit recording, 4, F64(bpm))
+  }
+
+  expect_followed(track_of(edit recording), recording)
+}
+
+type FewBars = Int where 1 <= it <= 4
+type Cymbal = silent | throughout | with_the_bass
+
+test "a few bars that lean the other way don't move the beat or break the stretch" (
+  before: Bar,
+  leaning: FewBars,
+  cymbal: Cymbal,
+  bpm: DrumTempo,
+  seed: Int,
+) {
+  set_time_limit(120s)
+  usually = Drums {
+    bass: "9...",
+    cymbal: if cymbal is :throughout { "..9." } else { "." },
+    slop: 0.008,
+  }
+
+  meanwhile = Drums {
+    ..usually,
+    bass: "..9.",
+    cymbal: if cymbal is :silent { "." } else { "..9." },
+  }
+
+  var recording = drums.start(seed: seed)
+  usually.play(edit recording, 4 * before, F64(bpm))
+  meanwhile.play(edit recording, 4 * leaning, F64(bpm))
+  usually.play(edit recording, 4 * (20 - before), F64(bpm))
+  expect_followed(track_of(edit recording), recording)
+}
+
+// The loud cymbal is on the beats here, so a wrong word from the bass would move them off it.
+test "bass that's even, nearly even or absent leaves the beats with the loudest sound" (
+  thousands: CymbalPeak,
+  bpm: DrumTempo,
+  rate: Rate,
+  seed: Int,
+) {
+  set_time_limit(120s)
+  line = Drums {
+    bass: each(".", "7.7.", "6.9."),
+    snare: "7222",
+    cymbal: "9...",
+    cymbal_peak: 7000.0 + 500.0 * F64(thousands),
+    slop: 0.008,
+  }
+
+  var recording = drums.start(rate, seed)
+  line.play(edit recording, 48, F64(bpm))
+  expect_followed(track_of(edit recording), recording)
+}
