@@ -44,7 +44,7 @@ test "the chain finds each beat of a band that speeds up" {
   recording.play(each(Groove.all), 48, 98.0, 116.0)
   recording.add_street_noise(0.05)
   samples = recording.samples()
-  contour = onsets.contour(onsets.strength(mono(samples)))
+  contour = onsets.contour(onsets.strength(onsets.powers(mono(samples))))
   found = chains(contour, tempo.periods(contour, wide, 40), wide, 40)
   expect found.size == 1
 

@@ -16,7 +16,7 @@ pub fn guesses(sound: Sound, spacing: Spacing) -> List<Guess> {
   require spacing.shortest >= onsets.step_frames(sound.rate)
 
   step_frames = onsets.step_frames(sound.rate)
-  contour = onsets.contour(onsets.strength(sound))
+  contour = onsets.contour(onsets.strength(onsets.powers(sound)))
   periods = tempo.periods(contour, spacing, step_frames)
 
   var found = List<Guess>()

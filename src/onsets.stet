@@ -13,40 +13,51 @@ pub fn step_frames(rate: SampleRate) -> StepFrames { rate / steps_per_second }
 
 // Returns how strongly a sound begins at each whole step. It's 0 for a steady or fading sound, and
 // about 1 or more for a drum stroke, however loud the recording is.
-pub fn strength(sound: Sound) -> List<F32> {
-  claim result.size * step_frames(sound.rate) <= sound.frames()
+pub fn strength(powers: Powers) -> List<F32> {
+  claim result.size == powers.low.size
 
-  (low, high) = band_powers(sound)
-  low_rises = rises(low)
-  high_rises = rises(high)
-  List.filled_by(low.size, step => low_rises[step] + high_rises[step])
+  low_rises = rises(powers.low)
+  high_rises = rises(powers.high)
+  List.filled_by(powers.low.size, step => low_rises[step] + high_rises[step])
 }
 
-// The mean power of each step, from 40 to 160 Hz and above 2 kHz. Below those is wind, and between
-// them are voices and the horns' held notes. Channels are filtered apart, since a mix of two
-// microphones can cancel.
-fn band_powers(sound: Sound) -> (List<F32>, List<F32>) {
-  claim result.0.size == result.1.size == sound.frames() / step_frames(sound.rate)
+// Below the low band is wind. Between it and the high band are voices and the horns' held notes,
+// so the middle band has no part in the onsets.
+pub const low_from_hz = 40.0
+pub const middle_from_hz = 160.0
+pub const high_from_hz = 2000.0
+
+// The mean power of each whole step, in each band.
+pub data Powers { low: List<F32>, middle: List<F32>, high: List<F32>, rate: SampleRate }
+  where low.size == middle.size == high.size
+
+// Channels are filtered apart, since a mix of two microphones can cancel.
+pub fn powers(sound: Sound) -> Powers {
+  claim result.low.size == sound.frames() / step_frames(sound.rate)
 
   step_size = step_frames(sound.rate)
   steps = sound.frames() / step_size
   var low = List.filled(steps, F32(0)), high = List.filled(steps, F32(0))
-  if steps == 0 { return (low, high) }
+  var middle = List.filled(steps, F32(0))
+  if steps == 0 { return Powers { low, middle, high, rate: sound.rate } }
 
   count = F64(step_size) * F64(sound.channels)
   for channel in 0..sound.channels {
-    var wind_cut = Filter.new(40.0, sound.rate)
-    var bass = Filter.new(160.0, sound.rate)
-    var treble = Filter.new(2000.0, sound.rate)
+    var wind_cut = Filter.new(low_from_hz, sound.rate)
+    var bass = Filter.new(middle_from_hz, sound.rate)
+    var treble = Filter.new(high_from_hz, sound.rate)
     for step in 0..steps {
-      var low_sum = 0.0, high_sum = 0.0
+      var low_sum = 0.0, upper_sum = 0.0, high_sum = 0.0
       for frame in step * step_size..(step + 1) * step_size {
         sample = F64(sound.samples[frame * sound.channels + channel])
-        low_sum += bass.split(wind_cut.split(sample).above).below.powi(2)
+        parts = bass.split(wind_cut.split(sample).above)
+        low_sum += parts.below.powi(2)
+        upper_sum += parts.above.powi(2)
         high_sum += treble.split(sample).above.powi(2)
       }
 
       low[step] += F32(low_sum / count)
+      middle[step] += F32(max(upper_sum - high_sum, 0.0) / count)
       high[step] += F32(high_sum / count)
       wind_cut.settle()
       bass.settle()
@@ -54,7 +65,7 @@ fn band_powers(sound: Sound) -> (List<F32>, List<F32>) {
     }
   }
 
-  (low, high)
+  Powers { low, middle, high, rate: sound.rate }
 }
 
 // A two-pole Butterworth filter in state-variable form, which gives both sides of its cutoff.

@@ -2,6 +2,8 @@ import ./band { Take, mono }
 
 fn peak(values: [F32]) -> F32 { values.max() else 0.0 }
 
+fn strength_of(sound: Sound) -> List<F32> { strength(powers(sound)) }
+
 fn one_stroke(is_bass: Bool, rate: SampleRate) -> Take {
   var recording = Take.new(rate: rate)
   if is_bass { recording.bass_drum(0.5, 1.0) } else { recording.snare(0.5, 1.0) }
@@ -12,7 +14,7 @@ fn one_stroke(is_bass: Bool, rate: SampleRate) -> Take {
 test "a low or a high drum is strongest at the step where it's struck" {
   rate: SampleRate = each(8000, 44_100, 96_000)
   samples = one_stroke(each(true, false), rate).samples()
-  onsets = strength(mono(samples, rate))
+  onsets = strength_of(mono(samples, rate))
   strongest = onsets.find_max_by(onset => onset) else panic("a second has steps")
   expect (strongest * step_frames(rate) - rate / 2).abs() <= step_frames(rate)
   expect onsets[strongest] > 1.0
@@ -24,7 +26,7 @@ test "an accent is stronger than a ghost note" {
   recording.snare(0.7, 1.0)
   recording.wait(1.0)
   samples = recording.samples()
-  onsets = strength(mono(samples))
+  onsets = strength_of(mono(samples))
   expect peak(onsets[100..]) > 3.0 * peak(onsets[..100]) > 0.0
 }
 
@@ -32,7 +34,7 @@ test "a recording ten times as loud has much the same onsets" {
   recording = one_stroke(false, 8000)
   quiet = recording.samples(0.09)
   loud = recording.samples(0.9)
-  expect peak(strength(mono(loud))) < 1.5 * peak(strength(mono(quiet)))
+  expect peak(strength_of(mono(loud))) < 1.5 * peak(strength_of(mono(quiet)))
 }
 
 test "a held note, mains hum or an offset has no onsets once it has begun" {
@@ -41,19 +43,19 @@ test "a held note, mains hum or an offset has no onsets once it has begun" {
     i16((9000.0 * (2.0 * pi * hertz * F64(i) / 8000.0).cos()).to_int_clamped(-9000, 9000))
   })
 
-  expect peak(strength(mono(samples))[20..190]) == 0.0
+  expect peak(strength_of(mono(samples))[20..190]) == 0.0
 }
 
 test "two channels in opposite phase don't cancel" {
   samples = one_stroke(true, 8000).samples()
   stereo = List.filled_by(2 * samples.size, i => samples[i / 2] * if i % 2 == 0 { 1 } else { -1 })
-  expect strength(Sound { samples: stereo, rate: 8000, channels: 2 }) == strength(mono(samples))
+  expect strength_of(Sound { samples: stereo, rate: 8000, channels: 2 }) == strength_of(mono(samples))
 }
 
 test "there is one strength for each whole step" {
   size = each(0, 39, 40, 79, 80)
   samples = List.filled(size, i16(0))
-  expect strength(mono(samples)) == List.filled(size / 40, F32(0))
+  expect strength_of(mono(samples)) == List.filled(size / 40, F32(0))
 }
 
 test "a contour peaks at an onset, and is below zero between onsets" {

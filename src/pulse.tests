@@ -7,7 +7,7 @@ import ./spacing { Bpm, Spacing }
 fn confidences_in(recording: Take, slowest: Bpm = 80, fastest: Bpm = 150) -> List<F32> {
   samples = recording.samples()
   spacing = Spacing.for_tempos(slowest, fastest, 8000) else panic("the range has tempos")
-  contour = onsets.contour(onsets.strength(mono(samples)))
+  contour = onsets.contour(onsets.strength(onsets.powers(mono(samples))))
   periods = tempo.periods(contour, spacing, 40)
   chain.chains(contour, periods, spacing, 40)
     .flat_map(steps => confidences(contour, periods, steps))

@@ -6,7 +6,7 @@ import ./spacing { Bpm }
 fn tempos(recording: Take, slowest: Bpm, fastest: Bpm) -> List<F64> {
   samples = recording.samples()
   spacing = Spacing.for_tempos(slowest, fastest, 8000) else panic("the range has tempos")
-  periods(onsets.contour(onsets.strength(mono(samples))), spacing, 40)
+  periods(onsets.contour(onsets.strength(onsets.powers(mono(samples)))), spacing, 40)
     .map(steps => 12_000.0 / steps)
 }
 
