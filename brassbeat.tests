@@ -285,10 +285,10 @@ fn is_on_a_beat(frame: Int, recording: Take) -> Bool {
   recording.error_at(F64(frame) / F64(recording.rate)) < 0.025
 }
 
-// Expects the band's beats and no others, with at most six missing, in so many tracked stretches.
-fn expect_followed(track: Track, recording: Take, stretches: Int = 1) {
+// Expects the band's beats and no others, with at most six missing, in one tracked stretch.
+fn expect_followed(track: Track, recording: Take) {
   expect track.beats.count(beat => not is_on_a_beat(beat.position, recording)) == 0
-  expect track.tracked_count() == stretches
+  expect track.tracked_count() == 1
   expect track.beats.size >= recording.beats.size - 6
 }
 
@@ -344,6 +344,41 @@ test "a band with no cymbal is followed, whether its bass favors the beat, is ev
 
   line.play(edit recording, 96)
   expect_followed(track_of(edit recording), recording)
+}
+
+test "a cymbal that swings doesn't pull the beats off, or make them early" {
+  var recording = drums.start()
+  Drums { snare: "7...", cymbal: "." }.play(edit recording, 48)
+  recording.now = 1.0 + 0.6 * each(0.42, 0.6)
+  beats = recording.beats
+  Drums { bass: ".", snare: ".", cymbal: "9...", cymbal_peak: 20_000.0 }.play(edit recording, 48)
+  recording.beats = beats
+  expect_followed(track_of(edit recording), recording)
+}
+
+test "bass that's twice as strong halfway takes the beats there, away from a loud snare" {
+  var recording = drums.start()
+  Drums { bass: "3.8.", snare: "9...", cymbal: "9..." }.play(edit recording, 48)
+  for edit beat in recording.beats { beat += 0.3 }
+  expect_followed(track_of(edit recording), recording)
+}
+
+test "the bass decides each side of a stumble, however much longer one of them is" {
+  line = Drums { cymbal: each(".", "..9.") }
+  (before, after) = each((24, 24), (96, 24), (24, 96))
+  var recording = drums.start()
+  line.play(edit recording, before)
+  last_and = recording.now - 0.3
+  recording.wait(0.3)
+  line.play(edit recording, after)
+  track = track_of(edit recording)
+  expect track.tracked_count() == 2
+
+  // The last "and" before the stumble is a whole beat ahead of what follows, so it may pass for
+  // one.
+  judged = track.beats.filter(beat => not seconds(beat.position).is_near(last_and, 0.025))
+  expect judged.all(beat => is_on_a_beat(beat.position, recording))
+  expect judged.size >= before + after - 8
 }
 
 type Rate = Int where it == 8000 or it == 11_025 or it == 22_050

@@ -2,7 +2,7 @@
 
 import ./chain
 import ./onsets { StepFrames }
-import ./pulse
+import ./phase { Hearing }
 import ./sound { Sound }
 import ./spacing { Spacing }
 import ./tempo
@@ -16,21 +16,23 @@ pub fn guesses(sound: Sound, spacing: Spacing) -> List<Guess> {
   require spacing.shortest >= onsets.step_frames(sound.rate)
 
   step_frames = onsets.step_frames(sound.rate)
-  contour = onsets.contour(onsets.strength(onsets.powers(sound)))
+  powers = onsets.powers(sound)
+  contour = onsets.contour(onsets.strength(powers))
   periods = tempo.periods(contour, spacing, step_frames)
+  chains = chain.chains(contour, periods, spacing, step_frames)
 
   var found = List<Guess>()
-  for steps in chain.chains(contour, periods, spacing, step_frames) {
-    if steps.size < pulse.shortest_run { continue }
+  for run in (Hearing { powers, contour, periods }).runs(chains) {
+    var previous: Frame? = none
+    for beat, step in run.steps {
+      position = place(step, previous, spacing, step_frames)
+      found.push(Guess {
+        position,
+        confidence: run.confidences[beat],
+        follows: previous is not none,
+      })
 
-    confidences = pulse.confidences(contour, periods, steps)
-    for run in pulse.held_runs(confidences) {
-      var previous: Frame? = none
-      for beat in run.from..run.to {
-        position = place(steps[beat], previous, spacing, step_frames)
-        found.push(Guess { position, confidence: confidences[beat], follows: previous is not none })
-        previous = position
-      }
+      previous = position
     }
   }
 

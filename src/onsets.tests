@@ -49,7 +49,8 @@ test "a held note, mains hum or an offset has no onsets once it has begun" {
 test "two channels in opposite phase don't cancel" {
   samples = one_stroke(true, 8000).samples()
   stereo = List.filled_by(2 * samples.size, i => samples[i / 2] * if i % 2 == 0 { 1 } else { -1 })
-  expect strength_of(Sound { samples: stereo, rate: 8000, channels: 2 }) == strength_of(mono(samples))
+  expect strength_of(Sound { samples: stereo, rate: 8000, channels: 2 })
+    == strength_of(mono(samples))
 }
 
 test "there is one strength for each whole step" {
