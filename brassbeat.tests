@@ -326,6 +326,26 @@ test "a cymbal that comes in late doesn't break the stretch" {
   expect_followed(track_of(edit recording), recording)
 }
 
+test "a cymbal that comes and goes doesn't break the stretch" {
+  var recording = drums.start()
+  beats = each(8, 16, 24)
+  for turn in 0..96 / beats {
+    Drums { cymbal: if turn % 2 == 0 { "..9." } else { "." } }.play(edit recording, beats)
+  }
+
+  expect_followed(track_of(edit recording), recording)
+}
+
+test "a short tune after a pause is decided by its own bass" {
+  var recording = drums.start()
+  Drums {}.play(edit recording, 64)
+  recording.wait(each(1.5, 1.8, 2.1))
+  Drums {}.play(edit recording, 16)
+  track = track_of(edit recording)
+  expect track.is_true_to(recording)
+  expect track.tracked_count() == 2
+}
+
 test "two bars of bass with the cymbal don't move the beat" {
   var recording = drums.start(48_000)
   Drums {}.play(edit recording, 48)
@@ -363,9 +383,20 @@ test "bass that's twice as strong halfway takes the beats there, away from a lou
   expect_followed(track_of(edit recording), recording)
 }
 
+test "four bars that lean the other way near the end aren't taken for a stumble" {
+  usually = Drums { bass: "9...", cymbal: "." }
+  var recording = drums.start()
+  usually.play(edit recording, 72, 88.0)
+  Drums { ..usually, bass: "..9." }.play(edit recording, 16, 88.0)
+  usually.play(edit recording, 8, 88.0)
+  expect_followed(track_of(edit recording), recording)
+}
+
 test "the bass decides each side of a stumble, however much longer one of them is" {
-  line = Drums { cymbal: each(".", "..9.") }
-  (before, after) = each((24, 24), (96, 24), (24, 96))
+  // Under a cymbal the chain may slip a bar or two late, and what's left has to be over a few bars.
+  (cymbal, short) = each((".", 24), ("..9.", 32))
+  (before, after) = each((24, 24), (96, short), (short, 96))
+  line = Drums { cymbal }
   var recording = drums.start()
   line.play(edit recording, before)
   last_and = recording.now - 0.3

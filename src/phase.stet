@@ -5,6 +5,7 @@ import ./bass
 import ./onsets { Powers }
 import ./pulse
 import ./signal { best_of, mean, window }
+import ./spans { Span }
 import ./tempo
 
 // What the earlier stages made of the recording.
@@ -18,11 +19,108 @@ pub data Held { steps: List<Size>, confidences: List<F32> }
 // Returns the runs in which the chains hold the pulse, in order. Each is moved by half a beat if
 // that's where its bass is.
 pub fn Hearing.runs(self, chains: [List<Size>]) -> List<Held> {
-  chains.flat_map(chain => @held(chain)).flat_map(run => {
+  @rejoined(chains).flat_map(run => {
     others = halfway(@contour, run.steps)
     if bass.favors(@powers, others, run.steps) { @held(others) } else { [run] }
   })
 }
+
+// When a cymbal comes in or the bass leans the other way, the chain slips: one ends, and the next
+// begins half a beat off. Where the pulse goes on through a slip, and the bass of the whole passage
+// says where the beat is, its pieces are replaced by a run that keeps to that beat.
+fn Hearing.rejoined(self, chains: [List<Size>]) -> List<Held> {
+  pieces = chains.flat_map(chain => @held(chain))
+  steady = @straightened(chains)
+  slips = chains.filter_map(chain => chain.first())
+
+  var runs = List<Held>()
+  for tune in spans.merged((pieces + @held(steady)).map(run => run.span())) {
+    for passage in @between_stumbles(tune, steady, slips) {
+      steps = passage.within(steady)
+      if has_slip(steps, slips) and @on_bass(steps) is some(beats) {
+        runs.append(@held(beats))
+      } else {
+        runs.extend(passage.among(pieces, piece => piece.span().start))
+      }
+    }
+  }
+
+  runs
+}
+
+// A chain that begins within a beat or so of either end has only found where the music begins or
+// ends.
+fn has_slip(steps: [Size], slips: [Size]) -> Bool {
+  [_, start, .., end, _] = steps else return false
+  not (Span { start, end }).within(slips).is_empty()
+}
+
+// Returns these steps or those halfway between them, if the bass favors either.
+fn Hearing.on_bass(self, steps: [Size]) -> List<Size>? {
+  others = halfway(@contour, steps)
+  if bass.favors(@powers, steps, others) { return copy steps }
+  if bass.favors(@powers, others, steps) { others } else { none }
+}
+
+// Returns one chain through the whole recording. Each of the chains is moved by half a beat if that
+// puts it more nearly in step with the one before, and the gaps between them are filled.
+fn Hearing.straightened(self, chains: [List<Size>]) -> List<Size> {
+  var steady = List<Size>()
+  for chain in chains {
+    first = chain.first() else continue
+    last = steady.last() else {
+      steady.extend(chain)
+      continue
+    }
+
+    period = @periods[first / tempo.block_steps]
+    distance = F64(first - last) / period
+    is_in_step = (distance - distance.round()).abs() < 0.25
+    moved = if is_in_step { copy chain } else { halfway(@contour, chain) }
+    steps = moved.filter(step => F64(step - last) > period / 2.0)
+    next = steps.first() else continue
+    gap = F64(next - last)
+    beats = (gap / period).round()
+    for beat in 1..beats.to_int_clamped(1, @contour.size) {
+      steady.push(last + (gap * F64(beat) / beats).to_int_clamped(0, next - last))
+    }
+
+    steady.append(steps)
+  }
+
+  steady
+}
+
+// Divides a tune at each slip that was the band's own. After one of those the bass stays on the
+// other side for more than a few bars.
+fn Hearing.between_stumbles(self, tune: Span, steady: [Size], slips: [Size]) -> List<Span> {
+  var stumbles = List<Size>(), was_in_step: Bool? = none
+  for leg in tune.divided(slips) {
+    steps = leg.within(steady)
+    others = halfway(@contour, steps)
+    is_in_step = @insists(steps, others)
+    if not is_in_step and not @insists(others, steps) { continue }
+
+    if was_in_step == not is_in_step { stumbles.push(leg.start) }
+    was_in_step = is_in_step
+  }
+
+  tune.divided(stumbles)
+}
+
+const bar_beats = 4
+const few_bars_beats = 4 * bar_beats
+
+// Whether the bass favors `steps` over `others` for more than a few bars. It has to do so without
+// their first few bars, and also without their last few.
+fn Hearing.insists(self, steps: [Size], others: [Size]) -> Bool {
+  rest = min(steps.size, others.size) - few_bars_beats
+  rest >= bar_beats
+    and bass.favors(@powers, steps.first_items(rest), others.first_items(rest))
+    and bass.favors(@powers, steps.last_items(rest), others.last_items(rest))
+}
+
+fn Held.span(self) -> Span { Span { start: @steps[0], end: @steps[@steps.size - 1] + 1 } }
 
 fn Hearing.held(self, chain: [Size]) -> List<Held> {
   if chain.size < pulse.shortest_run { return [] }
