@@ -319,6 +319,19 @@ test "a cymbal doesn't pull the beats off an uneven band that speeds up" {
   expect_followed(track_of(edit recording), recording)
 }
 
+test "a cymbal doesn't make a fast tune pass for one at two thirds of its tempo" {
+  (line, bpm) = each(
+    (Drums {}, 134.0),
+    (Drums { snare: "7..." }, 134.0),
+    (Drums { snare: "7..." }, 139.0),
+    (Drums { bass: "4...", cymbal_peak: 5000.0, slop: 0.008 }, 134.0),
+  )
+
+  var recording = drums.start(seed: each(-1, 1))
+  line.play(edit recording, 80, bpm)
+  expect_followed(track_of(edit recording), recording)
+}
+
 test "a cymbal that comes in late doesn't break the stretch" {
   var recording = drums.start(48_000)
   Drums { cymbal: "." }.play(edit recording, 16)
