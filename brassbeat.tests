@@ -332,6 +332,14 @@ test "a cymbal doesn't make a fast tune pass for one at two thirds of its tempo"
   expect_followed(track_of(edit recording), recording)
 }
 
+test "a slow tune in even triplets isn't taken for a faster one" {
+  // Three sixteenths at 66 a minute make one beat at 88.
+  var recording = drums.start()
+  Drums { bass: "9..", snare: ".", cymbal: "9" }.play(edit recording, 48, 66.0)
+  recording.beats = List.filled_by(64, beat => 1.0 + F64(beat) * 60.0 / 88.0)
+  expect_followed(track_of(edit recording), recording)
+}
+
 test "a cymbal that comes in late doesn't break the stretch" {
   var recording = drums.start(48_000)
   Drums { cymbal: "." }.play(edit recording, 16)

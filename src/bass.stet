@@ -13,6 +13,9 @@ pub fn favors(powers: Powers, steps: [Size], others: [Size]) -> Bool {
   own.strength > own.background and own.strength >= deciding_ratio * total(powers, others).strength
 }
 
+// The total strength of the strokes at these steps.
+pub fn strength(powers: Powers, steps: [Size]) -> F32 { total(powers, steps).strength }
+
 // Amplitudes in the low band. Strokes that are no stronger than their background aren't bass, but
 // the wavering of a rumble or the lower edge of a snare or a horn.
 data Strokes { strength: F32, background: F32 }

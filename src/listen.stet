@@ -2,7 +2,7 @@
 
 import ./chain
 import ./onsets { StepFrames }
-import ./phase { Hearing }
+import ./phase { Hearing, Held }
 import ./sound { Sound }
 import ./spacing { Spacing }
 import ./tempo
@@ -16,13 +16,8 @@ pub fn guesses(sound: Sound, spacing: Spacing) -> List<Guess> {
   require spacing.shortest >= onsets.step_frames(sound.rate)
 
   step_frames = onsets.step_frames(sound.rate)
-  powers = onsets.powers(sound)
-  contour = onsets.contour(onsets.strength(powers))
-  periods = tempo.periods(contour, spacing, step_frames)
-  chains = chain.chains(contour, periods, spacing, step_frames)
-
   var found = List<Guess>()
-  for run in (Hearing { powers, contour, periods }).runs(chains) {
+  for run in runs(sound, spacing, step_frames) {
     var previous: Frame? = none
     for beat, step in run.steps {
       position = place(step, previous, spacing, step_frames)
@@ -37,6 +32,22 @@ pub fn guesses(sound: Sound, spacing: Spacing) -> List<Guess> {
   }
 
   found
+}
+
+fn runs(sound: Sound, spacing: Spacing, step_frames: StepFrames) -> List<Held> {
+  require spacing.shortest >= step_frames
+
+  powers = onsets.powers(sound)
+  contour = onsets.contour(onsets.strength(powers))
+  periods = tempo.periods(contour, spacing, step_frames)
+  hearing = Hearing { powers, contour, periods }
+  usual = hearing.runs(chain.chains(contour, periods, spacing, step_frames))
+
+  quicker = tempo.quicker_reading(contour, periods, spacing, step_frames)
+  if quicker == periods { return usual }
+
+  again = Hearing { powers, contour, periods: quicker }
+  hearing.choose(usual, again.runs(chain.chains(contour, quicker, spacing, step_frames)))
 }
 
 // 20 ms, which is about as far as a beat can move and still be heard on its stroke.

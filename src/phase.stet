@@ -9,7 +9,7 @@ import ./spans { Span }
 import ./tempo
 
 // What the earlier stages made of the recording.
-pub data Hearing { powers: Powers, contour: List<F32>, periods: List<F64> }
+pub data Hearing { powers: read Powers, contour: [F32], periods: [F64] }
   where periods.size == contour.size.ceil_div(tempo.block_steps)
 
 // A run of beats in which the pulse is held.
@@ -24,6 +24,24 @@ pub fn Hearing.runs(self, chains: [List<Size>]) -> List<Held> {
     if bass.favors(@powers, others, run.steps) { @held(others) } else { [run] }
   })
 }
+
+// Chooses between two readings of the tempo. The first stands, except where the bass favors the
+// beats of the second and more of it falls on them.
+pub fn Hearing.choose(self, first: [Held], second: [Held]) -> List<Held> {
+  var runs = List<Held>()
+  for tune in spans.merged((first + second).map(run => run.span())) {
+    (usual, rivals) = (runs_in(tune, first), runs_in(tune, second))
+    is_better =
+      @bass_on(rivals) > @bass_on(usual) and rivals.all(run => @on_bass(run.steps) is not none)
+    runs.extend(if is_better { rivals } else { usual })
+  }
+
+  runs
+}
+
+fn Hearing.bass_on(self, runs: [Held]) -> F32 { runs.sum(run => bass.strength(@powers, run.steps)) }
+
+fn runs_in(span: Span, runs: [Held]) -> [Held] { span.among(runs, run => run.span().start) }
 
 // When a cymbal comes in or the bass leans the other way, the chain slips: one ends, and the next
 // begins half a beat off. Where the pulse goes on through a slip, and the bass of the whole passage
@@ -40,7 +58,7 @@ fn Hearing.rejoined(self, chains: [List<Size>]) -> List<Held> {
       if has_slip(steps, slips) and @on_bass(steps) is some(beats) {
         runs.append(@held(beats))
       } else {
-        runs.extend(passage.among(pieces, piece => piece.span().start))
+        runs.extend(runs_in(passage, pieces))
       }
     }
   }

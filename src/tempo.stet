@@ -34,7 +34,7 @@ pub fn periods(contour: [F32], spacing: Spacing, step_frames: StepFrames) -> Lis
 
     leader = best_of(totals)
     arrivals = List.filled_by(tried.size, at => best_arrival(totals, leader, at))
-    center = min(block * block_steps + block_steps / 2, contour.size)
+    center = block_center(contour, block)
     totals = List.filled_by(tried.size, at => {
       arrivals[at].total + tried[at].favor * fit(contour, center, tried[at].period)
     })
@@ -51,6 +51,10 @@ pub fn periods(contour: [F32], spacing: Spacing, step_frames: StepFrames) -> Lis
   }
 
   path
+}
+
+fn block_center(contour: [F32], block: Size) -> Size {
+  min(block * block_steps + block_steps / 2, contour.size)
 }
 
 data Candidate { period: F64, favor: F32 }
@@ -124,4 +128,28 @@ pub fn clarity(contour: [F32], center: Size, period: F64) -> F32 {
   }
 
   ramp(own, chance_fit, 2.0 * chance_fit) * ramp(own / rival, 0.8, 1.0)
+}
+
+// A cymbal on every "and" makes the onsets repeat as well after three eighths as after two, so the
+// estimate may be a beat and a half. Returns the periods with a third taken off wherever that's in
+// the range and plausible. It's for the bass to say which reading is right.
+pub fn quicker_reading(
+  contour: [F32],
+  periods: [F64],
+  spacing: Spacing,
+  step_frames: StepFrames,
+) -> List<F64> {
+  require periods.size == contour.size.ceil_div(block_steps)
+  claim result.size == periods.size
+
+  shortest = F64(spacing.shortest) / F64(step_frames)
+  List.filled_by(periods.size, block => {
+    period = periods[block]
+    quicker = period * 2.0 / 3.0
+    if quicker * candidate_ratio < shortest { return period }
+
+    center = block_center(contour, block)
+    least = max(0.7 * fit(contour, center, period), 2.0 * chance_fit)
+    if fit(contour, center, quicker) > least { quicker } else { period }
+  })
 }

@@ -46,4 +46,18 @@ test "the range decides between a tempo and its half" {
   expect tempos(recording, 115, 220).all(bpm => is_near(bpm, 170.0))
 }
 
+test "the quicker reading is only offered where the eighths are even and it's in the range" {
+  // A stroke every 45 steps is even eighths at 133 a minute, and one every 135 is a bare beat
+  // at 89.
+  (every_steps, fastest, expected) = each((45, 140, 90.0), (135, 140, 135.0), (45, 125, 135.0))
+  contour = onsets.contour(List.filled_by(3000, step => if step % every_steps == 0 {
+    F32(1)
+  } else {
+    F32(0)
+  }))
+
+  spacing = Spacing.for_tempos(85, fastest, 8000) else panic("the range has tempos")
+  expect quicker_reading(contour, List.filled(30, 135.0), spacing, 40) == List.filled(30, expected)
+}
+
 test "an empty recording has no estimates" { expect tempos(Take.new(), 80, 150).is_empty() }
