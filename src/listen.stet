@@ -36,6 +36,7 @@ pub fn guesses(sound: Sound, spacing: Spacing) -> List<Guess> {
 
 fn runs(sound: Sound, spacing: Spacing, step_frames: StepFrames) -> List<Held> {
   require spacing.shortest >= step_frames
+  claim phase.runs_lie_below(result, sound.frames() / onsets.step_frames(sound.rate))
 
   powers = onsets.powers(sound)
   contour = onsets.contour(onsets.strength(powers))

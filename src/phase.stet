@@ -16,20 +16,45 @@ pub data Hearing { powers: read Powers, contour: [F32], periods: [F64] }
 pub data Held { steps: List<Size>, confidences: List<F32> }
   where steps.size == confidences.size and steps.size > 0
 
+spec fn lies_below(steps: [Size], size: Int) -> Bool {
+  every step in steps { step < size }
+}
+
+pub spec fn runs_lie_below(runs: [Held], size: Int) -> Bool {
+  every run in runs { lies_below(run.steps, size) }
+}
+
 // Returns the runs in which the chains hold the pulse, in order. Each is moved by half a beat if
 // that's where its bass is.
 pub fn Hearing.runs(self, chains: [List<Size>]) -> List<Held> {
-  @rejoined(chains).flat_map(run => {
+  proved require every chain in chains { lies_below(chain, @contour.size) }
+  claim runs_lie_below(result, @contour.size)
+
+  var runs = List<Held>()
+  for run in @rejoined(chains) {
+    invariant runs_lie_below(runs, @contour.size)
+
     others = halfway(@contour, run.steps)
-    if bass.favors(@powers, others, run.steps) { @held(others) } else { [run] }
-  })
+    if bass.favors(@powers, others, run.steps) {
+      runs.append(@held(others))
+    } else {
+      runs.push(run)
+    }
+  }
+
+  runs
 }
 
 // Chooses between two readings of the tempo. The first stands, except where the bass favors the
 // beats of the second and more of it falls on them.
 pub fn Hearing.choose(self, first: [Held], second: [Held]) -> List<Held> {
+  proved require runs_lie_below(first, @contour.size) and runs_lie_below(second, @contour.size)
+  claim runs_lie_below(result, @contour.size)
+
   var runs = List<Held>()
   for tune in spans.merged((first + second).map(run => run.span())) {
+    invariant runs_lie_below(runs, @contour.size)
+
     (usual, rivals) = (runs_in(tune, first), runs_in(tune, second))
     is_better =
       @bass_on(rivals) > @bass_on(usual) and rivals.all(run => @on_bass(run.steps) is not none)
@@ -47,13 +72,26 @@ fn runs_in(span: Span, runs: [Held]) -> [Held] { span.among(runs, run => run.spa
 // begins half a beat off. Where the pulse goes on through a slip, and the bass of the whole passage
 // says where the beat is, its pieces are replaced by a run that keeps to that beat.
 fn Hearing.rejoined(self, chains: [List<Size>]) -> List<Held> {
-  pieces = chains.flat_map(chain => @held(chain))
+  proved require every chain in chains { lies_below(chain, @contour.size) }
+  claim runs_lie_below(result, @contour.size)
+
+  var pieces = List<Held>()
+  for chain in chains {
+    invariant runs_lie_below(pieces, @contour.size)
+
+    pieces.append(@held(chain))
+  }
+
   steady = @straightened(chains)
   slips = chains.filter_map(chain => chain.first())
 
   var runs = List<Held>()
   for tune in spans.merged((pieces + @held(steady)).map(run => run.span())) {
+    invariant runs_lie_below(runs, @contour.size)
+
     for passage in @between_stumbles(tune, steady, slips) {
+      invariant runs_lie_below(runs, @contour.size)
+
       steps = passage.within(steady)
       if has_slip(steps, slips) and @on_bass(steps) is some(beats) {
         runs.append(@held(beats))
@@ -75,6 +113,10 @@ fn has_slip(steps: [Size], slips: [Size]) -> Bool {
 
 // Returns these steps or those halfway between them, if the bass favors either.
 fn Hearing.on_bass(self, steps: [Size]) -> List<Size>? {
+  claim if lies_below(steps, @contour.size) and result is some(beats) {
+    lies_below(beats, @contour.size)
+  }
+
   others = halfway(@contour, steps)
   if bass.favors(@powers, steps, others) { return copy steps }
   if bass.favors(@powers, others, steps) { others } else { none }
@@ -83,8 +125,13 @@ fn Hearing.on_bass(self, steps: [Size]) -> List<Size>? {
 // Returns one chain through the whole recording. Each of the chains is moved by half a beat if that
 // puts it more nearly in step with the one before, and the gaps between them are filled.
 fn Hearing.straightened(self, chains: [List<Size>]) -> List<Size> {
+  proved require every chain in chains { lies_below(chain, @contour.size) }
+  claim lies_below(result, @contour.size)
+
   var steady = List<Size>()
   for chain in chains {
+    invariant lies_below(steady, @contour.size)
+
     first = chain.first() else continue
     last = steady.last() else {
       steady.extend(chain)
@@ -95,15 +142,17 @@ fn Hearing.straightened(self, chains: [List<Size>]) -> List<Size> {
     distance = F64(first - last) / period
     is_in_step = (distance - distance.round()).abs() < 0.25
     moved = if is_in_step { copy chain } else { halfway(@contour, chain) }
-    steps = moved.filter(step => F64(step - last) > period / 2.0)
-    next = steps.first() else continue
-    gap = F64(next - last)
-    beats = (gap / period).round()
-    for beat in 1..beats.to_int_clamped(1, @contour.size) {
-      steady.push(last + (gap * F64(beat) / beats).to_int_clamped(0, next - last))
+    earliest = last + (period / 2.0).to_int_clamped(0, @contour.size)
+    from = moved.find_where(step => step > earliest) else continue
+    gap = moved[from] - last
+    beats = (F64(gap) / period).round().to_int_clamped(1, gap)
+    for beat in 1..beats {
+      invariant lies_below(steady, @contour.size)
+
+      steady.push(last + beat * (gap / beats))
     }
 
-    steady.append(steps)
+    steady.extend(moved[from..])
   }
 
   steady
@@ -141,6 +190,9 @@ fn Hearing.insists(self, steps: [Size], others: [Size]) -> Bool {
 fn Held.span(self) -> Span { Span { start: @steps[0], end: @steps[@steps.size - 1] + 1 } }
 
 fn Hearing.held(self, chain: [Size]) -> List<Held> {
+  proved require lies_below(chain, @contour.size)
+  claim runs_lie_below(result, @contour.size)
+
   if chain.size < pulse.shortest_run { return [] }
 
   confidences = pulse.confidences(@contour, @periods, chain)
@@ -152,10 +204,12 @@ fn Hearing.held(self, chain: [Size]) -> List<Held> {
 
 // Returns the steps halfway between a chain's beats, and half a beat beyond each end.
 fn halfway(contour: [F32], chain: [Size]) -> List<Size> {
+  claim lies_below(result, contour.size)
+
   if chain.size < 2 { return [] }
 
   last = chain.size - 1
-  middles = List.filled_by(chain.size + 1, at => {
+  middles = List<Middle>.filled_by(chain.size + 1, at => {
     if at == 0 { return (3 * chain[0] - chain[1]) / 2 }
     if at > last {
       (3 * chain[last] - chain[last - 1]) / 2
@@ -175,6 +229,9 @@ fn halfway(contour: [F32], chain: [Size]) -> List<Size> {
   steps
 }
 
+// A step that may lie a little outside the recording.
+type Middle = Int where -(1 << 57) <= it <= 1 << 57
+
 // A band's swing is judged from two bars on each side.
 const swing_beats = 8
 
@@ -183,7 +240,10 @@ const swing_beats = 8
 const swing_cost: F32 = 0.5
 
 // How many steps after these middles the band plays, to within an eighth of a beat either way.
-fn swing(contour: [F32], middles: [Int], gap: Int) -> Int {
+fn swing(contour: [F32], middles: [Middle], gap: Int) -> Int {
+  proved require gap <= 1 << 56
+  claim result.abs() <= 1 << 56
+
   reach = max(gap / 8, 1)
   scores = List.filled_by(2 * reach + 1, at => {
     shift = at - reach

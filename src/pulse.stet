@@ -98,7 +98,7 @@ pub const shortest_run = 8
 
 // Returns the runs of beats in which the pulse is held, in order.
 pub fn held_runs(confidences: [F32]) -> List<Run> {
-  claim every run in result { run.to <= confidences.size }
+  claim every run in result { run.from < run.to <= confidences.size }
 
   var runs = List<Run>(), from = 0
   while from < confidences.size {

@@ -1,7 +1,7 @@
 // Parts of a recording, counted in steps.
 
 // The steps from `start` up to but not including `end`.
-pub data Span { start: Int, end: Int }
+pub data Span { start: Size, end: Int }
 
 // The items whose steps lie in the span. They have to be in order of their steps.
 pub fn Span.among<T>(self, items: [T], step_of: fn(T) -> Int) -> [T] {

@@ -1,4 +1,4 @@
-fn span(start: Int, end: Int) -> Span { Span { start, end } }
+fn span(start: Size, end: Int) -> Span { Span { start, end } }
 
 test "a span has its start and not its end" {
   expect span(2, 6).within([1, 2, 5, 6]) == [2, 5]
