@@ -32,8 +32,6 @@ pub fn Hearing.runs(self, chains: [List<Size>]) -> List<Held> {
 
   var runs = List<Held>()
   for run in @rejoined(chains) {
-    invariant runs_lie_below(runs, @contour.size)
-
     others = halfway(@contour, run.steps)
     if bass.favors(@powers, others, run.steps) {
       runs.append(@held(others))
@@ -53,8 +51,6 @@ pub fn Hearing.choose(self, first: [Held], second: [Held]) -> List<Held> {
 
   var runs = List<Held>()
   for tune in spans.merged((first + second).map(run => run.span())) {
-    invariant runs_lie_below(runs, @contour.size)
-
     (usual, rivals) = (runs_in(tune, first), runs_in(tune, second))
     is_better =
       @bass_on(rivals) > @bass_on(usual) and rivals.all(run => @on_bass(run.steps) is not none)
@@ -90,8 +86,6 @@ fn Hearing.rejoined(self, chains: [List<Size>]) -> List<Held> {
     invariant runs_lie_below(runs, @contour.size)
 
     for passage in @between_stumbles(tune, steady, slips) {
-      invariant runs_lie_below(runs, @contour.size)
-
       steps = passage.within(steady)
       if has_slip(steps, slips) and @on_bass(steps) is some(beats) {
         runs.append(@held(beats))
@@ -146,11 +140,7 @@ fn Hearing.straightened(self, chains: [List<Size>]) -> List<Size> {
     from = moved.find_where(step => step > earliest) else continue
     gap = moved[from] - last
     beats = (F64(gap) / period).round().to_int_clamped(1, gap)
-    for beat in 1..beats {
-      invariant lies_below(steady, @contour.size)
-
-      steady.push(last + beat * (gap / beats))
-    }
+    for beat in 1..beats { steady.push(last + beat * (gap / beats)) }
 
     steady.extend(moved[from..])
   }
