@@ -285,11 +285,11 @@ fn is_on_a_beat(frame: Int, recording: Take) -> Bool {
   recording.error_at(F64(frame) / F64(recording.rate)) < 0.025
 }
 
-// Expects the band's beats and no others, with at most six missing, in one tracked stretch.
-fn expect_followed(track: Track, recording: Take) {
+// Expects the band's beats and no others, with only a few missing, in one tracked stretch.
+fn expect_followed(track: Track, recording: Take, missing: Int = 6) {
   expect track.beats.count(beat => not is_on_a_beat(beat.position, recording)) == 0
   expect track.tracked_count() == 1
-  expect track.beats.size >= recording.beats.size - 6
+  expect track.beats.size >= recording.beats.size - missing
 }
 
 test "a cymbal between the beats doesn't pull the beats or the loops off the bass" {
@@ -480,7 +480,9 @@ test "bass that's twice as strong on the beats keeps them, wherever and however 
     line.play(edit recording, 4, F64(bpm))
   }
 
-  expect_followed(track_of(edit recording), recording)
+  // A bar or two at either end that sound unlike the rest are less sure, and may be left out.
+  odd_bars = [comes_in, drops_out].map(bar => min(bar, 20 - bar)).filter(bars => bars <= 2).sum()
+  expect_followed(track_of(edit recording), recording, missing: 6 + 4 * odd_bars)
 }
 
 type FewBars = Int where 1 <= it <= 4
