@@ -1,10 +1,8 @@
 # Notes
 
 ## Open questions about the spec
-- **What are "raw samples"?** Taken to be signed 16-bit samples, with channels interleaved, and the whole recording in one call. An editor that holds 24-bit or float samples converts them first.
-- **How quiet is silence?** Taken to be a thousandth of full scale (-60 dB) or less, on every channel. A rest that is that quiet gets no beat even in the middle of a tune, so it ends a tracked stretch.
-- **Does an uncertain stretch have beats?** Taken as no, since they would be guesses.
-- **How closely must a loop's ends match?** The caller says.
+- **Should the bass also overrule high sound that isn't halfway?** Taken as no, since the rule compares just two sets. "Halfway" allows an eighth of a beat of swing, so a loud bell on every last sixteenth may still be followed.
+- **How many bars are "a few"?** Taken as up to four. If the beat slips by half and the bass stays on the other side for five bars or more, that's taken for a stumble by the band, which ends the stretch. A real stumble closer than that to a tune's start or end may be taken for a lean, and those bars are then half a beat off.
 
 ## Rules that must always hold
 1. Each beat comes after the one before it, and lies inside the recording.
@@ -13,12 +11,19 @@
 4. A loop starts on a beat and ends exactly as many beats later as I asked for.
 5. A loop never crosses a stretch that is marked uncertain.
 6. A loop ends at the tempo it began with, to within the tolerance I gave.
-7. Short of running out of memory, no recording and no setting crashes my editor, or writes past the arrays I passed.
+7. When the bass is at least twice as strong on the beats as halfway between, high sound between the beats doesn't pull them off.
+8. Short of running out of memory, no recording and no setting crashes my editor, or writes past the arrays I passed.
 
 ## Other rules that a user would notice
+- Samples are signed 16-bit, with channels interleaved, and the whole recording comes in one call.
+- Silence is a thousandth of full scale (-60 dB) or less, on every channel. A rest that is that quiet gets no beat even in the middle of a tune, so it ends a tracked stretch.
+- An uncertain stretch has no beats.
+- A bass stroke's strength is its amplitude from 40 to 160 Hz. The bass decides from a measured ratio of 1.85, so that noise doesn't turn away a band that's just twice as strong. A soft stroke that's buried under a far louder cymbal counts as none.
+- The bass is weighed over a whole run of the pulse, before silence or the tempo range cuts it into stretches.
+- If even eighths let a tune be counted at two thirds of its tempo, a bass that favors the beat settles that too.
 - The pulse has to be held for eight beats before any of them is reported. Silence or the tempo range may then cut that run into shorter stretches.
 - One missed beat doesn't lose the pulse, unless it's silent. Two in a row do.
-- The first and last beat or two of a tune are left out if they're much less sure than the rest.
+- The first and last beats of a tune are left out if they're much less sure than the rest. That's usually a beat or two, but may be a bar or two that sound different.
 - A band that's outside the tempo range is marked uncertain, unless half or double its tempo is inside.
 - At the edge of the tempo range a beat is moved by up to 20 ms to keep its spacing. If it needs more, the stretch ends there.
 - The slowest and fastest tempos may be equal only if that tempo is a whole number of frames.
