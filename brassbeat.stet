@@ -83,16 +83,22 @@ export fn beat_count(track: Track) -> Int { track.beats.size }
 // are.
 export fn fill_beats(track: Track, edit positions: [Int], edit confidences: [F32]) -> Int
     fails Problem {
-  claim fails == (min(positions.size, confidences.size) < track.beats.size)
+  claim fails == (min(positions.size, confidences.size) < beat_count(track))
   claim if fails {
     positions == old positions and identical(confidences, old confidences)
   }
 
-  claim if succeeds { result == track.beats.size }
+  claim if succeeds { result == beat_count(track) == track.beats.size }
   claim if succeeds {
     every i, beat in track.beats {
       positions[i] == beat.position and identical(confidences[i], beat.confidence)
     }
+  }
+
+  // The items past the count are left alone.
+  claim if succeeds {
+    positions[result..] == (old positions)[result..]
+      and identical(confidences[result..], (old confidences)[result..])
   }
 
   if min(positions.size, confidences.size) < track.beats.size { fail :array_too_small }
@@ -108,11 +114,14 @@ export fn stretch_count(track: Track) -> Int { track.stretches.size }
 
 // Writes the stretches in order, and returns how many there are. Together they cover the recording.
 export fn fill_stretches(track: Track, edit stretches: [Stretch]) -> Int fails Problem {
-  claim fails == (stretches.size < track.stretches.size)
+  claim fails == (stretches.size < stretch_count(track))
   claim if fails { stretches == old stretches }
   claim if succeeds {
-    result == track.stretches.size and stretches[..result] == track.stretches
+    result == stretch_count(track) and stretches[..result] == track.stretches
   }
+
+  // The items past the count are left alone.
+  claim if succeeds { stretches[result..] == (old stretches)[result..] }
 
   if stretches.size < track.stretches.size { fail :array_too_small }
   stretches[..track.stretches.size].copy_from(track.stretches)
@@ -137,6 +146,11 @@ export fn suggest_loops(
         and loops.avoids_uncertainty(track, suggestions[i])
         and loops.has_matching_ends(track, suggestions[i].first_beat, beats, tolerance_per_mille)
     }
+  }
+
+  // The items past the count are left alone.
+  claim if succeeds {
+    identical(suggestions[result..], (old suggestions)[result..])
   }
 
   length = LoopBeats.of(beats) else fail :bad_loop_length

@@ -161,10 +161,11 @@ test "arrays are filled from the front, or left alone if they're too small" {
 
   expect positions[12] == -1 and confidences[12] == -1.0
 
-  var stretches = [Stretch { start: -1, end: -1, is_tracked: false }; 3]
+  var stretches = [Stretch { start: -1, end: -1, is_tracked: false }; 4]
   expect fill_stretches(track, edit stretches[..2]) fails :array_too_small
   expect fill_stretches(track, edit stretches) == 3
   expect stretches[1] == Stretch { start: positions[0], end: positions[11] + 1, is_tracked: true }
+  expect stretches[3] == Stretch { start: -1, end: -1, is_tracked: false }
 }
 
 const blank = Loop {
