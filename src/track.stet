@@ -39,6 +39,13 @@ pub type Track {
     }
   }
 
+  // A tracked stretch runs from its first beat to just past its last, so it's never without one.
+  claim every stretch in @stretches {
+    if stretch.is_tracked {
+      has_beat_at(@beats, stretch.start) and has_beat_at(@beats, stretch.end - 1)
+    }
+  }
+
   // Stretches follow each other from frame 0 with no gap or overlap, and take turns to be tracked.
   claim if @stretches.size > 0 { @stretches[0].start == 0 }
   claim every stretch in @stretches { 0 <= stretch.start < stretch.end }
@@ -49,6 +56,29 @@ pub type Track {
   claim every j in 0..@stretches.size {
     every i in 0..j { @stretches[i].end <= @stretches[j].start }
   }
+
+spec fn has_beat_at(beats: [Beat], frame: Int) -> Bool {
+  any beat in beats { beat.position == frame }
+}
+
+// No tracked stretch runs on into the crowd. Each of its frames is on a beat, or between two that
+// are no further apart than the slowest tempo allows.
+pub proof fn tracked_frames_are_amid_beats(track: Track, stretch: Stretch, frame: Int) {
+  require track.stretches.has(stretch), stretch.is_tracked, stretch.start <= frame < stretch.end
+  claim any before in track.beats {
+    any after in track.beats {
+      before.position <= frame <= after.position <= before.position + track.spacing.longest
+    }
+  }
+
+  if track.beats.find_where(beat => beat.position >= frame) is some(next) {
+    if track.beats[next].position > frame {
+      prove next > 0 and stretch.start <= track.beats[next - 1].position < frame
+      prove track.beats[next].position < stretch.end
+      prove track.beats[next - 1].stretch == track.beats[next].stretch
+    }
+  }
+}
 
 // Keeps each guess that has sound under it and comes after the beats so far. Where a guess is left
 // out, or is too near or too far from the last for the tempo range, the pulse is marked as lost.
