@@ -95,6 +95,10 @@ export fn fill_beats(track: Track, edit positions: [Int], edit confidences: [F32
     }
   }
 
+  claim if succeeds {
+    every i in 0..result { 0.0 <= confidences[i] <= 1.0 }
+  }
+
   // The items past the count are left alone.
   claim if succeeds {
     positions[result..] == (old positions)[result..]
@@ -145,6 +149,7 @@ export fn suggest_loops(
       loops.spans_exactly(track, suggestions[i], beats)
         and loops.avoids_uncertainty(track, suggestions[i])
         and loops.has_matching_ends(track, suggestions[i].first_beat, beats, tolerance_per_mille)
+        and 0.0 <= suggestions[i].confidence <= 1.0
     }
   }
 

@@ -1,6 +1,7 @@
 // Suggests practice loops that can be repeated without a lurch at the join.
 
 import math
+import ./confidence
 import ./track { Track }
 
 pub type LoopBeats = Int where it >= 1
@@ -51,6 +52,7 @@ spec fn is_valid(track: Track, suggestion: Loop, beats: Int, per_mille: Int) -> 
   spans_exactly(track, suggestion, beats)
     and avoids_uncertainty(track, suggestion)
     and has_matching_ends(track, suggestion.first_beat, beats, per_mille)
+    and 0.0 <= suggestion.confidence <= 1.0
 }
 
 // Returns up to `room` loops, best first, leaving out any that overlaps a better one.
@@ -98,6 +100,7 @@ fn loop_from(track: Track, first: Size, beats: LoopBeats, tolerance: PerMille) -
     return none
   }
 
+  total = math.sum_of(track.beats[first..last], beat => F32(beat.confidence))
   bpm_times_frames = F32(60 * track.rate * measured)
   Loop {
     start,
@@ -105,7 +108,7 @@ fn loop_from(track: Track, first: Size, beats: LoopBeats, tolerance: PerMille) -
     first_beat: first,
     start_bpm: bpm_times_frames / F32(opening),
     end_bpm: bpm_times_frames / F32(closing),
-    confidence: math.sum_of(track.beats[first..last], beat => beat.confidence) / F32(beats),
+    confidence: confidence.nearest(total / F32(beats)),
   }
 }
 

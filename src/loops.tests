@@ -1,9 +1,10 @@
+import ./confidence { Confidence }
 import ./sound { Sound }
 import ./spacing { Spacing }
 import ./track { Guess }
 
 // At 8 kHz, a gap of 1000 is 480 beats a minute. One of over 1200 leaves an uncertain stretch.
-fn track_of(gaps: [Int], confidences: [F32] = []) -> Track {
+fn track_of(gaps: [Int], confidences: [Confidence] = []) -> Track {
   var guesses = List<Guess>(), position = 0
   for beat in 0..=gaps.size {
     guesses.push(Guess { position, confidence: confidences.get(beat) else 1.0, follows: true })

@@ -2,6 +2,7 @@
 // may be a cymbal between the beats, so the bass has the last word over each whole run.
 
 import ./bass
+import ./confidence { Confidence }
 import ./onsets { Powers }
 import ./pulse
 import ./signal { best_of, mean, window }
@@ -13,7 +14,7 @@ pub data Hearing { powers: read Powers, contour: [F32], periods: [F64] }
   where periods.size == contour.size.ceil_div(tempo.block_steps)
 
 // A run of beats in which the pulse is held.
-pub data Held { steps: List<Size>, confidences: List<F32> }
+pub data Held { steps: List<Size>, confidences: List<Confidence> }
   where steps.size == confidences.size and steps.size > 0
 
 spec fn lies_below(steps: [Size], size: Int) -> Bool {

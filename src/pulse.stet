@@ -1,12 +1,13 @@
 // Judges how sure each beat of a chain is, and where the chain has lost the pulse.
 
+import ./confidence { Confidence }
 import ./signal { likeness, magnitude, mean, ramp, window }
 import ./tempo
 
 // Returns a confidence from 0 to 1 for each beat. A chain will find loud moments even in a crowd's
 // noise, so loudness shows little. What shows a pulse is that the rhythm within a beat comes round
 // again on other beats, and that the chain didn't have to lurch to reach it.
-pub fn confidences(contour: [F32], periods: [F64], chain: [Size]) -> List<F32> {
+pub fn confidences(contour: [F32], periods: [F64], chain: [Size]) -> List<Confidence> {
   require chain.size >= 2, periods.size == contour.size.ceil_div(tempo.block_steps)
   proved require every step in chain { step < contour.size }
   claim result.size == chain.size
@@ -18,7 +19,7 @@ pub fn confidences(contour: [F32], periods: [F64], chain: [Size]) -> List<F32> {
     // The better side counts, so that the beats next to a pause aren't marked down for it.
     echo = max(recurrence(rhythms, beat, -1), recurrence(rhythms, beat, 1))
     clarity = tempo.clarity(contour, chain[beat], periods[chain[beat] / tempo.block_steps])
-    (echo * clarity * steadiness(chain, beat)).clamp(0.0, 1.0)
+    confidence.nearest(echo * clarity * steadiness(chain, beat))
   })
 }
 

@@ -2,6 +2,7 @@
 // only makes guesses. This module decides which become beats, so the rules hold whatever it
 // guesses.
 
+import ./confidence { Confidence }
 import ./sound { SampleRate, Sound, has_sound_near }
 import ./spacing { Spacing }
 
@@ -10,10 +11,10 @@ import ./spacing { Spacing }
 pub data Stretch { start: Int, end: Int, is_tracked: Bool }
 
 // `stretch` is the index of the stretch that the beat is in.
-pub data Beat { position: Size, confidence: F32, stretch: Size }
+pub data Beat { position: Size, confidence: Confidence, stretch: Size }
 
 // A guess `follows` if the pulse was held from the guess before it.
-pub data Guess { position: Int, confidence: F32, follows: Bool }
+pub data Guess { position: Int, confidence: Confidence, follows: Bool }
 
 // The beats and stretches of one recording. It keeps no reference to the samples.
 pub type Track {
@@ -117,7 +118,7 @@ spec fn Track.ends_on_beat(self) -> Bool {
 }
 
 // Returns whether the beat was added.
-fn Track.offer(edit self, position: Size, confidence: F32, follows: Bool) -> Bool {
+fn Track.offer(edit self, position: Size, confidence: Confidence, follows: Bool) -> Bool {
   proved require @ends_on_beat()
   claim @ends_on_beat() and @spacing == old @spacing
   claim if result { @end() == position + 1 } else { identical(self, old self) }
