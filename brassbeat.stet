@@ -153,6 +153,8 @@ export fn suggest_loops(
     }
   }
 
+  claim if succeeds { loops.are_apart(suggestions[..result]) }
+
   // The items past the count are left alone.
   claim if succeeds {
     identical(suggestions[result..], (old suggestions)[result..])

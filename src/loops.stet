@@ -48,6 +48,15 @@ pub spec fn has_matching_ends(track: Track, first: Int, beats: Int, per_mille: I
   1000 * opening <= (1000 + per_mille) * closing and 1000 * closing <= (1000 + per_mille) * opening
 }
 
+// No frame is in two of the loops.
+pub spec fn are_apart(suggestions: [Loop]) -> Bool {
+  every j in 0..suggestions.size {
+    every i in 0..j {
+      suggestions[i].end <= suggestions[j].start or suggestions[j].end <= suggestions[i].start
+    }
+  }
+}
+
 spec fn is_valid(track: Track, suggestion: Loop, beats: Int, per_mille: Int) -> Bool {
   spans_exactly(track, suggestion, beats)
     and avoids_uncertainty(track, suggestion)
@@ -59,6 +68,7 @@ spec fn is_valid(track: Track, suggestion: Loop, beats: Int, per_mille: Int) -> 
 pub fn best(track: Track, beats: LoopBeats, tolerance: PerMille, room: Size) -> List<Loop> {
   claim result.size <= room
   claim every suggestion in result { is_valid(track, suggestion, beats, tolerance) }
+  claim are_apart(result)
 
   var candidates = List<Loop>()
   for first in 0..track.beats.size - beats {
@@ -71,11 +81,22 @@ pub fn best(track: Track, beats: LoopBeats, tolerance: PerMille, room: Size) -> 
 
   var chosen = List<Loop>(), is_used = List.filled(track.beats.size, false)
   for candidate in candidates {
+    invariant are_apart(chosen)
+    invariant every taken in chosen { is_valid(track, taken, beats, tolerance) }
+    invariant every taken in chosen {
+      every beat in taken.first_beat..taken.first_beat + beats { is_used[beat] }
+    }
+
     if chosen.size == room { break }
 
     // All the loops are the same length, so one that overlaps another has an end inside it.
     first = candidate.first_beat
     if is_used[first] or is_used[first + beats - 1] { continue }
+    prove every taken in chosen {
+      taken.first_beat + beats <= first or first + beats <= taken.first_beat
+    }
+
+    prove every taken in chosen { taken.end <= candidate.start or candidate.end <= taken.start }
     is_used[first..first + beats].fill(true)
     chosen.push(candidate)
   }
