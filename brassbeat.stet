@@ -147,13 +147,18 @@ export fn suggest_loops(
   claim if succeeds {
     every i in 0..result {
       loops.spans_exactly(track, suggestions[i], beats)
-        and loops.avoids_uncertainty(track, suggestions[i])
+        and loops.avoids_uncertainty(track, suggestions[i].start, suggestions[i].end)
         and loops.has_matching_ends(track, suggestions[i].first_beat, beats, tolerance_per_mille)
         and 0.0 <= suggestions[i].confidence <= 1.0
     }
   }
 
   claim if succeeds { loops.are_apart(suggestions[..result]) }
+
+  // Unless the array is full, no other loop could be added.
+  claim if succeeds and result < suggestions.size {
+    loops.leaves_none_out(track, suggestions[..result], beats, tolerance_per_mille)
+  }
 
   // The items past the count are left alone.
   claim if succeeds {

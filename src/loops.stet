@@ -31,9 +31,9 @@ pub spec fn spans_exactly(track: Track, suggestion: Loop, beats: Int) -> Bool {
 }
 
 // No frame of the loop, nor the beat that it ends on, is in an uncertain stretch.
-pub spec fn avoids_uncertainty(track: Track, suggestion: Loop) -> Bool {
+pub spec fn avoids_uncertainty(track: Track, start: Int, end: Int) -> Bool {
   every stretch in track.stretches {
-    stretch.is_tracked or stretch.end <= suggestion.start or suggestion.end < stretch.start
+    stretch.is_tracked or stretch.end <= start or end < stretch.start
   }
 }
 
@@ -57,9 +57,27 @@ pub spec fn are_apart(suggestions: [Loop]) -> Bool {
   }
 }
 
+// Whether the rules allow a loop that begins on this beat.
+spec fn is_allowed(track: Track, first: Int, beats: Int, per_mille: Int) -> Bool {
+  0 <= first < first + beats < track.beats.size
+    and avoids_uncertainty(track, track.beats[first].position, track.beats[first + beats].position)
+    and has_matching_ends(track, first, beats, per_mille)
+}
+
+// Each loop that the rules allow is one of these, or shares a beat with one.
+pub spec fn leaves_none_out(track: Track, suggestions: [Loop], beats: Int, per_mille: Int) -> Bool {
+  every first in 0..track.beats.size {
+    if is_allowed(track, first, beats, per_mille) { overlaps_any(suggestions, first, beats) }
+  }
+}
+
+spec fn overlaps_any(suggestions: [Loop], first: Int, beats: Int) -> Bool {
+  any other in suggestions { first - beats < other.first_beat < first + beats }
+}
+
 spec fn is_valid(track: Track, suggestion: Loop, beats: Int, per_mille: Int) -> Bool {
   spans_exactly(track, suggestion, beats)
-    and avoids_uncertainty(track, suggestion)
+    and avoids_uncertainty(track, suggestion.start, suggestion.end)
     and has_matching_ends(track, suggestion.first_beat, beats, per_mille)
     and 0.0 <= suggestion.confidence <= 1.0
 }
@@ -69,10 +87,16 @@ pub fn best(track: Track, beats: LoopBeats, tolerance: PerMille, room: Size) -> 
   claim result.size <= room
   claim every suggestion in result { is_valid(track, suggestion, beats, tolerance) }
   claim are_apart(result)
+  claim result.size == room or leaves_none_out(track, result, beats, tolerance)
 
   var candidates = List<Loop>()
   for first in 0..track.beats.size - beats {
     invariant every candidate in candidates { is_valid(track, candidate, beats, tolerance) }
+    invariant every earlier in 0..first {
+      if is_allowed(track, earlier, beats, tolerance) {
+        any candidate in candidates { candidate.first_beat == earlier }
+      }
+    }
 
     if loop_from(track, first, beats, tolerance) is some(candidate) { candidates.push(candidate) }
   }
@@ -80,7 +104,20 @@ pub fn best(track: Track, beats: LoopBeats, tolerance: PerMille, room: Size) -> 
   candidates.sort_by(candidate => -merit(candidate))
 
   var chosen = List<Loop>(), is_used = List.filled(track.beats.size, false)
-  for candidate in candidates {
+  prove every first in 0..track.beats.size {
+    if is_allowed(track, first, beats, tolerance) {
+      any candidate in candidates { candidate.first_beat == first }
+    }
+  }
+
+  for rank, candidate in candidates {
+    invariant every beat in 0..is_used.size {
+      if is_used[beat] {
+        any taken in chosen { taken.first_beat <= beat < taken.first_beat + beats }
+      }
+    }
+
+    invariant every better in candidates[..rank] { overlaps_any(chosen, better.first_beat, beats) }
     invariant are_apart(chosen)
     invariant every taken in chosen { is_valid(track, taken, beats, tolerance) }
     invariant every taken in chosen {
@@ -107,10 +144,18 @@ pub fn best(track: Track, beats: LoopBeats, tolerance: PerMille, room: Size) -> 
 // The loop that begins on this beat, if it stays in one stretch and its ends match.
 fn loop_from(track: Track, first: Size, beats: LoopBeats, tolerance: PerMille) -> Loop? {
   require first < track.beats.size - beats
-  claim if result is some(suggestion) { is_valid(track, suggestion, beats, tolerance) }
+  claim (result is not none) == is_allowed(track, first, beats, tolerance)
+  claim if result is some(suggestion) {
+    suggestion.first_beat == first and is_valid(track, suggestion, beats, tolerance)
+  }
 
   last = first + beats
-  if track.beats[first].stretch != track.beats[last].stretch { return none }
+  if track.beats[first].stretch != track.beats[last].stretch {
+    // The stretch after the first beat's is uncertain, and lies inside the loop.
+    prove track.beats[first].stretch < track.beats[last].stretch
+    prove not track.stretches[track.beats[first].stretch + 1].is_tracked
+    return none
+  }
 
   measured = (beats / 2).clamp(1, 4)
   start = track.beats[first].position
