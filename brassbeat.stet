@@ -61,6 +61,9 @@ export fn find_beats(samples: [i16], settings: Settings) -> Track fails Problem 
   // The stretches cover the whole recording.
   claim if succeeds { result.end() == samples.size / settings.channels }
 
+  // The loops' tempos are worked out from this.
+  claim if succeeds { result.rate == settings.sample_rate }
+
   rate = SampleRate.of(settings.sample_rate) else fail :bad_sample_rate
   channels = Channels.of(settings.channels) else fail :bad_channels
   if samples.size % channels != 0 { fail :bad_channels }
@@ -149,6 +152,7 @@ export fn suggest_loops(
       loops.spans_exactly(track, suggestions[i], beats)
         and loops.avoids_uncertainty(track, suggestions[i].start, suggestions[i].end)
         and loops.has_matching_ends(track, suggestions[i].first_beat, beats, tolerance_per_mille)
+        and loops.reports_its_tempos(track, suggestions[i], beats)
         and 0.0 <= suggestions[i].confidence <= 1.0
     }
   }

@@ -2,6 +2,7 @@
 
 import math
 import ./confidence
+import ./sound { SampleRate }
 import ./track { Track }
 
 pub type LoopBeats = Int where it >= 1
@@ -42,10 +43,40 @@ pub spec fn has_matching_ends(track: Track, first: Int, beats: Int, per_mille: I
   last = first + beats
   if not 0 <= first < last < track.beats.size { return false }
 
-  few = if beats >= 8 { 4 } else if beats >= 2 { beats / 2 } else { 1 }
+  few = beats_at_each_end(beats)
   opening = track.beats[first + few].position - track.beats[first].position
   closing = track.beats[last].position - track.beats[last - few].position
   1000 * opening <= (1000 + per_mille) * closing and 1000 * closing <= (1000 + per_mille) * opening
+}
+
+spec fn beats_at_each_end(beats: Int) -> Int {
+  if beats >= 8 { 4 } else if beats >= 2 { beats / 2 } else { 1 }
+}
+
+// The tempos that a loop reports are those of its first few beats and its last few.
+pub spec fn reports_its_tempos(track: Track, suggestion: Loop, beats: Int) -> Bool {
+  first = suggestion.first_beat
+  last = first + beats
+  if not 0 <= first < last < track.beats.size { return false }
+
+  few = beats_at_each_end(beats)
+  is_tempo_of(
+    suggestion.start_bpm,
+    few,
+    track.beats[first + few].position - track.beats[first].position,
+    track.rate,
+  )
+    and is_tempo_of(
+      suggestion.end_bpm,
+      few,
+      track.beats[last].position - track.beats[last - few].position,
+      track.rate,
+    )
+}
+
+// Whether `beats` beats at this tempo last for `frames` frames, to within a part in a million.
+spec fn is_tempo_of(bpm: F32, beats: Int, frames: Int, rate: Int) -> Bool {
+  (F64(bpm) * F64(frames) / F64(60 * rate * beats) - 1.0).abs() <= 1e-6
 }
 
 // No frame is in two of the loops.
@@ -79,6 +110,7 @@ spec fn is_valid(track: Track, suggestion: Loop, beats: Int, per_mille: Int) -> 
   spans_exactly(track, suggestion, beats)
     and avoids_uncertainty(track, suggestion.start, suggestion.end)
     and has_matching_ends(track, suggestion.first_beat, beats, per_mille)
+    and reports_its_tempos(track, suggestion, beats)
     and 0.0 <= suggestion.confidence <= 1.0
 }
 
@@ -167,15 +199,21 @@ fn loop_from(track: Track, first: Size, beats: LoopBeats, tolerance: PerMille) -
   }
 
   total = math.sum_of(track.beats[first..last], beat => F32(beat.confidence))
-  bpm_times_frames = F32(60 * track.rate * measured)
   Loop {
     start,
     end,
     first_beat: first,
-    start_bpm: bpm_times_frames / F32(opening),
-    end_bpm: bpm_times_frames / F32(closing),
+    start_bpm: tempo_of(measured, opening, track.rate),
+    end_bpm: tempo_of(measured, closing, track.rate),
     confidence: confidence.nearest(total / F32(beats)),
   }
+}
+
+fn tempo_of(beats: Int, frames: Size, rate: SampleRate) -> F32 {
+  require 1 <= beats <= 4, frames > 0
+  claim is_tempo_of(result, beats, frames, rate)
+
+  F32(60 * rate * beats) / F32(frames)
 }
 
 // A mismatch of 1% between the ends counts as much as a tenth less confidence.

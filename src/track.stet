@@ -84,7 +84,7 @@ pub proof fn tracked_frames_are_amid_beats(track: Track, stretch: Stretch, frame
 // Keeps each guess that has sound under it and comes after the beats so far. Where a guess is left
 // out, or is too near or too far from the last for the tempo range, the pulse is marked as lost.
 pub fn Track.from_guesses(sound: Sound, spacing: Spacing, guesses: [Guess]) -> Track {
-  claim result.spacing == spacing
+  claim result.spacing == spacing and result.rate == sound.rate
   claim result.end() == sound.frames()
   claim every beat in result.beats {
     has_sound_near(sound.samples, sound.rate, sound.channels, beat.position)
