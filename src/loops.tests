@@ -70,11 +70,16 @@ table Stride | frames: Int {
 
 type Small = Int where 1 <= it <= 10
 
+// The frames that a loop's two ends take, with the shorter first.
+fn ends_of(inside: [Int]) -> List<Int> {
+  few = min(4, max(1, inside.size / 2))
+  [inside.first_items(few).sum(), inside.last_items(few).sum()].sorted()
+}
+
 // A plain version of the rule, which works from the gaps and shares nothing with the code.
-fn is_allowed(gaps: [Int], first: Int, beats: Int, per_mille: Int) -> Bool {
+fn keeps_the_rules(gaps: [Int], first: Int, beats: Int, per_mille: Int) -> Bool {
   inside = gaps[first..first + beats]
-  few = min(4, max(1, beats / 2))
-  ends = [inside.first_items(few).sum(), inside.last_items(few).sum()].sorted()
+  ends = ends_of(inside)
   inside.all(gap => gap <= 1200) and ends[1] * 1000 <= ends[0] * (1000 + per_mille)
 }
 
@@ -88,9 +93,53 @@ test "every allowed loop is suggested or overlaps one that is" (
   for first in 0..=gaps.size - beats {
     overlapping = found.count(other => (other - first).abs() < beats)
     if found.has(first) {
-      expect is_allowed(gaps, first, beats, tolerance) and overlapping == 1
-    } else if is_allowed(gaps, first, beats, tolerance) {
+      expect keeps_the_rules(gaps, first, beats, tolerance) and overlapping == 1
+    } else if keeps_the_rules(gaps, first, beats, tolerance) {
       expect overlapping >= 1
     }
   }
+}
+
+test "1% between a loop's ends costs as much as a tenth of its confidence" {
+  (sureness, expected) = each((Confidence(0.91), [0, 3]), (Confidence(0.89), [3, 0]))
+  track = track_of([1000, 1000, 2000, 1000, 1010], [sureness, sureness])
+  expect best(track, 2, 50, 9).map(suggestion => suggestion.first_beat) == expected
+}
+
+type Tenths = Int where 0 <= it <= 10
+
+test "each loop is the best that's left, and a small array gets the first few" (
+  played: List<(Stride, Tenths)>,
+  beats: Small,
+  room: Small,
+) {
+  gaps = played.map(((stride, _)) => stride.frames)
+  tenths = played.map(((_, sureness)) => Int(sureness))
+  track = track_of(gaps, tenths.map(sureness => Confidence(F32(sureness) / 10.0)))
+  found = best(track, beats, 40, gaps.size)
+  expect best(track, beats, 40, room) == found.first_items(room)
+
+  var rivals = List<Int>()
+  for first in 0..=gaps.size - beats {
+    if keeps_the_rules(gaps, first, beats, 40) { rivals.push(first) }
+  }
+
+  for suggestion in found {
+    first = suggestion.first_beat
+    expect F64(suggestion.confidence).is_near(mean_of(tenths[first..first + beats]), 1e-5)
+
+    // The library ranks in single precision, so it may take either of two that are this close.
+    enough = worth(gaps, tenths, first, beats) + 1e-5
+    expect rivals.all(rival => worth(gaps, tenths, rival, beats) <= enough)
+    rivals.retain(rival => (rival - first).abs() >= beats)
+  }
+}
+
+fn mean_of(tenths: [Int]) -> F64 { F64(tenths.sum()) / F64(10 * tenths.size) }
+
+// A loop's mean confidence, less 0.1 for each 1% by which its ends differ.
+fn worth(gaps: [Int], tenths: [Int], first: Int, beats: Int) -> F64 {
+  ends = ends_of(gaps[first..first + beats])
+  percent = 100.0 * F64(ends[1] - ends[0]) / F64(ends[0])
+  mean_of(tenths[first..first + beats]) - 0.1 * percent
 }
