@@ -24,12 +24,23 @@ pub type Problem =
 
 // Finds the beats in a whole recording of 16-bit samples, whose channels are interleaved.
 export fn find_beats(samples: [i16], settings: Settings) -> Track fails Problem {
-  // No recording is refused if its settings make sense.
-  claim if 8000 <= settings.sample_rate <= 768_000
-      and settings.channels >= 1
-      and samples.size % settings.channels == 0
-      and 20 <= settings.slowest_bpm < settings.fastest_bpm <= 600 {
-    succeeds
+  claim terminates
+
+  // A recording is refused just when its settings make no sense, and the problem names the first
+  // that doesn't.
+  spec has_good_rate = 8000 <= settings.sample_rate <= 768_000
+  spec has_whole_frames = settings.channels >= 1 and samples.size % settings.channels == 0
+  spec has_good_range = 20 <= settings.slowest_bpm <= settings.fastest_bpm <= 600
+    and (settings.slowest_bpm < settings.fastest_bpm
+      or 60 * settings.sample_rate % settings.slowest_bpm == 0)
+
+  claim succeeds == (has_good_rate and has_whole_frames and has_good_range)
+  claim if not has_good_rate {
+    fails :bad_sample_rate
+  } else if not has_whole_frames {
+    fails :bad_channels
+  } else if not has_good_range {
+    fails :bad_tempo_range
   }
 
   // The beats lie inside the recording. That they strictly increase is a claim of every Track.
@@ -144,7 +155,9 @@ export fn suggest_loops(
   tolerance_per_mille: Int,
   edit suggestions: [Loop],
 ) -> Int fails Problem {
+  claim terminates
   claim fails == (beats < 1 or not 0 <= tolerance_per_mille <= 1000)
+  claim if beats < 1 { fails :bad_loop_length } else if fails { fails :bad_tolerance }
   claim if fails { identical(suggestions, old suggestions) }
   claim if succeeds { 0 <= result <= suggestions.size }
   claim if succeeds {
