@@ -28,6 +28,11 @@ pub spec fn has_sound_near(samples: [i16], rate: Int, channels: Int, position: I
 pub fn Sound.is_audible_at(self, position: Int) -> Bool {
   claim if result { 0 <= position < @frames() }
   claim if result { has_sound_near(@samples, @rate, @channels, position) }
+  claim if @samples.size % @channels == 0
+      and 0 <= position < @frames()
+      and has_sound_near(@samples, @rate, @channels, position) {
+    result
+  }
 
   if not 0 <= position < @frames() { return false }
 

@@ -90,9 +90,24 @@ pub fn Track.from_guesses(sound: Sound, spacing: Spacing, guesses: [Guess]) -> T
     has_sound_near(sound.samples, sound.rate, sound.channels, beat.position)
   }
 
+  // Each beat is one of the guesses, and none that's audible and in order is dropped.
+  claim every beat in result.beats { is_guessed(guesses, beat) }
+  claim every at, guess in guesses {
+    if sound.is_audible_at(guess.position) and comes_later(guesses, at) {
+      has_beat_at(result.beats, guess.position)
+    }
+  }
+
   var track = Track { beats: [], stretches: [], spacing, rate: sound.rate }
   var kept_previous = false
-  for guess in guesses {
+  for next, guess in guesses {
+    invariant every beat in track.beats { is_guessed(guesses[..next], beat) }
+    invariant every at in 0..next {
+      if sound.is_audible_at(guesses[at].position) and comes_later(guesses, at) {
+        has_beat_at(track.beats, guesses[at].position)
+      }
+    }
+
     invariant track.spacing == spacing and track.end() <= sound.frames() and track.ends_on_beat()
     invariant every beat in track.beats {
       has_sound_near(sound.samples, sound.rate, sound.channels, beat.position)
@@ -104,6 +119,17 @@ pub fn Track.from_guesses(sound: Sound, spacing: Spacing, guesses: [Guess]) -> T
 
   track.add_uncertain_until(sound.frames())
   track
+}
+
+spec fn is_guessed(guesses: [Guess], beat: Beat) -> Bool {
+  any guess in guesses {
+    guess.position == beat.position and guess.confidence == beat.confidence
+  }
+}
+
+// Whether a guess is past all those before it, with room for an uncertain stretch in between.
+spec fn comes_later(guesses: [Guess], at: Int) -> Bool {
+  0 <= at < guesses.size and every i in 0..at { guesses[i].position + 1 < guesses[at].position }
 }
 
 // The frame at which the stretches end.
