@@ -536,3 +536,63 @@ test "bass that's even, nearly even or absent leaves the beats with the loudest 
   line.play(edit recording, 48, F64(bpm))
   expect_followed(track_of(edit recording), recording)
 }
+
+type EchoMs = Int where 20 <= it <= 300
+
+test "an echo isn't taken for the beat, whenever it comes back" (
+  groove: Groove,
+  delay: EchoMs,
+  bpm: DrumTempo,
+  seed: Int,
+) {
+  set_time_limit(120s)
+  var recording = Take.new(seed)
+  recording.play(groove, 32, F64(bpm), F64(bpm) * 1.03)
+
+  // An echo may fall just where the last bar ends, which is a true place for a loop to end.
+  recording.beats.push(recording.now)
+  recording.wait(1.0)
+  recording.add_echo(F64(delay) / 1000.0, 0.3)
+  recording.add_street_noise(0.05)
+  expect_followed(find_beats(recording.samples(), usual), recording)
+}
+
+// Many walls at once, which blur each stroke into a tail.
+fn add_narrow_street(edit recording: Take) {
+  for delay in [0.023, 0.037, 0.061, 0.097, 0.151] { recording.add_echo(delay, 0.35) }
+  recording.add_street_noise(0.05)
+}
+
+test "a narrow street's ringing doesn't carry the pulse through the crowd between two tunes" {
+  var recording = Take.new()
+  groove = each(Groove.all)
+  recording.play(groove, 32, 100.0, 104.0)
+  recording.mill_about(6.3, 4.0)
+  resumed = recording.now
+  recording.play(groove, 32, 126.0, 122.0)
+  add_narrow_street(edit recording)
+  track = find_beats(recording.samples(), usual)
+
+  // One crowd has a clap 45 ms before the band comes in, and that's heard as its first stroke.
+  judged = track.beats.filter(beat => not resumed - 0.05 < seconds(beat.position) < resumed)
+  expect judged.all(beat => is_on_a_beat(beat.position, recording))
+  expect track.tracked_count() == 2
+  expect track.beats.size >= 56
+}
+
+test "a crowd's echo isn't a pulse, even if it comes back after a beat or half of one" {
+  var recording = Take.new()
+  recording.mill_about(30.0, each(1.0, 3.0, 6.0))
+  recording.add_echo(each(0.125, 0.25, 0.5), 0.3)
+  recording.add_street_noise(0.05)
+  expect find_beats(recording.samples(), usual).beats.is_empty()
+}
+
+test "an echo of the bass doesn't let a cymbal pull the beats off" {
+  var recording = drums.start()
+  Drums { cymbal_peak: 14_000.0, slop: 0.008 }.play(edit recording, 64)
+
+  // At this tempo, 0.3 s is halfway to the next beat.
+  recording.add_echo(each(0.03, 0.08, 0.15, 0.3), 0.3)
+  expect_followed(track_of(edit recording), recording)
+}

@@ -61,6 +61,13 @@ pub fn Take.add_street_noise(edit self, level: F64) {
   }
 }
 
+// Bounces all that's been played between two buildings. Each return comes `seconds` after the one
+// before, and is `strength` times as strong.
+pub fn Take.add_echo(edit self, seconds: F64, strength: F64) {
+  delay = whole(seconds * F64(@rate))
+  for i in delay..@wave.size { @wave[i] += strength * @wave[i - delay] }
+}
+
 // Too much gain clips, as a phone does next to a bass drum.
 pub fn Take.samples(self, gain: F64 = 0.3) -> List<i16> {
   @wave.map(level => i16((level * gain * 32768.0).to_int_clamped(-32768, 32767)))
