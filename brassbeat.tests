@@ -1,4 +1,4 @@
-import ./src/band { Groove, Take }
+import ./src/band { Groove, Swing, Take }
 import ./src/drums { Drums }
 
 const usual = Settings { sample_rate: 8000, channels: 1, slowest_bpm: 80, fastest_bpm: 150 }
@@ -595,4 +595,39 @@ test "an echo of the bass doesn't let a cymbal pull the beats off" {
   // At this tempo, 0.3 s is halfway to the next beat.
   recording.add_echo(each(0.03, 0.08, 0.15, 0.3), 0.3)
   expect_followed(track_of(edit recording), recording)
+}
+
+// From straight to triplets.
+type SwingPercent = Int where 50 <= it <= 67
+type Swung = eighths(SwingPercent) | sixteenths(SwingPercent)
+
+fn Swung.swing(self) -> Swing {
+  match self {
+    :eighths(percent) => Swing { eighths: F64(percent) / 100.0 }
+    :sixteenths(percent) => Swing { sixteenths: F64(percent) / 100.0 }
+  }
+}
+
+test "a band that swings is followed on its beats" (
+  groove: Groove,
+  swung: Swung,
+  bpm: DrumTempo,
+  seed: Int,
+) {
+  set_time_limit(120s)
+  var recording = Take.new(seed)
+  recording.play(groove, 32, F64(bpm), F64(bpm) * 1.03, swung.swing())
+  recording.add_street_noise(0.05)
+  expect_followed(find_beats(recording.samples(), usual), recording)
+}
+
+test "a band that begins to swing, and then straightens out, is one stretch" {
+  var recording = Take.new()
+  groove = each(Groove.all)
+  swung = each(Swung.eighths(67), :sixteenths(67))
+  recording.play(groove, 24, 108.0, 110.0)
+  recording.play(groove, 24, 110.0, 112.0, swung.swing())
+  recording.play(groove, 24, 112.0, 110.0)
+  recording.add_street_noise(0.05)
+  expect_followed(find_beats(recording.samples(), usual), recording)
 }

@@ -13,6 +13,16 @@ pub table Groove | bass: Str                          | snare: Str              
   snare_alone    | "."                                | "8.3.8.338.3.8..3"                 | "."
 }
 
+// `eighths` is the share of a beat that its first eighth takes, and `sixteenths` is the share of an
+// eighth that its first sixteenth takes. So a half is straight, and two thirds swings in triplets.
+pub data Swing { eighths: F64 = 0.5, sixteenths: F64 = 0.5 }
+
+// The share of a beat that this sixteenth takes.
+pub fn Swing.length(self, note: Int) -> F64 {
+  eighth = if note % 4 < 2 { @eighths } else { 1.0 - @eighths }
+  eighth * if note % 2 == 0 { @sixteenths } else { 1.0 - @sixteenths }
+}
+
 // `now` and `beats` are in seconds.
 pub data Take { rate: SampleRate, rng: random.Rng, wave: List<F64>, now: F64, beats: List<F64> }
 
@@ -22,13 +32,21 @@ pub fn Take.new(seed: Int = 1, rate: SampleRate = 8000) -> Take {
 
 // Plays while the tempo slides from one value to the other. Each note is up to 8 ms early or late,
 // and up to a fifth softer than written.
-pub fn Take.play(edit self, groove: Groove, beats: Int, from_bpm: F64, to_bpm: F64) {
+pub fn Take.play(
+  edit self,
+  groove: Groove,
+  beats: Int,
+  from_bpm: F64,
+  to_bpm: F64,
+  swing: Swing = Swing {},
+) {
   for note in 0..4 * beats {
     if note % 4 == 0 { @beats.push(@now) }
     if @stroke(groove.bass, note) is some((time, force)) { @bass_drum(time, force) }
     if @stroke(groove.snare, note) is some((time, force)) { @snare(time, force) }
     if @stroke(groove.horns, note) is some((time, force)) { @horn(time, force) }
-    @wait(15.0 / (from_bpm + (to_bpm - from_bpm) * F64(note) / F64(4 * beats)))
+    bpm = from_bpm + (to_bpm - from_bpm) * F64(note) / F64(4 * beats)
+    @wait(60.0 * swing.length(note) / bpm)
   }
 }
 
