@@ -1,7 +1,7 @@
 # Notes
 
 ## Open questions about the spec
-- **Should the bass also overrule high sound that isn't halfway?** Taken as no, since the rule compares just two sets. "Halfway" allows an eighth of a beat of swing, so a loud bell on every last sixteenth may still be followed.
+- **Should the bass also overrule high sound that isn't halfway?** Taken as no, since the rule compares just two sets. "Halfway" allows a sixth of a beat of swing, which reaches triplets, so a loud bell on every last sixteenth may still be followed. So may a bass that's nearly as strong on a sixteenth as on the beats.
 - **How many bars are "a few"?** Taken as up to four. If the beat slips by half and the bass stays on the other side for five bars or more, that's taken for a stumble by the band, which ends the stretch. A real stumble closer than that to a tune's start or end may be taken for a lean, and those bars are then half a beat off.
 
 ## Rules that must always hold

@@ -631,3 +631,43 @@ test "a band that begins to swing, and then straightens out, is one stretch" {
   recording.add_street_noise(0.05)
   expect_followed(find_beats(recording.samples(), usual), recording)
 }
+
+test "a cymbal that swings in triplets doesn't pull the beats off" {
+  line = Drums { cymbal_peak: each(7000.0, 28_000.0), swing: Swing { eighths: 2.0 / 3.0 } }
+  var recording = drums.start()
+  line.play(edit recording, 64, each(90.0, 112.0, 134.0))
+  expect_followed(track_of(edit recording), recording)
+}
+
+test "bass that favors the beats keeps them, however far the drums swing" (
+  on_beats: [Accent; 4],
+  halfway: [Ninths; 4],
+  thousands: CymbalPeak,
+  swung: Swung,
+  bpm: DrumTempo,
+  seed: Int,
+) {
+  set_time_limit(120s)
+  line = Drums {
+    bass: favoring(on_beats, halfway),
+    cymbal_peak: 1000.0 * F64(thousands),
+    slop: 0.008,
+    swing: swung.swing(),
+  }
+
+  var recording = drums.start(seed: seed)
+  line.play(edit recording, 48, F64(bpm))
+  expect_followed(track_of(edit recording), recording)
+}
+
+test "a bass's swung pickup isn't taken for the beat that it leads to" {
+  line = Drums {
+    bass: "8..9....5......6",
+    cymbal_peak: 14_000.0,
+    swing: Swing { sixteenths: 2.0 / 3.0 },
+  }
+
+  var recording = drums.start()
+  line.play(edit recording, 48, each(92.0, 107.0, 125.0))
+  expect_followed(track_of(edit recording), recording)
+}

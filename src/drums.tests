@@ -3,7 +3,7 @@
 
 import math { tau }
 import random
-import ./band { Take }
+import ./band { Swing, Take }
 import ./sound { SampleRate }
 
 // Each character is a sixteenth note, and a digit is the stroke's strength in ninths. A note is up
@@ -14,6 +14,7 @@ pub data Drums {
   cymbal: Text = "..9.",
   cymbal_peak: F64 = 7000.0,
   slop: F64 = 0.0,
+  swing: Swing = Swing {},
 }
 
 // Begins with a second in which nobody plays.
@@ -37,7 +38,7 @@ pub fn Drums.play(
     @strike(edit recording, @bass, note, 9000.0, 0.07, 62.0)
     @strike(edit recording, @snare, note, 7000.0, 0.03, none)
     @strike(edit recording, @cymbal, note, @cymbal_peak, 0.1, none)
-    recording.wait(15.0 / (from_bpm + rise * F64(note) / F64(4 * beats)))
+    recording.wait(60.0 * @swing.length(note) / (from_bpm + rise * F64(note) / F64(4 * beats)))
   }
 }
 

@@ -226,16 +226,18 @@ type Middle = Int where -(1 << 57) <= it <= 1 << 57
 // A band's swing is judged from two bars on each side.
 const swing_beats = 8
 
-// What it costs to look an eighth of a beat from the middle, where a drum stroke earns about 3. It
-// keeps to the middle when nothing is played there.
-const swing_cost: F32 = 0.5
+// What it costs to look a sixth of a beat from the middle, where a drum stroke earns about 3. It
+// keeps to the middle when nothing is played there, and off a swung sixteenth that's next to a
+// beat.
+const swing_cost: F32 = 0.9
 
-// How many steps after these middles the band plays, to within an eighth of a beat either way.
+// How many steps after these middles the band plays, to within a sixth of a beat either way. That
+// reaches an "and" that swings in triplets, and stops short of a straight sixteenth.
 fn swing(contour: [F32], middles: [Middle], gap: Int) -> Int {
   proved require gap <= 1 << 56
   claim result.abs() <= 1 << 56
 
-  reach = max(gap / 8, 1)
+  reach = max(gap / 6, 1)
   scores = List.filled_by(2 * reach + 1, at => {
     shift = at - reach
     heard = middles.sum(middle => mean(window(contour, middle + shift, middle + shift + 1)))

@@ -8,6 +8,8 @@ fn halfway_with(offset: Size?, size: Size = 500) -> List<Size> {
 test "halfway is where the band plays it, or else in the middle" {
   expect halfway_with(each(none, 50, 25, 75)) == [50, 150, 250, 350]
   expect halfway_with(60) == [60, 160, 260, 360]
+  expect halfway_with(66) == [66, 166, 266, 366]
+  expect halfway_with(34) == [34, 134, 234, 334]
   expect halfway_with(41) == [41, 141, 241, 341]
 }
 
