@@ -671,3 +671,52 @@ test "a bass's swung pickup isn't taken for the beat that it leads to" {
   line.play(edit recording, 48, each(92.0, 107.0, 125.0))
   expect_followed(track_of(edit recording), recording)
 }
+
+test "players who change one note in five get no false beats, and keep most of the real ones" {
+  var recording = Take.new(each(1..=6))
+  recording.play(each(Groove.all), 64, 104.0, 112.0, variety: 0.2)
+  recording.add_street_noise(0.05)
+  track = find_beats(recording.samples(), usual)
+  expect track.is_true_to(recording)
+  expect track.beats.size >= 48
+}
+
+test "a band that changes its groove every four bars is one stretch" {
+  var recording = Take.new()
+  first = each(0..5)
+  for turn in 0..5 {
+    bpm = 100.0 + 3.0 * F64(turn)
+    recording.play(Groove.all[(first + turn) % 5], 16, bpm, bpm + 3.0)
+  }
+
+  recording.add_street_noise(0.05)
+  expect_followed(find_beats(recording.samples(), usual), recording)
+}
+
+test "a band that swings and improvises in a narrow street gives loops of its own beats" {
+  var recording = Take.new(each(1..=4))
+  swung = each(Swung.eighths(62), :sixteenths(62))
+  recording.play(
+    each(Groove.tresillo, :second_line),
+    80,
+    108.0,
+    112.0,
+    swung.swing(),
+    variety: 0.15,
+  )
+  add_narrow_street(edit recording)
+  track = find_beats(recording.samples(), usual)
+
+  // Where the players leave a beat out, it may lean toward the echo of a pickup, and is less sure.
+  expect track.beats.all(beat => {
+    recording.error_at(seconds(beat.position)) < if beat.confidence > 0.7 { 0.025 } else { 0.035 }
+  })
+
+  var found = [blank; 8]
+  count = suggest_loops(track, 16, 15, edit found)
+  expect count >= 2
+  for cut in found[..count] {
+    (start, end) = (seconds(cut.start) - 0.025, seconds(cut.end) - 0.025)
+    expect recording.beats.count(beat => start <= beat < end) == 16
+  }
+}

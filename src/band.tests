@@ -31,7 +31,7 @@ pub fn Take.new(seed: Int = 1, rate: SampleRate = 8000) -> Take {
 }
 
 // Plays while the tempo slides from one value to the other. Each note is up to 8 ms early or late,
-// and up to a fifth softer than written.
+// and up to a fifth softer than written. `variety` is the chance that a player departs from a note.
 pub fn Take.play(
   edit self,
   groove: Groove,
@@ -39,12 +39,16 @@ pub fn Take.play(
   from_bpm: F64,
   to_bpm: F64,
   swing: Swing = Swing {},
+  variety: F64 = 0.0,
 ) {
+  bass = @varied(groove.bass, 4 * beats, variety)
+  snare = @varied(groove.snare, 4 * beats, variety)
+  horns = @varied(groove.horns, 4 * beats, variety)
   for note in 0..4 * beats {
     if note % 4 == 0 { @beats.push(@now) }
-    if @stroke(groove.bass, note) is some((time, force)) { @bass_drum(time, force) }
-    if @stroke(groove.snare, note) is some((time, force)) { @snare(time, force) }
-    if @stroke(groove.horns, note) is some((time, force)) { @horn(time, force) }
+    if @stroke(bass, note) is some((time, force)) { @bass_drum(time, force) }
+    if @stroke(snare, note) is some((time, force)) { @snare(time, force) }
+    if @stroke(horns, note) is some((time, force)) { @horn(time, force) }
     bpm = from_bpm + (to_bpm - from_bpm) * F64(note) / F64(4 * beats)
     @wait(60.0 * swing.length(note) / bpm)
   }
@@ -123,6 +127,19 @@ fn Take.horn(edit self, time: F64, force: F64) {
     swell = min(min(t / 0.02, (0.2 - t) / 0.05), 1.0)
     @mix(time, i, force * swell * ((pitch * t).floor_mod(1.0) - 0.5))
   }
+}
+
+// Writes out a part as it's played this time. In place of a note that they depart from, a player
+// takes any of the part's notes or rests, so it stays as busy but no two bars need be alike.
+fn Take.varied(edit self, part: Str, notes: Int, variety: F64) -> Text {
+  if variety == 0.0 { return part }
+
+  var played = ""
+  for note in 0..notes {
+    played.push(part[if @rng.float() < variety { @rng.below(part.size) } else { note % part.size }])
+  }
+
+  played
 }
 
 // When and how hard a part plays this note, if it does.
