@@ -143,29 +143,25 @@ pub fn best(track: Track, beats: LoopBeats, tolerance: PerMille, room: Size) -> 
   }
 
   for rank, candidate in candidates {
+    // A beat is marked as used just when a chosen loop has it.
     invariant every beat in 0..is_used.size {
       if is_used[beat] {
         any taken in chosen { taken.first_beat <= beat < taken.first_beat + beats }
       }
     }
 
-    invariant every better in candidates[..rank] { overlaps_any(chosen, better.first_beat, beats) }
-    invariant are_apart(chosen)
-    invariant every taken in chosen { is_valid(track, taken, beats, tolerance) }
     invariant every taken in chosen {
       every beat in taken.first_beat..taken.first_beat + beats { is_used[beat] }
     }
+
+    invariant every taken in chosen { is_valid(track, taken, beats, tolerance) }
+    invariant every better in candidates[..rank] { overlaps_any(chosen, better.first_beat, beats) }
 
     if chosen.size == room { break }
 
     // All the loops are the same length, so one that overlaps another has an end inside it.
     first = candidate.first_beat
     if is_used[first] or is_used[first + beats - 1] { continue }
-    prove every taken in chosen {
-      taken.first_beat + beats <= first or first + beats <= taken.first_beat
-    }
-
-    prove every taken in chosen { taken.end <= candidate.start or candidate.end <= taken.start }
     is_used[first..first + beats].fill(true)
     chosen.push(candidate)
   }
@@ -183,8 +179,9 @@ fn loop_from(track: Track, first: Size, beats: LoopBeats, tolerance: PerMille) -
 
   last = first + beats
   if track.beats[first].stretch != track.beats[last].stretch {
-    // The stretch after the first beat's is uncertain, and lies inside the loop.
     prove track.beats[first].stretch < track.beats[last].stretch
+
+    // Stretches take turns, so the one after the first beat's is uncertain, and is inside the loop.
     prove not track.stretches[track.beats[first].stretch + 1].is_tracked
     return none
   }

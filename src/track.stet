@@ -76,7 +76,6 @@ pub proof fn tracked_frames_are_amid_beats(track: Track, stretch: Stretch, frame
     if track.beats[next].position > frame {
       prove next > 0 and stretch.start <= track.beats[next - 1].position < frame
       prove track.beats[next].position < stretch.end
-      prove track.beats[next - 1].stretch == track.beats[next].stretch
     }
   }
 }
