@@ -31,6 +31,15 @@ static void *dirty(size_t count, size_t size) {
   return memset(items, 0xa5, count * size);
 }
 
+// Whether the items `from` up to `to` of a dirty array are as they were.
+static bool is_still_dirty(const void *items, size_t from, size_t to, size_t size) {
+  const unsigned char *bytes = items;
+  for (size_t i = from * size; i < to * size; i++) {
+    if (bytes[i] != 0xa5) return false;
+  }
+  return true;
+}
+
 static Parade record(size_t minutes) {
   static ParadeMinute minute;
   Parade parade = {dirty(minutes, sizeof minute.samples), 0, dirty(minutes, sizeof minute.beats), 0};
@@ -61,10 +70,12 @@ static Found analyze(const Parade *parade) {
   size_t beats = (size_t)brassbeat_beat_count(track);
   size_t stretches = (size_t)brassbeat_stretch_count(track);
   assert(beats > 0);
+
+  // Each array has room to spare, which the library has to leave alone.
   Found found = {
-    .positions = dirty(beats, sizeof(int64_t)),
-    .confidences = dirty(beats, sizeof(float)),
-    .stretches = dirty(stretches, sizeof(brassbeat_Stretch)),
+    .positions = dirty(beats + 1, sizeof(int64_t)),
+    .confidences = dirty(beats + 1, sizeof(float)),
+    .stretches = dirty(stretches + 1, sizeof(brassbeat_Stretch)),
     .loops = dirty(beats, sizeof(brassbeat_Loop)),
   };
 
@@ -73,6 +84,8 @@ static Found analyze(const Parade *parade) {
       brassbeat_fill_beats(track, (brassbeat_MutableIntSlice){found.positions, beats - 1}, confidences);
   assert(refused.kind == brassbeat_IntOrProblem_failed);
   assert(refused.failed == brassbeat_Problem_array_too_small);
+  assert(is_still_dirty(found.positions, 0, beats, sizeof(int64_t)));
+  assert(is_still_dirty(found.confidences, 0, beats, sizeof(float)));
 
   found.beat_count =
       count_of(brassbeat_fill_beats(track, (brassbeat_MutableIntSlice){found.positions, beats}, confidences));
@@ -80,6 +93,16 @@ static Found analyze(const Parade *parade) {
       count_of(brassbeat_fill_stretches(track, (brassbeat_MutableStretchSlice){found.stretches, stretches}));
   found.loop_count =
       count_of(brassbeat_suggest_loops(track, loop_beats, 15, (brassbeat_MutableLoopSlice){found.loops, beats}));
+
+  // Those had just enough room, and these are offered the spare item too.
+  assert(count_of(brassbeat_fill_beats(track, (brassbeat_MutableIntSlice){found.positions, beats + 1},
+                                       (brassbeat_MutableF32Slice){found.confidences, beats + 1})) == beats);
+  assert(count_of(brassbeat_fill_stretches(
+             track, (brassbeat_MutableStretchSlice){found.stretches, stretches + 1})) == stretches);
+  assert(is_still_dirty(found.positions, beats, beats + 1, sizeof(int64_t)));
+  assert(is_still_dirty(found.confidences, beats, beats + 1, sizeof(float)));
+  assert(is_still_dirty(found.stretches, stretches, stretches + 1, sizeof(brassbeat_Stretch)));
+  assert(is_still_dirty(found.loops, found.loop_count, beats, sizeof(brassbeat_Loop)));
   brassbeat_drop_Track(track);
   return found;
 }
