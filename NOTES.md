@@ -13,6 +13,10 @@
 6. A loop ends at the tempo it began with, to within the tolerance I gave.
 7. When the bass is at least twice as strong on the beats as halfway between, high sound between the beats doesn't pull them off.
 8. Short of running out of memory, no recording and no setting crashes my editor, or writes past the arrays I passed.
+9. A tracked stretch runs from its first beat to just past its last.
+10. Every confidence is a number from 0 to 1.
+11. Loops don't overlap. While my array has room, an allowed loop is only left out if it overlaps one that I was given.
+12. An array that's as large as its count says is enough, and its items past the returned count are left alone.
 
 ## Other rules that a user would notice
 - Samples are signed 16-bit, with channels interleaved, and the whole recording comes in one call.
@@ -24,6 +28,7 @@
 - The pulse has to be held for eight beats before any of them is reported. Silence or the tempo range may then cut that run into shorter stretches.
 - One missed beat doesn't lose the pulse, unless it's silent. Two in a row do.
 - The first and last beats of a tune are left out if they're much less sure than the rest. That's usually a beat or two, but may be a bar or two that sound different.
+- An echo may add one beat at the end of a tune, where its last bar ends. A clap just ahead of a tune's first stroke may be taken for that stroke.
 - A band that's outside the tempo range is marked uncertain, unless half or double its tempo is inside.
 - At the edge of the tempo range a beat is moved by up to 20 ms to keep its spacing. If it needs more, the stretch ends there.
 - The slowest and fastest tempos may be equal only if that tempo is a whole number of frames.
