@@ -271,6 +271,32 @@ test "a band that's below the level of silence gets no beats" {
   expect find_beats(samples, usual).beats.is_empty()
 }
 
+// A cheap recorder adds a steady level to every sample, which nobody can hear.
+fn with_offset(samples: [i16], offset: i16) -> List<i16> { samples.map(sample => sample + offset) }
+
+test "a recorder's offset doesn't put a beat in a dropout, or a loop across it" {
+  var recording = Take.new()
+  recording.play(:march, 32, 120.0, 120.0)
+  recording.add_street_noise(0.05)
+  var samples = recording.samples()
+  samples[63_000..66_000].fill(0)
+  track = find_beats(with_offset(samples, each(0, 40, -500)), usual)
+  expect not track.beats.any(beat => 63_000 <= beat.position < 66_000)
+  expect track.tracked_count() == 2
+
+  var found = [blank; 8]
+  count = suggest_loops(track, 12, 15, edit found)
+  expect count == 2
+  expect found[..count].all(cut => cut.end < 63_000 or cut.start >= 66_000)
+}
+
+test "a recorder's offset doesn't lift a band above the level of silence" {
+  var recording = Take.new()
+  recording.play(:march, 24, 120.0, 120.0)
+  samples = recording.samples(0.001).map(sample => sample.clamp(-32, 32))
+  expect find_beats(with_offset(samples, each(40, -500)), usual).beats.is_empty()
+}
+
 // Ends a drum line's recording, and looks for its beats at 85 to 140 a minute.
 fn track_of(edit recording: Take) -> Track {
   samples = drums.finish(edit recording)
