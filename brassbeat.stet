@@ -67,7 +67,12 @@ export fn find_beats(samples: [i16], settings: Settings) -> Track fails Problem 
     }
   }
 
-  claim if succeeds and samples.all(sample => sample == 0) { result.beats.is_empty() }
+  // That includes a recording that stays within -60 dB of any steady level.
+  claim every level: Int {
+    if succeeds and samples.all(sample => level - 32 <= sample <= level + 32) {
+      result.beats.is_empty()
+    }
+  }
 
   // The stretches cover the whole recording.
   claim if succeeds { result.end() == samples.size / settings.channels }

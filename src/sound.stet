@@ -15,11 +15,17 @@ pub const silence_level = 32
 
 pub fn Sound.frames(self) -> Size { @samples.size / @channels }
 
-// Whether some sample within a fiftieth of a second of `position` is louder than -60 dB.
+// Whether some channel swings further than a wave of -60 dB does, within a fiftieth of a second of
+// `position`. A steady level makes no sound, however far it is from zero.
 pub spec fn has_sound_near(samples: [i16], rate: Int, channels: Int, position: Int) -> Bool {
-  any i in 0..samples.size {
-    not -32 <= samples[i] <= 32
-      and (position - rate / 50) * channels <= i < (position + rate / 50 + 1) * channels
+  from = max(position - rate / 50, 0)
+  to = min(position + rate / 50 + 1, samples.size / channels)
+  any channel in 0..channels {
+    any crest in from..to {
+      any trough in from..to {
+        Int(samples[crest * channels + channel]) - samples[trough * channels + channel] > 64
+      }
+    }
   }
 }
 
