@@ -20,7 +20,7 @@
 
 ## Other rules that a user would notice
 - Samples are signed 16-bit, with channels interleaved, and the whole recording comes in one call.
-- Silence is a thousandth of full scale (-60 dB) or less, on every channel. A rest that is that quiet gets no beat even in the middle of a tune, so it ends a tracked stretch.
+- Silence is a thousandth of full scale (-60 dB) or less to either side of a steady level, on every channel. So a recorder's offset doesn't count, and a click that only goes one way has to be over 64. A rest that is that quiet gets no beat even in the middle of a tune, so it ends a tracked stretch.
 - An uncertain stretch has no beats.
 - A bass stroke's strength is its amplitude from 40 to 160 Hz. The bass decides from a measured ratio of 1.85, so that noise doesn't turn away a band that's just twice as strong. A soft stroke that's buried under a far louder cymbal counts as none.
 - The bass is weighed over a whole run of the pulse, before silence or the tempo range cuts it into stretches.

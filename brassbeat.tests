@@ -211,7 +211,7 @@ fn expect_rules(samples: [i16], settings: Settings) {
   for position in positions {
     reach = settings.sample_rate / 50
     near = samples[max(position - reach, 0)..min(position + reach + 1, samples.size)]
-    expect near.any(sample => sample > 32 or sample < -32)
+    expect Int(near.max() else 0) - (near.min() else 0) > 64
   }
 
   for i in 1..positions.size {

@@ -11,7 +11,7 @@ fn track_of(gaps: [Int], confidences: [Confidence] = []) -> Track {
     position += gaps.get(beat) else 1
   }
 
-  samples = List.filled(position, i16(900))
+  samples = List.filled_by(position + 1, frame => i16(900 * (frame % 2)))
   sound = Sound { samples, rate: 8000, channels: 1 }
   Track.from_guesses(sound, Spacing { shortest: 800, longest: 1200 }, guesses)
 }

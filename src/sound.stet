@@ -29,21 +29,51 @@ pub spec fn has_sound_near(samples: [i16], rate: Int, channels: Int, position: I
   }
 }
 
-// Whether `position` is in the recording, and any channel rises above silence within 20 ms of it.
+// Whether `position` is in the recording, and any channel swings beyond silence within 20 ms of it.
 // The margin lets a beat sit just ahead of a drum's attack.
 pub fn Sound.is_audible_at(self, position: Int) -> Bool {
-  claim if result { 0 <= position < @frames() }
-  claim if result { has_sound_near(@samples, @rate, @channels, position) }
-  claim if @samples.size % @channels == 0
-      and 0 <= position < @frames()
-      and has_sound_near(@samples, @rate, @channels, position) {
-    result
-  }
+  claim result
+    == (0 <= position < @frames() and has_sound_near(@samples, @rate, @channels, position))
 
   if not 0 <= position < @frames() { return false }
 
   reach = @rate / 50
   from = max(position - reach, 0)
   to = min(position + reach + 1, @frames())
-  @samples[from * @channels..to * @channels].any(sample => Int(sample).abs() > silence_level)
+  for channel in 0..@channels {
+    if @swing(channel, from, to) > 2 * silence_level { return true }
+  }
+
+  false
+}
+
+// From a channel's lowest sample in these frames to its highest.
+fn Sound.swing(self, channel: Size, from: Size, to: Size) -> Int {
+  proved require channel < @channels and from < to <= @frames()
+  claim any crest in from..to {
+    any trough in from..to { result == @at(crest, channel) - @at(trough, channel) }
+  }
+
+  claim every crest in from..to {
+    every trough in from..to { result >= @at(crest, channel) - @at(trough, channel) }
+  }
+
+  var crest = from, trough = from
+  for frame in from..to {
+    invariant from <= crest < to and from <= trough < to
+    invariant every earlier in from..frame {
+      @at(trough, channel) <= @at(earlier, channel) <= @at(crest, channel)
+    }
+
+    if @at(frame, channel) > @at(crest, channel) { crest = frame }
+    if @at(frame, channel) < @at(trough, channel) { trough = frame }
+  }
+
+  @at(crest, channel) - @at(trough, channel)
+}
+
+fn Sound.at(self, frame: Size, channel: Size) -> Int {
+  proved require channel < @channels and frame < @frames()
+
+  @samples[frame * @channels + channel]
 }

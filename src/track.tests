@@ -2,7 +2,12 @@ const allowed = Spacing { shortest: 1000, longest: 2500 }
 
 // 10,000 frames at 8 kHz, which are silent from 5500 to 6500.
 fn track_of(guesses: [Guess]) -> Track {
-  samples = List.filled_by(10_000, frame => if 5500 <= frame < 6500 { i16(0) } else { i16(900) })
+  samples = List.filled_by(10_000, frame => if 5500 <= frame < 6500 {
+    i16(0)
+  } else {
+    i16(900 * (frame % 2))
+  })
+
   Track.from_guesses(Sound { samples, rate: 8000, channels: 1 }, allowed, guesses)
 }
 
