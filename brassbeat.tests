@@ -746,3 +746,12 @@ test "a band that swings and improvises in a narrow street gives loops of its ow
     expect recording.beats.count(beat => start <= beat < end) == 16
   }
 }
+
+test "an idling engine or a generator's buzz isn't tracked once the band has stopped" {
+  var recording = Take.new()
+  recording.play(:second_line, 24, 108.0, 110.0)
+  recording.wait(20.0)
+  recording.add_drone(each(25.0, 60.0), 0.2)
+  recording.add_street_noise(0.02)
+  expect_followed(find_beats(recording.samples(), usual), recording)
+}

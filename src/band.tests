@@ -83,6 +83,15 @@ pub fn Take.add_street_noise(edit self, level: F64) {
   }
 }
 
+// Lays a steady sawtooth over all that's been played, like an idling engine, a generator or a held
+// brassy note. It's a pure tone if it has no `edge`.
+pub fn Take.add_drone(edit self, hertz: F64, level: F64, edge: F64 = 1.0) {
+  for i in 0..@wave.size {
+    cycle = (hertz * F64(i) / F64(@rate)).floor_mod(1.0)
+    @wave[i] += level * (edge * (1.0 - 2.0 * cycle) + (1.0 - edge) * (tau * cycle).sin())
+  }
+}
+
 // Bounces all that's been played between two buildings. Each return comes `seconds` after the one
 // before, and is `strength` times as strong.
 pub fn Take.add_echo(edit self, seconds: F64, strength: F64) {
