@@ -755,3 +755,22 @@ test "an idling engine or a generator's buzz isn't tracked once the band has sto
   recording.add_street_noise(0.02)
   expect_followed(find_beats(recording.samples(), usual), recording)
 }
+
+// In tenths of a hertz, from the lowest pitch that can be heard.
+type Pitch = Int where 200 <= it <= 1500
+type Percent = Int where 0 <= it <= 100
+
+test "a steady sound has no beats, whatever its pitch, its edge and its level" (
+  pitch: Pitch,
+  edge: Percent,
+  level: Percent,
+  noise: Percent,
+  rate: Rate,
+) {
+  set_time_limit(120s)
+  var recording = Take.new(rate: rate)
+  recording.wait(12.0)
+  recording.add_drone(F64(pitch) / 10.0, F64(level) / 50.0, F64(edge) / 100.0)
+  recording.add_street_noise(F64(noise) / 2000.0)
+  expect find_beats(recording.samples(), Settings { ..usual, sample_rate: rate }).beats.is_empty()
+}
