@@ -111,11 +111,35 @@ fn rises(power: [F32]) -> List<F32> {
     before = amplitude(power, step - lead_in_steps, step)
     after = amplitude(power, step, step + attack_steps)
     rise = after - waver * before
-    if rise <= 0.0 { return 0.0 }
+    if rise <= 0.0 or is_buzz(power, step) { return 0.0 }
 
     level = amplitude(power, step - steps_per_second, step + steps_per_second)
     rise / (level + F32(silence_level))
   })
+}
+
+// What repeats within 50 ms is heard as a buzz, and not as a rhythm.
+const buzz_steps = 10
+
+// A cycle's sharp edge may straddle two steps.
+const crest_steps = 2
+
+// Whether the sound just after this step has already peaked about as high. An engine or a brassy
+// low note has an edge in each cycle, so its mean power rises and falls with how many of those a
+// window happens to hold. Their height stays the same.
+fn is_buzz(power: [F32], step: Size) -> Bool {
+  earlier = crest(window(power, step - crest_steps - buzz_steps, step - crest_steps))
+  crest(window(power, step, step + attack_steps)) <= waver * earlier
+}
+
+// The amplitude of the loudest moment.
+fn crest(power: [F32]) -> F32 {
+  var loudest = F32(0)
+  for from in 0..=power.size - crest_steps {
+    loudest = max(loudest, amplitude(power, from, from + crest_steps))
+  }
+
+  loudest
 }
 
 // The root of the mean power, over as much of `from..to` as the recording has.
