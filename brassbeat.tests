@@ -542,6 +542,13 @@ test "a few bars that lean the other way don't move the beat or break the stretc
   expect_followed(track_of(edit recording), recording)
 }
 
+test "a sousaphone's held note doesn't let a cymbal pull the beats off the bass drum" {
+  var recording = drums.start()
+  Drums {}.play(edit recording, 64)
+  recording.add_drone(each(58.3, 87.3), 3500.0, edge: 0.0)
+  expect_followed(track_of(edit recording), recording)
+}
+
 // The loud cymbal is on the beats here, so a wrong word from the bass would move them off it.
 test "bass that's even, nearly even or absent leaves the beats with the loudest sound" (
   thousands: CymbalPeak,
