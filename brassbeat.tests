@@ -549,6 +549,28 @@ test "a sousaphone's held note doesn't let a cymbal pull the beats off the bass 
   expect_followed(track_of(edit recording), recording)
 }
 
+type LowNote = Int where 41 <= it <= 155
+type Hundreds = Int where 0 <= it <= 35
+
+test "a held low note leaves the bass its say, and has none of its own" (
+  hertz: LowNote,
+  level: Hundreds,
+  bpm: DrumTempo,
+  seed: Int,
+) {
+  set_time_limit(120s)
+  line = each(
+    Drums { slop: 0.008 },
+    Drums { bass: "9.......", slop: 0.008 },
+    Drums { bass: ".", snare: "7222", cymbal: "9...", slop: 0.008 },
+  )
+
+  var recording = drums.start(seed: seed)
+  line.play(edit recording, 48, F64(bpm))
+  recording.add_drone(F64(hertz), 100.0 * F64(level), edge: 0.0)
+  expect_followed(track_of(edit recording), recording)
+}
+
 // The loud cymbal is on the beats here, so a wrong word from the bass would move them off it.
 test "bass that's even, nearly even or absent leaves the beats with the loudest sound" (
   thousands: CymbalPeak,
