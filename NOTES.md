@@ -23,7 +23,7 @@
 - Silence is a thousandth of full scale (-60 dB) or less to either side of a steady level, on every channel. So a recorder's offset doesn't count, and a click that only goes one way has to be over 64. A rest that is that quiet gets no beat even in the middle of a tune, so it ends a tracked stretch.
 - An uncertain stretch has no beats.
 - A sound that repeats 20 times a second or more is a buzz, and has no onsets. A machine that knocks more slowly than that may be tracked.
-- A bass stroke's strength is its amplitude from 40 to 160 Hz. The bass decides from a measured ratio of 1.85, so that noise doesn't turn away a band that's just twice as strong. A soft stroke that's buried under a far louder cymbal counts as none.
+- A bass stroke's strength is its amplitude from 40 to 160 Hz. The bass decides from a measured ratio of 1.85, so that noise doesn't turn away a band that's just twice as strong. A soft stroke that's buried under a far louder cymbal counts as none. A held low note or a rumble only takes away the bass's say if it's nearly as loud as the strokes, or less so if those are few.
 - The bass is weighed over a whole run of the pulse, before silence or the tempo range cuts it into stretches.
 - If even eighths let a tune be counted at two thirds of its tempo, a bass that favors the beat settles that too.
 - The pulse has to be held for eight beats before any of them is reported. Silence or the tempo range may then cut that run into shorter stretches.

@@ -549,6 +549,16 @@ test "a sousaphone's held note doesn't let a cymbal pull the beats off the bass 
   expect_followed(track_of(edit recording), recording)
 }
 
+test "a bump on the microphone just before a beat doesn't take away the bass's say" {
+  var recording = drums.start()
+  Drums {}.play(edit recording, 64)
+  for edit level in recording.wave { level *= 0.4 }
+  recording.bass_drum(recording.beats[40] - 0.03, 30_000.0)
+  track = track_of(edit recording)
+  expect track.is_true_to(recording)
+  expect track.beats.size >= 56
+}
+
 type LowNote = Int where 41 <= it <= 155
 type Hundreds = Int where 0 <= it <= 35
 

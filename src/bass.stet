@@ -10,15 +10,15 @@ const deciding_ratio: F32 = 1.85
 // Whether the bass puts the beat on `steps` and not on `others`.
 pub fn favors(powers: Powers, steps: [Size], others: [Size]) -> Bool {
   own = total(powers, steps)
-  own.strength > own.background and own.strength >= deciding_ratio * total(powers, others).strength
+  own.is_bass and own.strength >= deciding_ratio * total(powers, others).strength
 }
 
 // The total strength of the strokes at these steps.
 pub fn strength(powers: Powers, steps: [Size]) -> F32 { total(powers, steps).strength }
 
-// Amplitudes in the low band. Strokes that are no stronger than their background aren't bass, but
-// the wavering of a rumble or the lower edge of a snare or a horn.
-data Strokes { strength: F32, background: F32 }
+// `strength` totals amplitudes in the low band. They aren't bass if they could be the lower edge of
+// a snare or a horn, or the wavering of a rumble.
+data Strokes { strength: F32, is_bass: Bool }
 
 // A stroke is heard for 50 ms. That begins 10 ms early, since players are never exactly together,
 // and is set against the 20 ms before it.
@@ -29,12 +29,17 @@ const lead_in_steps = 4
 // Over one stroke, noise in the low band seldom reaches this many times its usual power.
 const noise_margin: F32 = 2.0
 
+// A rumble or a held note falls as often as it rises. So its changes add up like a random walk, by
+// their squares, and seldom reach this many times that total. A drum's rises all go one way.
+const chance_margin: F32 = 4.0
+
 fn total(powers: Powers, steps: [Size]) -> Strokes {
   low_width = middle_from_hz - low_from_hz
   middle_share = F32(low_width / (high_from_hz - middle_from_hz))
   high_share = F32(low_width / (F64(powers.rate) / 2.0 - high_from_hz))
 
-  var strength = F32(0), background = F32(0)
+  var strength = F32(0), edge = F32(0), background = F32(0)
+  var net_rise = F32(0), wavering = F32(0)
   for step in steps {
     from = step - early_steps
     to = from + stroke_steps
@@ -46,8 +51,14 @@ fn total(powers: Powers, steps: [Size]) -> Strokes {
     from_middle = middle_share * mean(window(powers.middle, from, to))
     spill = min(from_middle, high_share * mean(window(powers.high, from, to)))
     if rise > noise_margin * spill { strength += (rise - spill).sqrt() }
+    edge += (noise_margin * from_middle).sqrt()
     background += max(before, noise_margin * from_middle).sqrt()
+    net_rise += rise - noise_margin * from_middle
+    wavering += before * before
   }
 
-  Strokes { strength, background }
+  // Either test will do. A held note can spoil the first, and a bump on the microphone the second.
+  is_above_background = strength > background
+  is_beyond_chance = strength > edge and net_rise > chance_margin * wavering.sqrt()
+  Strokes { strength, is_bass: is_above_background or is_beyond_chance }
 }
