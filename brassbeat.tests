@@ -346,6 +346,12 @@ test "a cymbal doesn't pull the beats off an uneven band that speeds up" {
   expect_followed(track_of(edit recording), recording)
 }
 
+test "a loud bell on a sixteenth doesn't pull the beats off the bass" {
+  var recording = drums.start()
+  Drums { cymbal: each("...9", ".9..", ".9.9"), cymbal_peak: 14_000.0 }.play(edit recording, 64)
+  expect_followed(track_of(edit recording), recording)
+}
+
 test "a cymbal doesn't make a fast tune pass for one at two thirds of its tempo" {
   (line, bpm) = each(
     (Drums {}, 134.0),
