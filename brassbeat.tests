@@ -518,6 +518,34 @@ test "bass that's twice as strong on the beats keeps them, wherever and however 
   expect_followed(track_of(edit recording), recording, missing: 6 + 4 * odd_bars)
 }
 
+test "bass that favors the beats keeps them, whichever sixteenths a cymbal plays between" (
+  on_beats: [Accent; 4],
+  halfway: [Ninths; 4],
+  between: [Ninths; 3],
+  thousands: CymbalPeak,
+  bpm: DrumTempo,
+  seed: Int,
+) {
+  set_time_limit(120s)
+  line = Drums {
+    bass: favoring(on_beats, halfway),
+    cymbal: ".{between[0]}{between[1]}{between[2]}",
+    cymbal_peak: 1000.0 * F64(thousands),
+    slop: 0.008,
+  }
+
+  var recording = drums.start(seed: seed)
+  line.play(edit recording, 48, F64(bpm))
+  expect_followed(track_of(edit recording), recording)
+}
+
+test "a bass that leans on a sixteenth doesn't take the beats from a loud cymbal that's on them" {
+  line = Drums { bass: each("6..9", "69..", "6..9..6.", "5959"), snare: "7222", cymbal: "9..." }
+  var recording = drums.start()
+  line.play(edit recording, 48)
+  expect_followed(track_of(edit recording), recording)
+}
+
 type FewBars = Int where 1 <= it <= 4
 type Cymbal = silent | throughout | with_the_bass
 
