@@ -25,23 +25,38 @@ pub spec fn runs_lie_below(runs: [Held], size: Int) -> Bool {
   every run in runs { lies_below(run.steps, size) }
 }
 
-// Returns the runs in which the chains hold the pulse, in order. Each is moved by half a beat if
-// that's where its bass is.
+// Returns the runs in which the chains hold the pulse, in order. Each is moved by half a beat or a
+// sixteenth if that's where its bass is.
 pub fn Hearing.runs(self, chains: [List<Size>]) -> List<Held> {
   proved require every chain in chains { lies_below(chain, @contour.size) }
   claim runs_lie_below(result, @contour.size)
 
   var runs = List<Held>()
   for run in @rejoined(chains) {
-    others = halfway(@contour, run.steps)
-    if bass.favors(@powers, others, run.steps) {
-      runs.append(@held(others))
+    if @bass_elsewhere(run.steps) is some(beats) {
+      runs.append(@held(beats))
     } else {
       runs.push(run)
     }
   }
 
   runs
+}
+
+// Returns the steps between these that the bass puts the beat on, if it does. A bass may well lean
+// on a sixteenth, so one only takes the beat if it's favored over all three of the others.
+fn Hearing.bass_elsewhere(self, steps: [Size]) -> List<Size>? {
+  claim if result is some(beats) { lies_below(beats, @contour.size) }
+
+  (early, half, late) =
+    (part_way(@contour, steps, 1), halfway(@contour, steps), part_way(@contour, steps, 3))
+  if @leads(early, [steps, half, late]) { return early }
+  if @leads(late, [steps, half, early]) { return late }
+  if bass.favors(@powers, half, steps) { half } else { none }
+}
+
+fn Hearing.leads(self, steps: [Size], rivals: [[Size]]) -> Bool {
+  rivals.all(others => bass.favors(@powers, steps, others))
 }
 
 // Chooses between two readings of the tempo. The first stands, except where the bass favors the
@@ -193,27 +208,29 @@ fn Hearing.held(self, chain: [Size]) -> List<Held> {
   })
 }
 
-// Returns the steps halfway between a chain's beats, and half a beat beyond each end.
-fn halfway(contour: [F32], chain: [Size]) -> List<Size> {
+fn halfway(contour: [F32], chain: [Size]) -> List<Size> { part_way(contour, chain, 2) }
+
+type Sixteenths = Int where 1 <= it <= 3
+
+// Returns the steps that are so many sixteenths after each of a chain's beats, and after the beat
+// that would come before its first.
+fn part_way(contour: [F32], chain: [Size], sixteenths: Sixteenths) -> List<Size> {
   claim lies_below(result, contour.size)
 
   if chain.size < 2 { return [] }
 
   last = chain.size - 1
-  middles = List<Middle>.filled_by(chain.size + 1, at => {
-    if at == 0 { return (3 * chain[0] - chain[1]) / 2 }
-    if at > last {
-      (3 * chain[last] - chain[last - 1]) / 2
-    } else {
-      (chain[at - 1] + chain[at]) / 2
-    }
+  marks = List<Mark>.filled_by(chain.size + 1, at => {
+    before = if at == 0 { 2 * chain[0] - chain[1] } else { chain[at - 1] }
+    after = if at > last { 2 * chain[last] - chain[last - 1] } else { chain[at] }
+    ((4 - sixteenths) * before + sixteenths * after) / 4
   })
 
   var steps = List<Size>()
-  for at, middle in middles {
+  for at, mark in marks {
     beat = at.clamp(1, last)
-    nearby = middles[max(at - swing_beats, 0)..min(at + swing_beats + 1, middles.size)]
-    step = middle + swing(contour, nearby, chain[beat] - chain[beat - 1])
+    nearby = marks[max(at - swing_beats, 0)..min(at + swing_beats + 1, marks.size)]
+    step = mark + swing(contour, nearby, chain[beat] - chain[beat - 1])
     if 0 <= step < contour.size { steps.push(step) }
   }
 
@@ -221,27 +238,27 @@ fn halfway(contour: [F32], chain: [Size]) -> List<Size> {
 }
 
 // A step that may lie a little outside the recording.
-type Middle = Int where -(1 << 57) <= it <= 1 << 57
+type Mark = Int where -(1 << 57) <= it <= 1 << 57
 
 // A band's swing is judged from two bars on each side.
 const swing_beats = 8
 
-// What it costs to look a sixth of a beat from the middle, where a drum stroke earns about 3. It
-// keeps to the middle when nothing is played there, and off a swung sixteenth that's next to a
+// What it costs to look a sixth of a beat from the mark, where a drum stroke earns about 3. It
+// keeps to the mark when nothing is played there, and off a swung sixteenth that's next to a
 // beat.
 const swing_cost: F32 = 0.9
 
-// How many steps after these middles the band plays, to within a sixth of a beat either way. That
+// How many steps after these marks the band plays, to within a sixth of a beat either way. That
 // reaches an "and" that swings in triplets, and stops short of a straight sixteenth.
-fn swing(contour: [F32], middles: [Middle], gap: Int) -> Int {
+fn swing(contour: [F32], marks: [Mark], gap: Int) -> Int {
   proved require gap <= 1 << 56
   claim result.abs() <= 1 << 56
 
   reach = max(gap / 6, 1)
   scores = List.filled_by(2 * reach + 1, at => {
     shift = at - reach
-    heard = middles.sum(middle => mean(window(contour, middle + shift, middle + shift + 1)))
-    heard / F32(middles.size) - swing_cost * (F32(shift) / F32(reach)).powi(2)
+    heard = marks.sum(mark => mean(window(contour, mark + shift, mark + shift + 1)))
+    heard / F32(marks.size) - swing_cost * (F32(shift) / F32(reach)).powi(2)
   })
 
   best_of(scores) - reach
