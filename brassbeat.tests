@@ -365,6 +365,16 @@ test "a cymbal doesn't make a fast tune pass for one at two thirds of its tempo"
   expect_followed(track_of(edit recording), recording)
 }
 
+test "a cymbal on every sixteenth between the beats doesn't make a slow tune pass for a fast one" {
+  var recording = drums.start()
+  Drums { bass: "4...", cymbal: ".799", cymbal_peak: 9000.0, slop: 0.008 }.play(
+    edit recording,
+    48,
+    each(88.0, 92.0),
+  )
+  expect_followed(track_of(edit recording), recording)
+}
+
 test "a slow tune in even triplets isn't taken for a faster one" {
   // Three sixteenths at 66 a minute make one beat at 88.
   var recording = drums.start()
