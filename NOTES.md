@@ -25,7 +25,7 @@
 - A sound that repeats 20 times a second or more is a buzz, and has no onsets. A machine that knocks more slowly than that may be tracked.
 - A bass stroke's strength is its amplitude from 40 to 160 Hz. The bass decides from a measured ratio of 1.85, so that noise doesn't turn away a band that's just twice as strong. A soft stroke that's buried under a far louder cymbal counts as none. A held low note or a rumble only takes away the bass's say if it's nearly as loud as the strokes, or less so if those are few.
 - The bass is weighed over a whole run of the pulse, before silence or the tempo range cuts it into stretches.
-- If even eighths let a tune be counted at two thirds of its tempo, a bass that favors the beat settles that too.
+- If even eighths or sixteenths let a tune be counted three, five or six sixteenths at a time, a bass that favors the beat settles that too.
 - The pulse has to be held for eight beats before any of them is reported. Silence or the tempo range may then cut that run into shorter stretches.
 - One missed beat doesn't lose the pulse, unless it's silent. Two in a row do.
 - The first and last beats of a tune are left out if they're much less sure than the rest. That's usually a beat or two, but may be a bar or two that sound different.

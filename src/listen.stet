@@ -42,13 +42,18 @@ fn runs(sound: Sound, spacing: Spacing, step_frames: StepFrames) -> List<Held> {
   contour = onsets.contour(onsets.strength(powers))
   periods = tempo.periods(contour, spacing, step_frames)
   hearing = Hearing { powers, contour, periods }
-  usual = hearing.runs(chain.chains(contour, periods, spacing, step_frames))
+  var best = hearing.runs(chain.chains(contour, periods, spacing, step_frames))
+  for sixteenths in tempo.miscounts {
+    invariant phase.runs_lie_below(best, contour.size)
 
-  quicker = tempo.quicker_reading(contour, periods, spacing, step_frames)
-  if quicker == periods { return usual }
+    other = tempo.other_reading(contour, periods, sixteenths, spacing, step_frames)
+    if other == periods { continue }
 
-  again = Hearing { powers, contour, periods: quicker }
-  hearing.choose(usual, again.runs(chain.chains(contour, quicker, spacing, step_frames)))
+    again = Hearing { powers, contour, periods: other }
+    best = hearing.choose(best, again.runs(chain.chains(contour, other, spacing, step_frames)))
+  }
+
+  best
 }
 
 // 20 ms, which is about as far as a beat can move and still be heard on its stroke.

@@ -123,33 +123,38 @@ pub fn clarity(contour: [F32], center: Size, period: F64) -> F32 {
   if own <= chance_fit { return 0.0 }
 
   var rival = own
-  for sixteenths in [3.0, 5.0, 6.0] {
+  for sixteenths in miscounts {
     rival = max(rival, fit(contour, center, period * 4.0 / sixteenths))
   }
 
   ramp(own, chance_fit, 2.0 * chance_fit) * ramp(own / rival, 0.8, 1.0)
 }
 
-// A cymbal on every "and" makes the onsets repeat as well after three eighths as after two, so the
-// estimate may be a beat and a half. Returns the periods with a third taken off wherever that's in
+// When a cymbal evens out the eighths or the sixteenths, the onsets repeat about as well after any
+// number of them as after a beat. So the estimate may be this many sixteenths, and not four.
+pub const miscounts = [6.0, 3.0, 5.0]
+
+// Returns the periods as they would be if each were really this many sixteenths, wherever that's in
 // the range and plausible. It's for the bass to say which reading is right.
-pub fn quicker_reading(
+pub fn other_reading(
   contour: [F32],
   periods: [F64],
+  sixteenths: F64,
   spacing: Spacing,
   step_frames: StepFrames,
 ) -> List<F64> {
   require periods.size == contour.size.ceil_div(block_steps)
   claim result.size == periods.size
 
-  shortest = F64(spacing.shortest) / F64(step_frames)
+  shortest = F64(spacing.shortest) / F64(step_frames) / candidate_ratio
+  longest = F64(spacing.longest) / F64(step_frames) * candidate_ratio
   List.filled_by(periods.size, block => {
     period = periods[block]
-    quicker = period * 2.0 / 3.0
-    if quicker * candidate_ratio < shortest { return period }
+    other = period * 4.0 / sixteenths
+    if not shortest <= other <= longest { return period }
 
     center = block_center(contour, block)
     least = max(0.7 * fit(contour, center, period), 2.0 * chance_fit)
-    if fit(contour, center, quicker) > least { quicker } else { period }
+    if fit(contour, center, other) > least { other } else { period }
   })
 }

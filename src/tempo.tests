@@ -57,7 +57,16 @@ test "the quicker reading is only offered where the eighths are even and it's in
   }))
 
   spacing = Spacing.for_tempos(85, fastest, 8000) else panic("the range has tempos")
-  expect quicker_reading(contour, List.filled(30, 135.0), spacing, 40) == List.filled(30, expected)
+  expect other_reading(contour, List.filled(30, 135.0), 6.0, spacing, 40)
+    == List.filled(30, expected)
+}
+
+test "even sixteenths offer a reading of three or five as four, if that's in the range" {
+  contour = onsets.contour(List.filled_by(3000, step => F32(if step % 26 == 0 { 1 } else { 0 })))
+  (sixteenths, slowest, expected) = each((3.0, 85, 104.0), (5.0, 85, 104.0), (3.0, 120, 78.0))
+  spacing = Spacing.for_tempos(slowest, 160, 8000) else panic("the range has tempos")
+  expect other_reading(contour, List.filled(30, 26.0 * sixteenths), sixteenths, spacing, 40)
+    == List.filled(30, expected)
 }
 
 test "an empty recording has no estimates" { expect tempos(Take.new(), 80, 150).is_empty() }
