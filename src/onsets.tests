@@ -30,6 +30,15 @@ test "an accent is stronger than a ghost note" {
   expect peak(onsets[100..]) > 3.0 * peak(onsets[..100]) > 0.0
 }
 
+test "a stroke isn't taken for a buzz because its pickup is still ringing" {
+  var recording = Take.new()
+  recording.snare(0.43, 1.0)
+  recording.snare(0.5, 0.7)
+  recording.wait(1.0)
+  samples = recording.samples()
+  expect strength_of(mono(samples))[100] > 1.0
+}
+
 test "a recording ten times as loud has much the same onsets" {
   recording = one_stroke(false, 8000)
   quiet = recording.samples(0.09)
