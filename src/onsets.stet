@@ -124,12 +124,16 @@ const buzz_steps = 10
 // A cycle's sharp edge may straddle two steps.
 const crest_steps = 2
 
-// Whether the sound just after this step has already peaked about as high. An engine or a brassy
-// low note has an edge in each cycle, so its mean power rises and falls with how many of those a
-// window happens to hold. Their height stays the same.
+// By 40 ms after it's struck, a drum has faded by more than a held sound wavers.
+const fading_steps = 8
+
+// Whether the sound just after this step peaks about as high both before and later. An engine or a
+// brassy low note has an edge in each cycle, so its mean power rises and falls with how many of
+// those a window happens to hold. Their height stays the same.
 fn is_buzz(power: [F32], step: Size) -> Bool {
   earlier = crest(window(power, step - crest_steps - buzz_steps, step - crest_steps))
-  crest(window(power, step, step + attack_steps)) <= waver * earlier
+  later = crest(window(power, step + fading_steps, step + fading_steps + buzz_steps))
+  crest(window(power, step, step + attack_steps)) <= waver * min(earlier, later)
 }
 
 // The amplitude of the loudest moment.
