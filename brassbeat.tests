@@ -74,6 +74,15 @@ test "a band at the very edge of the range is tracked" {
   expect track.beats.size >= 30
 }
 
+test "a band that's just outside the range is marked uncertain, and not dragged into it" {
+  var recording = Take.new()
+  bpm = each(99.0, 121.3)
+  recording.play(:march, 64, bpm, bpm)
+  recording.add_street_noise(0.05)
+  track = find_beats(recording.samples(), Settings { ..usual, slowest_bpm: 100, fastest_bpm: 120 })
+  expect track.beats.size == 0
+}
+
 test "a fast tune that's counted in half time stays on the beat" {
   var recording = Take.new(4)
   recording.play(:tresillo, 48, 175.0, 177.0)
