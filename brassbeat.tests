@@ -565,6 +565,31 @@ test "a bass that leans on a sixteenth doesn't take the beats from a loud cymbal
   expect_followed(track_of(edit recording), recording)
 }
 
+// In thousandths of the limit.
+type NearLimit = Int where -20 <= it <= 20
+
+test "beats stay on their strokes when a band drifts over either limit of the range" (
+  limit: DrumTempo,
+  from: NearLimit,
+  to: NearLimit,
+  seed: Int,
+) {
+  set_time_limit(120s)
+  bpms = [from, to].map(per_mille => F64(limit * (1000 + per_mille)) / 1000.0)
+  var recording = drums.start(seed: seed)
+  Drums { cymbal: "." }.play(edit recording, 48, bpms[0], bpms[1])
+  samples = drums.finish(edit recording)
+  for (slowest_bpm, fastest_bpm) in [(Int(limit), limit + 20), (limit - 20, Int(limit))] {
+    track = find_beats(samples, Settings { ..usual, slowest_bpm, fastest_bpm })
+
+    // A beat may be moved by 20 ms, from a step that's up to 10 ms from its stroke.
+    expect track.beats.all(beat => recording.error_at(seconds(beat.position)) <= 0.03)
+    if bpms.all(bpm => F64(slowest_bpm) <= bpm <= F64(fastest_bpm)) {
+      expect_followed(track, recording)
+    }
+  }
+}
+
 type FewBars = Int where 1 <= it <= 4
 type Cymbal = silent | throughout | with_the_bass
 
