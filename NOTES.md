@@ -26,12 +26,12 @@
 - A bass stroke's strength is its amplitude from 40 to 160 Hz. The bass decides from a measured ratio of 1.85, so that noise doesn't turn away a band that's just twice as strong. A soft stroke that's buried under a far louder cymbal counts as none. A held low note or a rumble only takes away the bass's say if it's nearly as loud as the strokes, or less so if those are few.
 - The bass is weighed over a whole run of the pulse, before silence or the tempo range cuts it into stretches.
 - If even eighths or sixteenths let a tune be counted three, five or six sixteenths at a time, a bass that favors the beat settles that too.
-- The pulse has to be held for eight beats before any of them is reported. Silence or the tempo range may then cut that run into shorter stretches.
+- The pulse has to be held for eight beats, inside the tempo range, before any of them is reported. Silence may then cut that run into shorter stretches.
 - One missed beat doesn't lose the pulse, unless it's silent. Two in a row do.
 - The first and last beats of a tune are left out if they're much less sure than the rest. That's usually a beat or two, but may be a bar or two that sound different.
 - An echo may add one beat at the end of a tune, where its last bar ends. A clap just ahead of a tune's first stroke may be taken for that stroke.
 - A band that's outside the tempo range is marked uncertain, unless half or double its tempo is inside.
-- At the edge of the tempo range a beat is moved by up to 20 ms to keep its spacing. If it needs more, the stretch ends there.
+- At the edge of the tempo range a beat is moved by up to 20 ms to keep its spacing. If it needs more, the stretch ends there. So a band that's outside by under 1% may be tracked in short stretches. Their loops report the range's limit as their tempo, and may be about 20 ms too long or short.
 - The slowest and fastest tempos may be equal only if that tempo is a whole number of frames.
 - Loops are ranked by their mean confidence, less 0.1 for each 1% by which their ends differ. Of two equals, the earlier comes first.
 - An empty recording has no beats and no stretches, and isn't an error.

@@ -23,7 +23,8 @@ const restart_cost = 12.0
 data Link { before: Size?, is_restart: Bool, total: F64 }
 
 // Returns the chains in order, each as the steps of its beats. They run through silence and noise
-// too, and it's for a later stage to say where they follow a real pulse.
+// too, and may stray outside the tempo range, since a chain that was held inside it would slide off
+// the strokes. It's for later stages to say where they follow a real pulse that's in the range.
 pub fn chains(
   contour: [F32],
   periods: [F64],
@@ -35,10 +36,7 @@ pub fn chains(
     every step in chain { step < contour.size }
   }
 
-  // These are rounded outward, so that a tempo at the edge of the range can still be followed.
   shortest = spacing.shortest / step_frames
-  longest = spacing.longest.ceil_div(step_frames)
-
   var links = List<Link>()
   var restart = Link { before: none, is_restart: true, total: 0.0 }
   for step in 0..contour.size {
@@ -55,8 +53,8 @@ pub fn chains(
 
     var best = restart
     period = periods[step / block_steps]
-    nearest = max((period / widest_stretch).to_int_clamped(0, longest), shortest)
-    furthest = min((period * widest_stretch).to_int_clamped(0, longest), step)
+    nearest = (period / widest_stretch).to_int_clamped(1, step + 1)
+    furthest = (period * widest_stretch).to_int_clamped(0, step)
     for gap in nearest..=furthest {
       strain = F64(gap) / period - 1.0
       halfway = halfway_weight * F64(contour[step - gap / 2])

@@ -32,9 +32,15 @@ test "the chain bends to a stroke that's a little late" {
   expect through(400, [(30, 3.0), (130, 3.0), (233, 3.0), (330, 3.0)]) == [[30, 130, 233, 330]]
 }
 
-test "a new chain begins where the range leaves no way to bend" {
-  narrow = Spacing { shortest: 3960, longest: 4040 }
+const narrow = Spacing { shortest: 3960, longest: 4040 }
+
+test "a new chain begins where the strokes are too far off to bend to" {
   expect through(1700, strokes(30, 8) + strokes(880, 8), narrow) == [steps(30, 8), steps(880, 8)]
+}
+
+test "the chain stays on strokes that are just outside the range" {
+  slow = List.filled_by(8, beat => Size(30 + 103 * beat))
+  expect through(800, slow.map(step => (step, F32(3))), narrow) == [slow]
 }
 
 expect through(0, []).is_empty()

@@ -3,6 +3,7 @@
 import ./chain
 import ./onsets { StepFrames }
 import ./phase { Hearing, Held }
+import ./pulse
 import ./sound { Sound }
 import ./spacing { Spacing }
 import ./tempo
@@ -16,22 +17,25 @@ pub fn guesses(sound: Sound, spacing: Spacing) -> List<Guess> {
   require spacing.shortest >= onsets.step_frames(sound.rate)
 
   step_frames = onsets.step_frames(sound.rate)
-  var found = List<Guess>()
+  var pieces = List<List<Guess>>()
   for run in runs(sound, spacing, step_frames) {
     var previous: Frame? = none
     for beat, step in run.steps {
       position = place(step, previous, spacing, step_frames)
-      found.push(Guess {
-        position,
-        confidence: run.confidences[beat],
-        follows: previous is not none,
-      })
+      follows = previous is some(before) and spacing.allows(position - before)
+      guess = Guess { position, confidence: run.confidences[beat], follows }
+      if follows and edit pieces.last() is some(piece) {
+        piece.push(guess)
+      } else {
+        pieces.push([guess])
+      }
 
       previous = position
     }
   }
 
-  found
+  // A band that's outside the range breaks its run every few beats, and those scraps are no pulse.
+  pieces.filter(piece => piece.size >= pulse.shortest_run).flat_map(piece => piece)
 }
 
 fn runs(sound: Sound, spacing: Spacing, step_frames: StepFrames) -> List<Held> {
@@ -61,7 +65,7 @@ const furthest_nudge_steps = 4
 
 // Returns the frame for a beat at this step. Steps are coarser than frames, so at the edge of the
 // tempo range a beat may have to be nudged to keep its distance from the previous one. If that
-// would take it off its stroke, it stays, and the track marks the pulse as lost there.
+// would take it off its stroke, it stays, and the pulse is lost there.
 fn place(step: Size, previous: Frame?, spacing: Spacing, step_frames: StepFrames) -> Frame {
   proved require step * step_frames <= 1 << 56
 
