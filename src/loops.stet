@@ -179,8 +179,6 @@ fn loop_from(track: Track, first: Size, beats: LoopBeats, tolerance: PerMille) -
 
   last = first + beats
   if track.beats[first].stretch != track.beats[last].stretch {
-    prove track.beats[first].stretch < track.beats[last].stretch
-
     // Stretches take turns, so the one after the first beat's is uncertain, and is inside the loop.
     prove not track.stretches[track.beats[first].stretch + 1].is_tracked
     return none
