@@ -764,6 +764,14 @@ test "a band that swings is followed on its beats" (
   expect_followed(find_beats(recording.samples(), usual), recording)
 }
 
+test "a swung tresillo's two off-beat strokes aren't added up as one sixteenth" {
+  (eighths, bpm, seed) = each((0.61, 112.0, 2), (0.6, 130.0, 4), (0.62, 96.0, 5))
+  var recording = Take.new(seed)
+  recording.play(:tresillo, 32, bpm, bpm * 1.03, Swing { eighths })
+  recording.add_street_noise(0.05)
+  expect_followed(find_beats(recording.samples(), usual), recording)
+}
+
 test "a band that begins to swing, and then straightens out, is one stretch" {
   var recording = Take.new()
   groove = each(Groove.all)
