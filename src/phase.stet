@@ -48,8 +48,9 @@ pub fn Hearing.runs(self, chains: [List<Size>]) -> List<Held> {
 fn Hearing.bass_elsewhere(self, steps: [Size]) -> List<Size>? {
   claim if result is some(beats) { lies_below(beats, @contour.size) }
 
-  (early, half, late) =
-    (part_way(@contour, steps, 1), halfway(@contour, steps), part_way(@contour, steps, 3))
+  early = sixteenths_after(@contour, steps, 1)
+  half = halfway(@contour, steps)
+  late = sixteenths_after(@contour, steps, 3)
   if @leads(early, [steps, half, late]) { return early }
   if @leads(late, [steps, half, early]) { return late }
   if bass.favors(@powers, half, steps) { half } else { none }
@@ -208,33 +209,54 @@ fn Hearing.held(self, chain: [Size]) -> List<Held> {
   })
 }
 
-fn halfway(contour: [F32], chain: [Size]) -> List<Size> { part_way(contour, chain, 2) }
-
-type Sixteenths = Int where 1 <= it <= 3
-
-// Returns the steps that are so many sixteenths after each of a chain's beats, and after the beat
-// that would come before its first.
-fn part_way(contour: [F32], chain: [Size], sixteenths: Sixteenths) -> List<Size> {
+// Returns the steps halfway between a chain's beats, and half a beat beyond each end.
+fn halfway(contour: [F32], chain: [Size]) -> List<Size> {
   claim lies_below(result, contour.size)
 
   if chain.size < 2 { return [] }
 
-  last = chain.size - 1
-  marks = List<Mark>.filled_by(chain.size + 1, at => {
-    before = if at == 0 { 2 * chain[0] - chain[1] } else { chain[at - 1] }
-    after = if at > last { 2 * chain[last] - chain[last - 1] } else { chain[at] }
-    ((4 - sixteenths) * before + sixteenths * after) / 4
-  })
-
+  middles = marks_after(chain, 2)
   var steps = List<Size>()
-  for at, mark in marks {
-    beat = at.clamp(1, last)
-    nearby = marks[max(at - swing_beats, 0)..min(at + swing_beats + 1, marks.size)]
-    step = mark + swing(contour, nearby, chain[beat] - chain[beat - 1])
+  for at, middle in middles {
+    beat = at.clamp(1, chain.size - 1)
+    nearby = middles[max(at - swing_beats, 0)..min(at + swing_beats + 1, middles.size)]
+    step = middle + swing(contour, nearby, chain[beat] - chain[beat - 1])
     if 0 <= step < contour.size { steps.push(step) }
   }
 
   steps
+}
+
+// Returns the steps that are so many sixteenths after a chain's beats. They all have the same
+// swing, or they could gather a sixteenth's stroke from one beat and a swung "and" from the next.
+fn sixteenths_after(contour: [F32], chain: [Size], sixteenths: Sixteenths) -> List<Size> {
+  claim lies_below(result, contour.size)
+
+  [first, .., last] = chain else return []
+  marks = marks_after(chain, sixteenths)
+  shift = swing(contour, marks, (last - first) / (chain.size - 1))
+  var steps = List<Size>()
+  for mark in marks {
+    if 0 <= mark + shift < contour.size { steps.push(mark + shift) }
+  }
+
+  steps
+}
+
+type Sixteenths = Int where 1 <= it <= 3
+
+// Where a band that plays straight is so many sixteenths after each beat, beginning with the one
+// that would come before the chain's first.
+fn marks_after(chain: [Size], sixteenths: Sixteenths) -> List<Mark> {
+  require chain.size >= 2
+  claim result.size == chain.size + 1
+
+  last = chain.size - 1
+  List<Mark>.filled_by(chain.size + 1, at => {
+    before = if at == 0 { 2 * chain[0] - chain[1] } else { chain[at - 1] }
+    after = if at > last { 2 * chain[last] - chain[last - 1] } else { chain[at] }
+    ((4 - sixteenths) * before + sixteenths * after) / 4
+  })
 }
 
 // A step that may lie a little outside the recording.
