@@ -1,7 +1,8 @@
 # Notes
 
 ## Open questions about the spec
-- **Should the bass also overrule high sound that isn't halfway?** Taken as no, since the rule compares just two sets. "Halfway" allows a sixth of a beat of swing, which reaches triplets, so a loud bell on every last sixteenth may still be followed. So may a bass that's nearly as strong on a sixteenth as on the beats.
+- **When may the bass move the beats by a sixteenth?** Rule 7 covers a loud bell on a sixteenth, but the owner's test only compares the beats with halfway. Taken as when the bass is twice as strong on one sixteenth as on each of the other three. So a bell may still be followed if the bass also leans on a sixteenth, at over half its strength on the beats. And a bass that plays mostly on one sixteenth is followed there, even where the snare has the beat. A lower ratio would trade the first mistake for more of the second, and a higher one the reverse.
+- **Is a strong echo of a crowd a pulse?** Taken as one if it keeps time for eight beats. Asking for longer would turn away more of those, and short tunes too.
 - **How many bars are "a few"?** Taken as up to four. If the beat slips by half and the bass stays on the other side for five bars or more, that's taken for a stumble by the band, which ends the stretch. A real stumble closer than that to a tune's start or end may be taken for a lean, and those bars are then half a beat off.
 
 ## Rules that must always hold
@@ -24,6 +25,7 @@
 - An uncertain stretch has no beats.
 - A sound that repeats 20 times a second or more is a buzz, and has no onsets. A machine that knocks more slowly than that may be tracked.
 - A bass stroke's strength is its amplitude from 40 to 160 Hz. The bass decides from a measured ratio of 1.85, so that noise doesn't turn away a band that's just twice as strong. A soft stroke that's buried under a far louder cymbal counts as none. A held low note or a rumble only takes away the bass's say if it's nearly as loud as the strokes, or less so if those are few.
+- The low band's upper edge is gentle, so where there's no bass, a snare with a strong body near 220 Hz may be weighed as one.
 - The bass is weighed over a whole run of the pulse, before silence or the tempo range cuts it into stretches.
 - If even eighths or sixteenths let a tune be counted three, five or six sixteenths at a time, a bass that favors the beat settles that too.
 - The pulse has to be held for eight beats, inside the tempo range, before any of them is reported. Silence may then cut that run into shorter stretches.
