@@ -1,9 +1,8 @@
 # Notes
 
 ## Open questions about the spec
-- **When may the bass move the beats by a sixteenth?** Rule 7 covers a loud bell on a sixteenth, but the owner's test only compares the beats with halfway. Taken as when the bass is twice as strong on one sixteenth as on each of the other three. So a bell may still be followed if the bass also leans on a sixteenth, at over half its strength on the beats. And a bass that plays mostly on one sixteenth is followed there, even where the snare has the beat. A lower ratio would trade the first mistake for more of the second, and a higher one the reverse.
-- **Is a strong echo of a crowd a pulse?** Taken as one if it keeps time for eight beats. Asking for longer would turn away more of those, and short tunes too.
-- **How many bars are "a few"?** Taken as up to four. If the beat slips by half and the bass stays on the other side for five bars or more, that's taken for a stumble by the band, which ends the stretch. A real stumble closer than that to a tune's start or end may be taken for a lean, and those bars are then half a beat off.
+- **May a mark put a beat where nobody plays?** Taken as yes, unless it's silent there, since the one may be a rest. So a stray tap on one of the three sixteenths just beyond a tune moves the whole tune, if it's the first mark to reach it.
+- **Does a mark settle a stretch if its own sixteenth can't have a beat,** because that's silent or inside the next stretch? Taken as no, since an unused mark changes nothing. The next mark to reach the stretch settles it. If that happens to put a beat within 60 ms of the earlier mark, the earlier one is used after all.
 
 ## Rules that must always hold
 1. Each beat comes after the one before it, and lies inside the recording.
@@ -12,12 +11,15 @@
 4. A loop starts on a beat and ends exactly as many beats later as I asked for.
 5. A loop never crosses a stretch that is marked uncertain.
 6. A loop ends at the tempo it began with, to within the tolerance I gave.
-7. When the bass is at least twice as strong on the beats as halfway between, high sound between the beats doesn't pull them off.
+7. When the bass is at least twice as strong on the beats as halfway between, high sound between the beats doesn't pull them off. This gives way to a used mark, and has the limits that README.md gives under "What to expect".
 8. Short of running out of memory, no recording and no setting crashes my editor, or writes past the arrays I passed.
 9. A tracked stretch runs from its first beat to just past its last.
 10. Every confidence is a number from 0 to 1.
 11. Loops don't overlap. While my array has room, an allowed loop is only left out if it overlaps one that I was given.
 12. An array that's as large as its count says is enough, and its items past the returned count are left alone.
+13. A loop of bars begins and ends on a one, and holds exactly the whole bars that I asked for. Rules 5, 6 and 11 apply to it too.
+14. Each used mark is within 60 ms of a beat that's numbered 1, and an unused one changes nothing.
+15. Rules 1, 2, 3 and 5 hold whatever I mark.
 
 ## Other rules that a user would notice
 - Samples are signed 16-bit, with channels interleaved, and the whole recording comes in one call.
@@ -25,10 +27,13 @@
 - An uncertain stretch has no beats.
 - A sound that repeats 20 times a second or more is a buzz, and has no onsets. A machine that knocks more slowly than that may be tracked.
 - A bass stroke's strength is its amplitude from 40 to 160 Hz. The bass decides from a measured ratio of 1.85, so that noise doesn't turn away a band that's just twice as strong. A soft stroke that's buried under a far louder cymbal counts as none. A held low note or a rumble only takes away the bass's say if it's nearly as loud as the strokes, or less so if those are few.
+- The bass moves the beats by a sixteenth only when it's twice as strong on that sixteenth as on each of the other three. So a bass that plays mostly on one sixteenth is followed there, even where the snare has the beat.
+- A lean of up to four bars doesn't move the beat. If the beat slips by half and the bass stays on the other side for five bars or more, that's a stumble by the band, which ends the stretch. These bars are of four beats, whatever bar length I pass.
 - The low band's upper edge is gentle, so where there's no bass, a snare with a strong body near 220 Hz may be weighed as one.
 - The bass is weighed over a whole run of the pulse, before silence or the tempo range cuts it into stretches.
 - If even eighths or sixteenths let a tune be counted three, five or six sixteenths at a time, a bass that favors the beat settles that too.
 - The pulse has to be held for eight beats, inside the tempo range, before any of them is reported. Silence may then cut that run into shorter stretches.
+- A strong echo of a crowd is a pulse if it keeps time for eight beats.
 - One missed beat doesn't lose the pulse, unless it's silent. Two in a row do.
 - The first and last beats of a tune are left out if they're much less sure than the rest. That's usually a beat or two, but may be a bar or two that sound different.
 - An echo may add one beat at the end of a tune, where its last bar ends. A clap just ahead of a tune's first stroke may be taken for that stroke.
@@ -37,3 +42,10 @@
 - The slowest and fastest tempos may be equal only if that tempo is a whole number of frames.
 - Loops are ranked by their mean confidence, less 0.1 for each 1% by which their ends differ. Of two equals, the earlier comes first.
 - An empty recording has no beats and no stretches, and isn't an error.
+- A bar has 2 to 12 beats, and marks strictly increase and lie inside the recording. Those are checked in that order after the settings, and the bar's length is checked even if there are no marks.
+- A mark reaches the nearest beat within 60 ms, of those found with no marks, or failing that the nearest sixteenth within 60 ms, the earlier on a tie. A stretch's sixteenths are the three places between each two beats, as the band swings them, and three more beyond each end.
+- The first mark to reach a stretch settles it. If that's at a sixteenth, all the stretch's beats move to that sixteenth, in the band's timing. A stretch that no used mark reaches keeps its beats.
+- A moved stretch has a beat beyond its old first or last only where a mark reaches that place. Each moved beat has the confidence of the beat that it moved from.
+- Silence and the tempo range cut a moved stretch as they do any other, though its pieces are kept however short they are. A piece with no mark of its own isn't numbered.
+- A mark is used if it ends up within 60 ms of a beat. Its beat is the nearest, the earlier on a tie, and two marks may share one.
+- Beats are numbered on from each used mark, and back from a stretch's first, but never across an uncertain stretch. A later mark may cut the bar before it short, and no loop of bars has such a bar. Where there's no count, the number is 0.
