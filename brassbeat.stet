@@ -6,7 +6,7 @@ import ./src/listen
 import ./src/loops { Loop, LoopBeats, PerMille }
 import ./src/sound { Channels, SampleRate, Sound, has_sound_near }
 import ./src/spacing { Bpm, Spacing }
-import ./src/track { Stretch, Track }
+import ./src/track { BarBeats, Stretch, Track }
 
 // What the samples are, and the tempos to look for in beats per minute. These are plain numbers so
 // that a bad one is reported as a Problem, where a ranged type would abort the caller.
@@ -21,6 +21,8 @@ pub type Problem =
   | array_too_small
   | bad_loop_length  // It's less than one beat.
   | bad_tolerance    // It isn't from 0 to 1000.
+  | bad_bar_length   // It isn't from min_bar_beats to max_bar_beats.
+  | bad_marks        // They don't strictly increase, or one is outside the recording.
 
 // Finds the beats in a whole recording of 16-bit samples, whose channels are interleaved.
 export fn find_beats(samples: [i16], settings: Settings) -> Track fails Problem {
@@ -28,57 +30,46 @@ export fn find_beats(samples: [i16], settings: Settings) -> Track fails Problem 
 
   // A recording is refused just when its settings make no sense, and the problem names the first
   // that doesn't.
-  spec has_good_rate = 8000 <= settings.sample_rate <= 768_000
-  spec has_whole_frames = settings.channels >= 1 and samples.size % settings.channels == 0
-  spec has_good_range = 20 <= settings.slowest_bpm <= settings.fastest_bpm <= 600
-    and (settings.slowest_bpm < settings.fastest_bpm
-      or 60 * settings.sample_rate % settings.slowest_bpm == 0)
+  claim if settings_problem(samples, settings) is some(problem) { fails problem } else { succeeds }
+  claim if succeeds { keeps_the_rules(result, samples, settings) }
 
-  claim succeeds == (has_good_rate and has_whole_frames and has_good_range)
-  claim if not has_good_rate {
-    fails :bad_sample_rate
-  } else if not has_whole_frames {
-    fails :bad_channels
-  } else if not has_good_range {
-    fails :bad_tempo_range
-  }
-
-  // The beats lie inside the recording. That they strictly increase is a claim of every Track.
-  claim if succeeds {
-    every beat in result.beats { beat.position < samples.size / settings.channels }
-  }
-
-  // Two neighbouring beats in one tracked stretch keep to the tempo range.
-  claim if succeeds {
-    every stretch in result.stretches {
-      every i in 1..result.beats.size {
-        if stretch.start <= result.beats[i - 1].position
-            and result.beats[i].position < stretch.end {
-          is_in_tempo(result.beats[i].position - result.beats[i - 1].position, settings)
-        }
-      }
-    }
-  }
-
-  // Silence gets no beats.
-  claim if succeeds {
-    every beat in result.beats {
-      has_sound_near(samples, settings.sample_rate, settings.channels, beat.position)
-    }
-  }
-
-  // That includes a recording that stays within -60 dB of any steady level.
+  // Silence includes a recording that stays within -60 dB of any steady level.
   claim every level: Int {
     if succeeds and samples.all(sample => level - 32 <= sample <= level + 32) {
       result.beats.is_empty()
     }
   }
 
-  // The stretches cover the whole recording.
-  claim if succeeds { result.end() == samples.size / settings.channels }
+  // With no marks nothing is counted, so any length of bar would do.
+  find_marked_beats(samples, settings, [], 4)
+}
 
-  // The loops' tempos are worked out from this.
-  claim if succeeds { result.rate == settings.sample_rate }
+// Finds the beats as find_beats does, given `marks`, which are frames where somebody tapped the
+// first beat of a bar.
+export fn find_marked_beats(
+  samples: [i16],
+  settings: Settings,
+  marks: [Int],
+  beats_in_bar: Int,
+) -> Track fails Problem {
+  claim terminates
+
+  spec has_good_marks = every i, mark in marks {
+    0 <= mark and mark * settings.channels < samples.size and (i == 0 or marks[i - 1] < mark)
+  }
+
+  claim if settings_problem(samples, settings) is some(problem) {
+    fails problem
+  } else if not 2 <= beats_in_bar <= 12 {
+    fails :bad_bar_length
+  } else if not has_good_marks {
+    fails :bad_marks
+  } else {
+    succeeds
+  }
+
+  claim if succeeds { keeps_the_rules(result, samples, settings) }
+  claim if succeeds { result.places_marks(marks) }
 
   rate = SampleRate.of(settings.sample_rate) else fail :bad_sample_rate
   channels = Channels.of(settings.channels) else fail :bad_channels
@@ -87,8 +78,63 @@ export fn find_beats(samples: [i16], settings: Settings) -> Track fails Problem 
   fastest = Bpm.of(settings.fastest_bpm) else fail :bad_tempo_range
   spacing = Spacing.for_tempos(slowest, fastest, rate) else fail :bad_tempo_range
 
+  _ = BarBeats.of(beats_in_bar) else fail :bad_bar_length
   sound = Sound { samples, rate, channels }
-  Track.from_guesses(sound, spacing, listen.guesses(sound, spacing))
+  taps = checked_marks(marks, sound.frames())
+
+  var found = Track.from_guesses(sound, spacing, listen.guesses(sound, spacing))
+  found.mark(taps)
+  found
+}
+
+fn checked_marks(marks: [Int], frames: Size) -> List<Size> fails Problem {
+  for i, mark in marks {
+    if not 0 <= mark < frames or (i > 0 and mark <= marks[i - 1]) { fail :bad_marks }
+  }
+
+  marks.map(mark => Size(mark))
+}
+
+// The first of the settings that makes no sense, if any doesn't.
+spec fn settings_problem(samples: [i16], settings: Settings) -> Problem? {
+  has_good_rate = 8000 <= settings.sample_rate <= 768_000
+  has_whole_frames = settings.channels >= 1 and samples.size % settings.channels == 0
+  has_good_range = 20 <= settings.slowest_bpm <= settings.fastest_bpm <= 600
+    and (settings.slowest_bpm < settings.fastest_bpm
+      or 60 * settings.sample_rate % settings.slowest_bpm == 0)
+
+  if not has_good_rate { return :bad_sample_rate }
+  if not has_whole_frames { return :bad_channels }
+  if has_good_range { none } else { :bad_tempo_range }
+}
+
+// What holds of a recording's track, whatever is marked. That the beats strictly increase is a
+// claim of every Track.
+spec fn keeps_the_rules(track: Track, samples: [i16], settings: Settings) -> Bool {
+  if settings.channels < 1 { return false }
+
+  frames = samples.size / settings.channels
+  is_inside = every beat in track.beats { beat.position < frames }
+
+  // Two neighbouring beats in one tracked stretch keep to the tempo range.
+  keeps_tempo = every stretch in track.stretches {
+    every i in 1..track.beats.size {
+      if stretch.start <= track.beats[i - 1].position and track.beats[i].position < stretch.end {
+        is_in_tempo(track.beats[i].position - track.beats[i - 1].position, settings)
+      }
+    }
+  }
+
+  avoids_silence = every beat in track.beats {
+    has_sound_near(samples, settings.sample_rate, settings.channels, beat.position)
+  }
+
+  // The stretches cover the whole recording, and the loops' tempos are worked out from its rate.
+  is_inside
+    and keeps_tempo
+    and avoids_silence
+    and track.end() == frames
+    and track.rate == settings.sample_rate
 }
 
 spec fn is_in_tempo(gap: Int, settings: Settings) -> Bool {
@@ -149,6 +195,32 @@ export fn fill_stretches(track: Track, edit stretches: [Stretch]) -> Int fails P
   if stretches.size < track.stretches.size { fail :array_too_small }
   stretches[..track.stretches.size].copy_from(track.stretches)
   track.stretches.size
+}
+
+// What fill_marks writes for a mark that has no beat.
+export const unused_mark = -1
+
+// How many items fill_marks needs room for, which is how many marks were passed.
+export fn mark_count(track: Track) -> Int { track.mark_beats.size }
+
+// Writes the index of each mark's beat, or unused_mark, and returns how many marks there are.
+export fn fill_marks(track: Track, edit indexes: [Int]) -> Int fails Problem {
+  claim fails == (indexes.size < mark_count(track))
+  claim if fails { indexes == old indexes }
+  claim if succeeds { result == mark_count(track) == track.mark_beats.size }
+  claim if succeeds {
+    every i, beat in track.mark_beats {
+      indexes[i] == if beat is some(index) { index } else { -1 }
+    }
+  }
+
+  // The items past the count are left alone.
+  claim if succeeds { indexes[result..] == (old indexes)[result..] }
+
+  if indexes.size < track.mark_beats.size { fail :array_too_small }
+  for i, beat in track.mark_beats { indexes[i] = beat else unused_mark }
+
+  track.mark_beats.size
 }
 
 // Writes loops of `beats` beats, best first, and returns how many. They don't overlap, and it stops

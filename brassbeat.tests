@@ -309,12 +309,11 @@ test "a recorder's offset doesn't lift a band above the level of silence" {
 // Ends a drum line's recording, and looks for its beats at 85 to 140 a minute.
 fn track_of(edit recording: Take) -> Track {
   samples = drums.finish(edit recording)
-  find_beats(samples, Settings {
-    sample_rate: recording.rate,
-    channels: 1,
-    slowest_bpm: 85,
-    fastest_bpm: 140,
-  })
+  find_beats(samples, settings_at(recording.rate))
+}
+
+fn settings_at(sample_rate: Int) -> Settings {
+  Settings { sample_rate, channels: 1, slowest_bpm: 85, fastest_bpm: 140 }
 }
 
 fn is_on_a_beat(frame: Int, recording: Take) -> Bool {
@@ -898,4 +897,77 @@ test "a steady sound has no beats, whatever its pitch, its edge and its level" (
   recording.add_drone(F64(pitch) / 10.0, F64(level) / 50.0, F64(edge) / 100.0)
   recording.add_street_noise(F64(noise) / 2000.0)
   expect find_beats(recording.samples(), Settings { ..usual, sample_rate: rate }).beats.is_empty()
+}
+
+// A second of street, and then 96 beats at 100 a minute.
+fn played(line: Drums) -> Take {
+  var recording = drums.start(48_000)
+  line.play(edit recording, 96)
+  recording
+}
+
+// The frame of this beat in what's `played`.
+fn frame_of(beat: Int) -> Int { 48_000 + 28_800 * beat }
+
+// Ends the recording with a second of street, and looks for its beats at 85 to 140 a minute.
+fn marked(take recording: Take, marks: [Int], beats_in_bar: Int = 4) -> Track {
+  settings = settings_at(recording.rate)
+  find_marked_beats(drums.finish(edit recording), settings, marks, beats_in_bar)
+}
+
+fn unmarked(take recording: Take) -> Track { track_of(edit recording) }
+
+fn indexes_of(track: Track) -> List<Int> {
+  var indexes = List.filled(mark_count(track), 0)
+  expect fill_marks(track, edit indexes) == indexes.size
+  indexes
+}
+
+fn positions_of(track: Track) -> List<Size> { track.beats.map(beat => beat.position) }
+
+// This is followed on its beats with no marks.
+const plain = Drums { cymbal: "." }
+
+test "marks that are on the beats move none, and are given their indexes" {
+  track = marked(played(plain), [frame_of(8), frame_of(42), frame_of(64)])
+  expect track.beats.size == 96
+  expect positions_of(track) == positions_of(unmarked(played(plain)))
+  expect indexes_of(track) == [8, 42, 64]
+}
+
+test "a bad bar is refused after the settings, and before the marks" {
+  samples = List.filled(100, i16(0))
+  settings = settings_at(48_000)
+  expect find_marked_beats(samples, settings, [], each(2, 12)) succeeds
+
+  bar = each(1, 13)
+  expect find_marked_beats(samples, settings, [], bar) fails :bad_bar_length
+  expect find_marked_beats(samples, settings, [-1], bar) fails :bad_bar_length
+  backward = Settings { ..settings, slowest_bpm: 141 }
+  expect find_marked_beats(samples, backward, [-1], bar) fails :bad_tempo_range
+}
+
+test "marks have to strictly increase, inside the recording" {
+  marks: List<Int> = each([5, 5], [9, 5], [-1], [2_860_800], [Int.min_value(), Int.max_value()])
+  samples = List.filled(2_860_800, i16(0))
+  expect find_marked_beats(samples, settings_at(48_000), marks, 4) fails :bad_marks
+}
+
+test "a mark counts frames, and not samples" {
+  stereo = Settings { ..settings_at(48_000), channels: 2 }
+  expect find_marked_beats([0; 10], stereo, [0, 4], 4) succeeds
+  expect find_marked_beats([0; 10], stereo, [5], 4) fails :bad_marks
+}
+
+test "a mark on the recording's last frame is accepted, and unused" {
+  expect indexes_of(marked(played(plain), [2_860_799])) == [unused_mark]
+}
+
+test "the marks' array is filled from the front, or left alone if it's too small" {
+  track = marked(played(plain), [0, frame_of(8)])
+  var indexes = [99; 3]
+  expect fill_marks(track, edit indexes[..1]) fails :array_too_small
+  expect indexes == [99; 3]
+  expect fill_marks(track, edit indexes) == 2
+  expect indexes == [unused_mark, 8, 99]
 }

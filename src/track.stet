@@ -3,8 +3,12 @@
 // guesses.
 
 import ./confidence { Confidence }
+import ./reach { is_within_60_ms }
 import ./sound { SampleRate, Sound, has_sound_near }
 import ./spacing { Spacing }
+
+export const min_bar_beats = 2
+export const max_bar_beats = 12
 
 // The frames from `start` up to but not including `end`. A tracked stretch runs from its first beat
 // to just past its last. Any other is uncertain: the pulse is lost there, and it has no beats.
@@ -16,12 +20,16 @@ pub data Beat { position: Size, confidence: Confidence, stretch: Size }
 // A guess `follows` if the pulse was held from the guess before it.
 pub data Guess { position: Int, confidence: Confidence, follows: Bool }
 
-// The beats and stretches of one recording. It keeps no reference to the samples.
+pub type BarBeats = Int where min_bar_beats <= it <= max_bar_beats
+
+// The beats and stretches of one recording. It keeps no reference to the samples. `mark_beats` has
+// the index of each mark's beat, or none for a mark that's unused.
 pub type Track {
   pub readonly beats: List<Beat>,
   pub readonly stretches: List<Stretch>,
   pub readonly spacing: Spacing,
   pub readonly rate: SampleRate,
+  pub readonly mark_beats: List<Size?> = [],
 }
   // Beats strictly increase.
   claim every j in 0..@beats.size {
@@ -129,6 +137,27 @@ spec fn is_guessed(guesses: [Guess], beat: Beat) -> Bool {
 // Whether a guess is past all those before it, with room for an uncertain stretch in between.
 spec fn comes_later(guesses: [Guess], at: Int) -> Bool {
   0 <= at < guesses.size and every i in 0..at { guesses[i].position + 1 < guesses[at].position }
+}
+
+// Finds each mark's beat.
+pub fn Track.mark(edit self, marks: [Size]) {
+  positions = @beats.map(beat => beat.position)
+  @mark_beats = marks.map(mark => reach.nearest(positions, mark, @rate))
+}
+
+// A mark's beat is the nearest, or the earlier of two. It's unused just if none is within 60 ms.
+pub spec fn Track.places_marks(self, marks: [Int]) -> Bool {
+  @mark_beats.size == marks.size and every m, mark in marks {
+    if @mark_beats[m] is some(own) {
+      own < @beats.size
+        and is_within_60_ms(@beats[own].position, mark, @rate)
+        and every i, beat in @beats {
+          ((@beats[own].position - mark).abs(), own) <= ((beat.position - mark).abs(), i)
+        }
+    } else {
+      every beat in @beats { not is_within_60_ms(beat.position, mark, @rate) }
+    }
+  }
 }
 
 // The frame at which the stretches end.
