@@ -6,7 +6,7 @@ import ./src/listen
 import ./src/loops { Loop, LoopBeats, PerMille }
 import ./src/sound { Channels, SampleRate, Sound, has_sound_near }
 import ./src/spacing { Bpm, Spacing }
-import ./src/track { BarBeats, Stretch, Track }
+import ./src/track { BarBeats, Stretch, Track, usual_bar_beats }
 
 // What the samples are, and the tempos to look for in beats per minute. These are plain numbers so
 // that a bad one is reported as a Problem, where a ranged type would abort the caller.
@@ -40,8 +40,7 @@ export fn find_beats(samples: [i16], settings: Settings) -> Track fails Problem 
     }
   }
 
-  // With no marks nothing is counted, so any length of bar would do.
-  find_marked_beats(samples, settings, [], 4)
+  find_marked_beats(samples, settings, [], usual_bar_beats)
 }
 
 // Finds the beats as find_beats does, given `marks`, which are frames where somebody tapped the
@@ -70,6 +69,20 @@ export fn find_marked_beats(
 
   claim if succeeds { keeps_the_rules(result, samples, settings) }
   claim if succeeds { result.places_marks(marks) }
+  claim if succeeds {
+    result.beats_in_bar == beats_in_bar and result.counts_from_marks()
+  }
+
+  // A used mark's beat is a one, and no beat is numbered past the end of its bar.
+  claim if succeeds {
+    every marked in result.mark_beats {
+      if marked is some(one) { result.beats[one].number == 1 }
+    }
+  }
+
+  claim if succeeds {
+    every beat in result.beats { beat.number <= beats_in_bar }
+  }
 
   rate = SampleRate.of(settings.sample_rate) else fail :bad_sample_rate
   channels = Channels.of(settings.channels) else fail :bad_channels
@@ -77,13 +90,12 @@ export fn find_marked_beats(
   slowest = Bpm.of(settings.slowest_bpm) else fail :bad_tempo_range
   fastest = Bpm.of(settings.fastest_bpm) else fail :bad_tempo_range
   spacing = Spacing.for_tempos(slowest, fastest, rate) else fail :bad_tempo_range
-
-  _ = BarBeats.of(beats_in_bar) else fail :bad_bar_length
+  bar = BarBeats.of(beats_in_bar) else fail :bad_bar_length
   sound = Sound { samples, rate, channels }
   taps = checked_marks(marks, sound.frames())
 
   var found = Track.from_guesses(sound, spacing, listen.guesses(sound, spacing))
-  found.mark(taps)
+  found.count_bars(taps, bar)
   found
 }
 
@@ -195,6 +207,25 @@ export fn fill_stretches(track: Track, edit stretches: [Stretch]) -> Int fails P
   if stretches.size < track.stretches.size { fail :array_too_small }
   stretches[..track.stretches.size].copy_from(track.stretches)
   track.stretches.size
+}
+
+// Writes each beat's number in its bar, from 1, and returns how many there are. Where there's no
+// count, the number is 0. It needs room for beat_count items.
+export fn fill_numbers(track: Track, edit numbers: [Int]) -> Int fails Problem {
+  claim fails == (numbers.size < beat_count(track))
+  claim if fails { numbers == old numbers }
+  claim if succeeds { result == beat_count(track) == track.beats.size }
+  claim if succeeds {
+    every i, beat in track.beats { numbers[i] == beat.number }
+  }
+
+  // The items past the count are left alone.
+  claim if succeeds { numbers[result..] == (old numbers)[result..] }
+
+  if numbers.size < track.beats.size { fail :array_too_small }
+  for i, beat in track.beats { numbers[i] = beat.number }
+
+  track.beats.size
 }
 
 // What fill_marks writes for a mark that has no beat.

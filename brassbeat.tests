@@ -971,3 +971,24 @@ test "the marks' array is filled from the front, or left alone if it's too small
   expect fill_marks(track, edit indexes) == 2
   expect indexes == [unused_mark, 8, 99]
 }
+
+fn numbers_of(track: Track) -> List<Int> {
+  var numbers = List.filled(beat_count(track), -1)
+  expect fill_numbers(track, edit numbers) == numbers.size
+  numbers
+}
+
+test "each mark starts the count afresh, and may cut the bar before it short" {
+  numbers = numbers_of(marked(played(plain), [frame_of(8), frame_of(42), frame_of(64)]))
+  expect numbers
+    == List.filled_by(96, beat => (if 42 <= beat < 64 { beat - 42 } else { beat }) % 4 + 1)
+}
+
+test "the numbers' array is filled from the front, or left alone if it's too small" {
+  track = marked(played(plain), [frame_of(41)])
+  var numbers = [-1; 97]
+  expect fill_numbers(track, edit numbers[..95]) fails :array_too_small
+  expect numbers == [-1; 97]
+  expect fill_numbers(track, edit numbers) == 96
+  expect numbers[0] == 4 and numbers[95] == 3 and numbers[96] == -1
+}

@@ -10,17 +10,21 @@ import ./spacing { Spacing }
 export const min_bar_beats = 2
 export const max_bar_beats = 12
 
+pub type BarBeats = Int where min_bar_beats <= it <= max_bar_beats
+
+// With no marks nothing is counted, so any length would do.
+pub const usual_bar_beats = 4
+
 // The frames from `start` up to but not including `end`. A tracked stretch runs from its first beat
 // to just past its last. Any other is uncertain: the pulse is lost there, and it has no beats.
 pub data Stretch { start: Int, end: Int, is_tracked: Bool }
 
-// `stretch` is the index of the stretch that the beat is in.
-pub data Beat { position: Size, confidence: Confidence, stretch: Size }
+// `stretch` is the index of the stretch that the beat is in. `number` is the beat's place in its
+// bar, from 1, or 0 where there's no count.
+pub data Beat { position: Size, confidence: Confidence, stretch: Size, number: Size = 0 }
 
 // A guess `follows` if the pulse was held from the guess before it.
 pub data Guess { position: Int, confidence: Confidence, follows: Bool }
-
-pub type BarBeats = Int where min_bar_beats <= it <= max_bar_beats
 
 // The beats and stretches of one recording. It keeps no reference to the samples. `mark_beats` has
 // the index of each mark's beat, or none for a mark that's unused.
@@ -30,6 +34,7 @@ pub type Track {
   pub readonly spacing: Spacing,
   pub readonly rate: SampleRate,
   pub readonly mark_beats: List<Size?> = [],
+  pub readonly beats_in_bar: BarBeats = usual_bar_beats,
 }
   // Beats strictly increase.
   claim every j in 0..@beats.size {
@@ -139,10 +144,30 @@ spec fn comes_later(guesses: [Guess], at: Int) -> Bool {
   0 <= at < guesses.size and every i in 0..at { guesses[i].position + 1 < guesses[at].position }
 }
 
-// Finds each mark's beat.
-pub fn Track.mark(edit self, marks: [Size]) {
+// Finds each mark's beat, and numbers the beats from those.
+pub fn Track.count_bars(edit self, marks: [Size], beats_in_bar: BarBeats) {
   positions = @beats.map(beat => beat.position)
   @mark_beats = marks.map(mark => reach.nearest(positions, mark, @rate))
+  @beats_in_bar = beats_in_bar
+
+  ones = @mark_beats.filter_map(beat => beat).sorted()
+  @beats = List.filled_by(@beats.size, at => {
+    Beat { ..@beats[at], number: number_of(at, @beats, ones, beats_in_bar) }
+  })
+}
+
+// Counts on from the last of the ones in this beat's stretch, or failing that back from the next.
+fn number_of(at: Size, beats: [Beat], ones: [Size], beats_in_bar: BarBeats) -> Size {
+  proved require at < beats.size and every one in ones { one < beats.size }
+
+  next = ones.partition_point(one => one <= at)
+  for nearby in [next - 1, next] {
+    if ones.get(nearby) is some(one) and beats[one].stretch == beats[at].stretch {
+      return (at - one).floor_mod(beats_in_bar) + 1
+    }
+  }
+
+  0
 }
 
 // A mark's beat is the nearest, or the earlier of two. It's unused just if none is within 60 ms.
@@ -158,6 +183,36 @@ pub spec fn Track.places_marks(self, marks: [Int]) -> Bool {
       every beat in @beats { not is_within_60_ms(beat.position, mark, @rate) }
     }
   }
+}
+
+// Each beat is counted from the mark that governs it, and has no number if its stretch has no mark.
+pub spec fn Track.counts_from_marks(self) -> Bool {
+  every i, beat in @beats {
+    if any one in 0..@beats.size { @is_marked_with(one, i) } {
+      any one in 0..@beats.size {
+        @governs(one, i) and beat.number == (i - one).floor_mod(@beats_in_bar) + 1
+      }
+    } else {
+      beat.number == 0
+    }
+  }
+}
+
+// Whether `one` is the last marked beat up to `at` in its stretch, or else the stretch's first.
+spec fn Track.governs(self, one: Int, at: Int) -> Bool {
+  @is_marked_with(one, at) and every other in 0..@beats.size {
+    if @is_marked_with(other, at) {
+      if one <= at { not one < other <= at } else { one <= other }
+    }
+  }
+}
+
+// Whether `one` is a mark's beat, in the same stretch as the beat `at`.
+spec fn Track.is_marked_with(self, one: Int, at: Int) -> Bool {
+  0 <= one < @beats.size
+    and 0 <= at < @beats.size
+    and @beats[one].stretch == @beats[at].stretch
+    and any marked in @mark_beats { marked is some(index) and index == one }
 }
 
 // The frame at which the stretches end.

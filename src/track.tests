@@ -47,3 +47,22 @@ test "a beat keeps its guess's confidence" {
   track = track_of([Guess { position: 70, confidence: 0.25, follows: false }])
   expect track.beats == [Beat { position: 70, confidence: 0.25, stretch: 1 }]
 }
+
+// The numbers of five beats in one stretch and four in the next.
+fn numbered(marks: [Size], beats_in_bar: BarBeats) -> Text {
+  var track = track_of(following([0, 1000, 2000, 3000, 4000, 6800, 7800, 8800, 9800]))
+  track.count_bars(marks, beats_in_bar)
+  stretches = track.beats.chunks_by(beat => beat.stretch)
+  stretches.map(beats => beats.map(beat => "{beat.number}").join("")).join(" ")
+}
+
+test numbered {
+  [], 4                 => "00000 0000"
+  [500, 5000], 4        => "00000 0000"
+  [0], 4                => "12341 0000"
+  [2000], 3             => "23123 0000"
+  [9800], 2             => "00000 2121"
+  [1000, 3000], 4       => "41212 0000"
+  [1000, 1001, 7800], 4 => "41234 4123"
+  [3000], 12            => "10111212 0000"
+}
