@@ -19,7 +19,7 @@ pub type Problem =
   // It's backward, isn't within min_bpm to max_bpm, or holds no whole number of frames.
   | bad_tempo_range
   | array_too_small
-  | bad_loop_length  // It's less than one beat.
+  | bad_loop_length  // It's less than one beat, or one bar.
   | bad_tolerance    // It isn't from 0 to 1000.
   | bad_bar_length   // It isn't from min_bar_beats to max_bar_beats.
   | bad_marks        // They don't strictly increase, or one is outside the recording.
@@ -282,7 +282,7 @@ export fn suggest_loops(
 
   // Unless the array is full, no other loop could be added.
   claim if succeeds and result < suggestions.size {
-    loops.leaves_none_out(track, suggestions[..result], beats, tolerance_per_mille)
+    loops.leaves_none_out(track, suggestions[..result], beats, :beats, tolerance_per_mille)
   }
 
   // The items past the count are left alone.
@@ -293,6 +293,65 @@ export fn suggest_loops(
   length = LoopBeats.of(beats) else fail :bad_loop_length
   tolerance = PerMille.of(tolerance_per_mille) else fail :bad_tolerance
   found = loops.best(track, length, tolerance, suggestions.size)
+  suggestions[..found.size].copy_from(found)
+  found.size
+}
+
+// Writes loops of `bars` whole bars, in the way that suggest_loops does. Each begins and ends on a
+// one, and has no bar that a mark cut short. A stretch with no used mark has none.
+export fn suggest_bar_loops(
+  track: Track,
+  bars: Int,
+  tolerance_per_mille: Int,
+  edit suggestions: [Loop],
+) -> Int fails Problem {
+  spec beats = bars * track.beats_in_bar
+
+  claim terminates
+  claim fails == (bars < 1 or not 0 <= tolerance_per_mille <= 1000)
+  claim if bars < 1 { fails :bad_loop_length } else if fails { fails :bad_tolerance }
+  claim if fails { identical(suggestions, old suggestions) }
+  claim if succeeds { 0 <= result <= suggestions.size }
+  claim if succeeds {
+    every i in 0..result {
+      loops.spans_exactly(track, suggestions[i], beats)
+        and loops.holds_whole_bars(track, suggestions[i].first_beat, beats)
+        and loops.avoids_uncertainty(track, suggestions[i].start, suggestions[i].end)
+        and loops.has_matching_ends(track, suggestions[i].first_beat, beats, tolerance_per_mille)
+        and loops.reports_its_tempos(track, suggestions[i], beats)
+        and 0.0 <= suggestions[i].confidence <= 1.0
+    }
+  }
+
+  // Going round a loop, the player comes back to a one.
+  claim if succeeds {
+    every i in 0..result {
+      every beat in track.beats {
+        if beat.position == suggestions[i].start or beat.position == suggestions[i].end {
+          beat.number == 1
+        }
+      }
+    }
+  }
+
+  claim if succeeds { loops.are_apart(suggestions[..result]) }
+
+  // Unless the array is full, no other loop could be added.
+  claim if succeeds and result < suggestions.size {
+    loops.leaves_none_out(track, suggestions[..result], beats, :bars, tolerance_per_mille)
+  }
+
+  // The items past the count are left alone.
+  claim if succeeds {
+    identical(suggestions[result..], (old suggestions)[result..])
+  }
+
+  if bars < 1 { fail :bad_loop_length }
+  tolerance = PerMille.of(tolerance_per_mille) else fail :bad_tolerance
+
+  // No recording has more beats than an Int can count.
+  length = bars.checked_mul(track.beats_in_bar) else return 0
+  found = loops.best(track, length, tolerance, suggestions.size, :bars)
   suggestions[..found.size].copy_from(found)
   found.size
 }

@@ -992,3 +992,63 @@ test "the numbers' array is filled from the front, or left alone if it's too sma
   expect fill_numbers(track, edit numbers) == 96
   expect numbers[0] == 4 and numbers[95] == 3 and numbers[96] == -1
 }
+
+fn bar_loops(track: Track, bars: Int, tolerance: Int = 15) -> List<Loop> {
+  var found = [blank; 64]
+  count = suggest_bar_loops(track, bars, tolerance, edit found)
+  expect found[count] == blank
+  copy found[..count]
+}
+
+test "a loop of bars has no bar that was cut short, though a loop of beats may" {
+  track = marked(played(plain), [frame_of(8), frame_of(42), frame_of(64)])
+  expect bar_loops(track, 5)
+    .any(cut => cut.first_beat == 42 and cut.end == track.beats[62].position)
+
+  firsts = bar_loops(track, 6).map(cut => cut.first_beat).sorted()
+  expect firsts.size == 2 and firsts[0] + 24 <= 40 and 64 <= firsts[1] and firsts[1] + 24 <= 92
+  expect bar_loops(track, 7).all(cut => cut.first_beat + 28 <= 40 or cut.first_beat == 64)
+
+  var with_marks = [blank; 8], without = [blank; 8]
+  expect suggest_loops(track, 90, 15, edit with_marks) == 1
+  _ = suggest_loops(unmarked(played(plain)), 90, 15, edit without)
+  expect with_marks == without
+}
+
+test "a waltz is counted and looped in threes" {
+  waltz = Drums { bass: "9...........", snare: "7.3.", cymbal: "." }
+  expect_settled(marked(played(waltz), [912_000], 3), played(waltz), 3)
+}
+
+// The number of the band's beat that's within 25 ms of this frame, counted from 0.
+fn real_beat(frame: Int, recording: Take) -> Int {
+  time = F64(frame) / F64(recording.rate)
+  recording.beats.find_where(beat => (beat - time).abs() < 0.025) else panic("{frame} is no beat")
+}
+
+// Expects the band's beats, in bars from its first, and loops that are four of those bars.
+fn expect_settled(track: Track, recording: Take, bar: Int = 4, tolerance: Int = 15) {
+  expect_followed(track, recording)
+  expect numbers_of(track) == track.beats.map(beat => real_beat(beat.position, recording) % bar + 1)
+
+  found = bar_loops(track, 4, tolerance)
+  expect found.size >= 3
+  for cut in found {
+    first = real_beat(cut.start, recording)
+    expect first % bar == 0 and real_beat(cut.end, recording) == first + 4 * bar
+  }
+}
+
+test "a loop of no bars is refused, and one that's longer than any recording isn't found" {
+  track = marked(played(plain), [1_201_440])
+  var found = [blank; 8]
+  expect suggest_bar_loops(track, 0, -1, edit found) fails :bad_loop_length
+  expect suggest_bar_loops(track, Int.min_value(), 15, edit found) fails :bad_loop_length
+  expect suggest_bar_loops(track, Int.max_value(), 1001, edit found) fails :bad_tolerance
+  expect suggest_bar_loops(track, Int.max_value(), 15, edit found) == 0
+
+  // Four times this would wrap round to 16.
+  expect suggest_bar_loops(track, (1 << 62) + 4, 15, edit found) == 0
+  expect found == [blank; 8]
+  expect suggest_bar_loops(track, 4, 15, edit found[..2]) == 2
+}

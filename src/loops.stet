@@ -8,6 +8,9 @@ import ./track { Track }
 pub type LoopBeats = Int where it >= 1
 pub type PerMille = Int where 0 <= it <= 1000
 
+// A loop may be cut at any beat, or only in whole bars.
+pub type Cut = beats | bars
+
 // Play the frames from `start` up to but not including `end`. Both are beats, and `first_beat` is
 // the index of the one at `start`. Each tempo is measured over the four beats at that end of the
 // loop, or over half of a shorter loop. `confidence` is the mean of its beats'.
@@ -29,6 +32,13 @@ pub spec fn spans_exactly(track: Track, suggestion: Loop, beats: Int) -> Bool {
     and every i, beat in track.beats {
       (suggestion.start <= beat.position < suggestion.end) == (first <= i < first + beats)
     }
+}
+
+// From a one, the beats are numbered through full bars, up to the one that the loop ends on.
+pub spec fn holds_whole_bars(track: Track, first: Int, beats: Int) -> Bool {
+  0 <= first < first + beats < track.beats.size
+    and beats % track.beats_in_bar == 0
+    and every i in 0..=beats { track.beats[first + i].number == i % track.beats_in_bar + 1 }
 }
 
 // No frame of the loop, nor the beat that it ends on, is in an uncertain stretch.
@@ -89,16 +99,23 @@ pub spec fn are_apart(suggestions: [Loop]) -> Bool {
 }
 
 // Whether the rules allow a loop that begins on this beat.
-spec fn is_allowed(track: Track, first: Int, beats: Int, per_mille: Int) -> Bool {
+spec fn is_allowed(track: Track, first: Int, beats: Int, cut: Cut, per_mille: Int) -> Bool {
   0 <= first < first + beats < track.beats.size
     and avoids_uncertainty(track, track.beats[first].position, track.beats[first + beats].position)
     and has_matching_ends(track, first, beats, per_mille)
+    and (cut is :beats or holds_whole_bars(track, first, beats))
 }
 
 // Each loop that the rules allow is one of these, or shares a beat with one.
-pub spec fn leaves_none_out(track: Track, suggestions: [Loop], beats: Int, per_mille: Int) -> Bool {
+pub spec fn leaves_none_out(
+  track: Track,
+  suggestions: [Loop],
+  beats: Int,
+  cut: Cut,
+  per_mille: Int,
+) -> Bool {
   every first in 0..track.beats.size {
-    if is_allowed(track, first, beats, per_mille) { overlaps_any(suggestions, first, beats) }
+    if is_allowed(track, first, beats, cut, per_mille) { overlaps_any(suggestions, first, beats) }
   }
 }
 
@@ -106,38 +123,47 @@ spec fn overlaps_any(suggestions: [Loop], first: Int, beats: Int) -> Bool {
   any other in suggestions { first - beats < other.first_beat < first + beats }
 }
 
-spec fn is_valid(track: Track, suggestion: Loop, beats: Int, per_mille: Int) -> Bool {
+spec fn is_valid(track: Track, suggestion: Loop, beats: Int, cut: Cut, per_mille: Int) -> Bool {
   spans_exactly(track, suggestion, beats)
     and avoids_uncertainty(track, suggestion.start, suggestion.end)
     and has_matching_ends(track, suggestion.first_beat, beats, per_mille)
     and reports_its_tempos(track, suggestion, beats)
     and 0.0 <= suggestion.confidence <= 1.0
+    and (cut is :beats or holds_whole_bars(track, suggestion.first_beat, beats))
 }
 
 // Returns up to `room` loops, best first, leaving out any that overlaps a better one.
-pub fn best(track: Track, beats: LoopBeats, tolerance: PerMille, room: Size) -> List<Loop> {
+pub fn best(
+  track: Track,
+  beats: LoopBeats,
+  tolerance: PerMille,
+  room: Size,
+  cut: Cut = :beats,
+) -> List<Loop> {
   claim result.size <= room
-  claim every suggestion in result { is_valid(track, suggestion, beats, tolerance) }
+  claim every suggestion in result { is_valid(track, suggestion, beats, cut, tolerance) }
   claim are_apart(result)
-  claim result.size == room or leaves_none_out(track, result, beats, tolerance)
+  claim result.size == room or leaves_none_out(track, result, beats, cut, tolerance)
 
   var candidates = List<Loop>()
   for first in 0..track.beats.size - beats {
-    invariant every candidate in candidates { is_valid(track, candidate, beats, tolerance) }
+    invariant every candidate in candidates { is_valid(track, candidate, beats, cut, tolerance) }
     invariant every earlier in 0..first {
-      if is_allowed(track, earlier, beats, tolerance) {
+      if is_allowed(track, earlier, beats, cut, tolerance) {
         any candidate in candidates { candidate.first_beat == earlier }
       }
     }
 
-    if loop_from(track, first, beats, tolerance) is some(candidate) { candidates.push(candidate) }
+    if loop_from(track, first, beats, cut, tolerance) is some(candidate) {
+      candidates.push(candidate)
+    }
   }
 
   candidates.sort_by(candidate => -merit(candidate))
 
   var chosen = List<Loop>(), is_used = List.filled(track.beats.size, false)
   prove every first in 0..track.beats.size {
-    if is_allowed(track, first, beats, tolerance) {
+    if is_allowed(track, first, beats, cut, tolerance) {
       any candidate in candidates { candidate.first_beat == first }
     }
   }
@@ -154,7 +180,7 @@ pub fn best(track: Track, beats: LoopBeats, tolerance: PerMille, room: Size) -> 
       every beat in taken.first_beat..taken.first_beat + beats { is_used[beat] }
     }
 
-    invariant every taken in chosen { is_valid(track, taken, beats, tolerance) }
+    invariant every taken in chosen { is_valid(track, taken, beats, cut, tolerance) }
     invariant every better in candidates[..rank] { overlaps_any(chosen, better.first_beat, beats) }
 
     if chosen.size == room { break }
@@ -169,12 +195,12 @@ pub fn best(track: Track, beats: LoopBeats, tolerance: PerMille, room: Size) -> 
   chosen
 }
 
-// The loop that begins on this beat, if it stays in one stretch and its ends match.
-fn loop_from(track: Track, first: Size, beats: LoopBeats, tolerance: PerMille) -> Loop? {
+// The loop that begins on this beat, if it stays in one stretch, suits the cut and its ends match.
+fn loop_from(track: Track, first: Size, beats: LoopBeats, cut: Cut, tolerance: PerMille) -> Loop? {
   require first < track.beats.size - beats
-  claim (result is not none) == is_allowed(track, first, beats, tolerance)
+  claim (result is not none) == is_allowed(track, first, beats, cut, tolerance)
   claim if result is some(suggestion) {
-    suggestion.first_beat == first and is_valid(track, suggestion, beats, tolerance)
+    suggestion.first_beat == first and is_valid(track, suggestion, beats, cut, tolerance)
   }
 
   last = first + beats
@@ -183,6 +209,8 @@ fn loop_from(track: Track, first: Size, beats: LoopBeats, tolerance: PerMille) -
     prove not track.stretches[track.beats[first].stretch + 1].is_tracked
     return none
   }
+
+  if cut is :bars and not is_whole_bars(track, first, beats) { return none }
 
   measured = (beats / 2).clamp(1, 4)
   start = track.beats[first].position
@@ -202,6 +230,21 @@ fn loop_from(track: Track, first: Size, beats: LoopBeats, tolerance: PerMille) -
     end_bpm: tempo_of(measured, closing, track.rate),
     confidence: confidence.nearest(total / F32(beats)),
   }
+}
+
+fn is_whole_bars(track: Track, first: Size, beats: LoopBeats) -> Bool {
+  require first < track.beats.size - beats
+  claim result == holds_whole_bars(track, first, beats)
+
+  var due = 1
+  for i in 0..beats {
+    invariant due == i % track.beats_in_bar + 1
+
+    if track.beats[first + i].number != due { return false }
+    due = if due == track.beats_in_bar { 1 } else { due + 1 }
+  }
+
+  due == 1 and track.beats[first + beats].number == 1
 }
 
 fn tempo_of(beats: Int, frames: Size, rate: SampleRate) -> F32 {

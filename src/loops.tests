@@ -143,3 +143,45 @@ fn worth(gaps: [Int], tenths: [Int], first: Int, beats: Int) -> F64 {
   percent = 100.0 * F64(ends[1] - ends[0]) / F64(ends[0])
   mean_of(tenths[first..first + beats]) - 0.1 * percent
 }
+
+type FewBeats = Int where 2 <= it <= 4
+type FewBars = Int where 1 <= it <= 3
+
+// Whether a mark is on this beat. Most beats have none, so that there are whole bars between them.
+type Tap = Int where 0 <= it <= 7
+
+test "each loop of bars is the best that's left of those that run from one to one in full bars" (
+  played: List<(Stride, Tenths, Tap)>,
+  bar: FewBeats,
+  bars: FewBars,
+) {
+  gaps = played.map(((stride, _, _)) => stride.frames)
+  tenths = played.map(((_, sureness, _)) => Int(sureness))
+  var track = track_of(gaps, tenths.map(sureness => Confidence(F32(sureness) / 10.0)))
+  var marks = List<Size>()
+  for beat, (_, _, tap) in played {
+    if tap == 1 { marks.push(track.beats[beat].position) }
+  }
+
+  track.count_bars(marks, bar)
+  ones =
+    List.filled_by(track.beats.size, beat => beat).filter(beat => track.beats[beat].number == 1)
+  beats = bars * bar
+
+  var rivals = List<Int>()
+  for at in 0..ones.size - bars {
+    if ones[at + bars] - ones[at] == beats and keeps_the_rules(gaps, ones[at], beats, 40) {
+      rivals.push(ones[at])
+    }
+  }
+
+  for suggestion in best(track, beats, 40, gaps.size, :bars) {
+    first = suggestion.first_beat
+    expect rivals.has(first)
+    enough = worth(gaps, tenths, first, beats) + 1e-5
+    expect rivals.all(rival => worth(gaps, tenths, rival, beats) <= enough)
+    rivals.retain(rival => (rival - first).abs() >= beats)
+  }
+
+  expect rivals.is_empty()
+}
