@@ -44,7 +44,8 @@ export fn find_beats(samples: [i16], settings: Settings) -> Track fails Problem 
 }
 
 // Finds the beats as find_beats does, given `marks`, which are frames where somebody tapped the
-// first beat of a bar.
+// first beat of a bar. The first mark to reach a tracked stretch says which sixteenth its beats are
+// on. A mark is used if it ends up within 60 ms of a beat, and any other changes nothing.
 export fn find_marked_beats(
   samples: [i16],
   settings: Settings,
@@ -94,7 +95,7 @@ export fn find_marked_beats(
   sound = Sound { samples, rate, channels }
   taps = checked_marks(marks, sound.frames())
 
-  var found = Track.from_guesses(sound, spacing, listen.guesses(sound, spacing))
+  var found = Track.from_guesses(sound, spacing, listen.guesses(sound, spacing, taps))
   found.count_bars(taps, bar)
   found
 }

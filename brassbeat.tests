@@ -211,7 +211,10 @@ test "loops are cut where the tempo holds, and not where the band speeds up" {
 
 // Checks the rules against the samples, using only what a caller in C can see.
 fn expect_rules(samples: [i16], settings: Settings) {
-  track = find_beats(samples, settings)
+  expect_rules_of(find_beats(samples, settings), samples, settings)
+}
+
+fn expect_rules_of(track: Track, samples: [i16], settings: Settings) {
   var positions = List.filled(beat_count(track), 0)
   var confidences = List.filled(beat_count(track), F32(0))
   _ = fill_beats(track, edit positions, edit confidences)
@@ -238,8 +241,7 @@ type Tempo = Int where 60 <= it <= 200
 type Passage = tune(Groove, Tempo) | crowd | dropout
 type Parade = List<Passage> where it.size <= 4
 
-test "the rules hold for any parade and any range" (parade: Parade, one: Bpm, other: Bpm) {
-  set_time_limit(120s)
+fn samples_of(parade: [Passage]) -> List<i16> {
   var recording = Take.new()
   for passage in parade {
     match passage {
@@ -249,7 +251,12 @@ test "the rules hold for any parade and any range" (parade: Parade, one: Bpm, ot
     }
   }
 
-  samples = recording.samples()
+  recording.samples()
+}
+
+test "the rules hold for any parade and any range" (parade: Parade, one: Bpm, other: Bpm) {
+  set_time_limit(120s)
+  samples = samples_of(parade)
   expect_rules(samples, usual)
 
   // Equal tempos have a test of their own, since most of them fit no whole number of frames.
@@ -928,6 +935,9 @@ fn positions_of(track: Track) -> List<Size> { track.beats.map(beat => beat.posit
 // This is followed on its beats with no marks.
 const plain = Drums { cymbal: "." }
 
+// With no marks, this is followed on the "and".
+const street_beat = Drums { bass: "9.....8...8.....9.....8.....9.7." }
+
 test "marks that are on the beats move none, and are given their indexes" {
   track = marked(played(plain), [frame_of(8), frame_of(42), frame_of(64)])
   expect track.beats.size == 96
@@ -960,7 +970,7 @@ test "a mark counts frames, and not samples" {
 }
 
 test "a mark on the recording's last frame is accepted, and unused" {
-  expect indexes_of(marked(played(plain), [2_860_799])) == [unused_mark]
+  expect indexes_of(marked(played(street_beat), [2_860_799])) == [unused_mark]
 }
 
 test "the marks' array is filled from the front, or left alone if it's too small" {
@@ -1040,7 +1050,7 @@ fn expect_settled(track: Track, recording: Take, bar: Int = 4, tolerance: Int = 
 }
 
 test "a loop of no bars is refused, and one that's longer than any recording isn't found" {
-  track = marked(played(plain), [1_201_440])
+  track = marked(played(street_beat), [1_201_440])
   var found = [blank; 8]
   expect suggest_bar_loops(track, 0, -1, edit found) fails :bad_loop_length
   expect suggest_bar_loops(track, Int.min_value(), 15, edit found) fails :bad_loop_length
@@ -1051,4 +1061,178 @@ test "a loop of no bars is refused, and one that's longer than any recording isn
   expect suggest_bar_loops(track, (1 << 62) + 4, 15, edit found) == 0
   expect found == [blank; 8]
   expect suggest_bar_loops(track, 4, 15, edit found[..2]) == 2
+}
+
+test "one mark moves a street beat off the \"and\", even on the band's first stroke" {
+  recording = played(street_beat)
+  expect unmarked(recording).beats.all(beat => is_on_a_beat(beat.position - 14_400, recording))
+
+  (mark, beat) = each((1_201_440, 40), (48_000, 0))
+  track = marked(recording, [mark])
+  expect_settled(track, recording)
+  expect real_beat(track.beats[indexes_of(track)[0]].position, recording) == beat
+}
+
+test "a mark settles an uneven band that speeds up" {
+  var recording = drums.start(48_000)
+  Drums { ..street_beat, slop: 0.008 }.play(edit recording, 96, 104.0, 124.0)
+  expect_settled(marked(recording, [tap(recording, 40, -0.03)]), recording, tolerance: 50)
+}
+
+// The frame that's `late` seconds after this beat.
+fn tap(recording: Take, beat: Int, late: F64 = 0.0) -> Int {
+  ((recording.beats[beat] + late) * F64(recording.rate)).to_int() else panic("a take is finite")
+}
+
+test "a mark overrules a bass that's on the \"and\", or a sixteenth early" {
+  (bass, early) = each(("9.....9...9...9.", 14_400), ("5..9...9...9...9", 7200))
+  recording = played(Drums { bass, cymbal: "." })
+  expect unmarked(recording).beats
+    .all(beat => (beat.position + early - 48_000 + 1200) % 28_800 < 2400)
+  expect_settled(marked(recording, [1_200_000]), recording)
+}
+
+test "a mark doesn't move or count the tune after a pause, and one in the pause is unused" {
+  var recording = drums.start(48_000)
+  street_beat.play(edit recording, 48)
+  recording.wait(6.0)
+  street_beat.play(edit recording, 48)
+  track = marked(recording, [278_400, 1_560_000])
+  expect track.tracked_count() == 2
+
+  first = track.beats.filter(beat => beat.position < 1_560_000)
+  expect first.size >= 44
+  expect first.all(beat => beat.number == real_beat(beat.position, recording) % 4 + 1)
+  expect indexes_of(track)
+    == [first.find_where(beat => real_beat(beat.position, recording) == 8) else 0, unused_mark]
+
+  second = track.beats[first.size..]
+  expect second == unmarked(recording).beats.filter(beat => beat.position > 1_560_000)
+  expect second.all(beat => beat.number == 0)
+  expect bar_loops(track, 1).all(cut => cut.end < 1_560_000)
+}
+
+test "a mark on the \"and\" of a settled stretch is unused, and changes nothing" {
+  alone = marked(played(street_beat), [1_200_000])
+  both = marked(played(street_beat), [1_200_000, 1_790_400])
+  expect both.beats == alone.beats and both.stretches == alone.stretches
+  expect indexes_of(both) == indexes_of(alone) + [unused_mark]
+  expect bar_loops(both, 4) == bar_loops(alone, 4)
+}
+
+test "with a mark that's between two sixteenths, or with none, nothing moves and there are no bars" {
+  marks: List<Int> = each([1_203_600], [])
+  track = marked(played(street_beat), marks)
+  before = unmarked(played(street_beat))
+  expect track.beats == before.beats and track.stretches == before.stretches
+  expect indexes_of(track) == marks.map(_ => unused_mark)
+  expect numbers_of(track) == List.filled(before.beats.size, 0)
+  expect bar_loops(track, 1).is_empty() and bar_loops(before, 1).is_empty()
+}
+
+test "moved beats follow the band's timing, and not the tap's" {
+  var recording = drums.start()
+  street_beat.play(edit recording, 48)
+  late = each(-0.05, 0.05)
+  expect marked(recording, [tap(recording, 20, late)]).beats
+    == marked(recording, [tap(recording, 20)]).beats
+}
+
+test "a recording that's trimmed to its first stroke is settled by a mark on its first frame" {
+  var recording = Take.new()
+  street_beat.play(edit recording, 96)
+  track = marked(recording, [0])
+  expect indexes_of(track) == [0]
+  expect_settled(track, recording)
+}
+
+test "a moved stretch stays whole at the very edge of the range" {
+  var recording = drums.start()
+  Drums { ..street_beat, slop: 0.004 }.play(edit recording, 96)
+  samples = drums.finish(edit recording)
+  (slowest_bpm, fastest_bpm) = each((100, 120), (85, 100), (100, 100))
+  settings = Settings { ..usual, slowest_bpm, fastest_bpm }
+  expect_settled(find_marked_beats(samples, settings, [tap(recording, 40)], 4), recording)
+}
+
+test "a mark settles a band that slowly begins to swing" {
+  var recording = drums.start()
+  for bar in 0..24 {
+    swing = Swing { eighths: 0.5 + F64(bar) / 144.0 }
+    Drums { bass: "9.....9...9...9.", snare: "7.3.", cymbal: ".", slop: 0.008, swing }.play(
+      edit recording,
+      4,
+    )
+  }
+
+  expect_settled(marked(recording, [tap(recording, each(4, 88))]), recording)
+}
+
+type Sixteenth = Int where 1 <= it <= 3
+type TapMs = Int where -30 <= it <= 30
+type InnerBar = Int where 2 <= it <= 10
+
+test "a mark settles a band that swings, whichever sixteenth its bass leans on" (
+  leaning: Sixteenth,
+  swung: Swung,
+  bar: InnerBar,
+  late: TapMs,
+  bpm: DrumTempo,
+  seed: Int,
+) {
+  set_time_limit(120s)
+  bass = [".9..", "..9.", "...9"][leaning - 1]
+  line = Drums { bass, snare: "7222", cymbal: ".", slop: 0.008, swing: swung.swing() }
+  var recording = drums.start(seed: seed)
+  line.play(edit recording, 48, F64(bpm))
+  mark = tap(recording, 4 * bar, F64(late) / 1000.0)
+  (before, track) = (unmarked(recording), marked(recording, [mark]))
+
+  // An early tap may reach a swung pickup that was taken for the beat, and then that stands.
+  if before.beats.any(beat => (beat.position - mark).abs() <= 480) {
+    expect positions_of(track) == positions_of(before)
+    return
+  }
+
+  expect track.tracked_count() == 1 and track.beats.size >= before.beats.size - 2
+  expect track.beats.all(beat => beat.number == real_beat(beat.position, recording) % 4 + 1)
+}
+
+test "a band that plays in triplets is settled from its \"and\" all the way to its ends" {
+  var recording = drums.start(seed: 0)
+  swing = Swing { eighths: 0.67 }
+  Drums { bass: "..9.", snare: "7222", cymbal: ".", slop: 0.008, swing }.play(
+    edit recording,
+    48,
+    88.0,
+  )
+  expect_followed(marked(recording, [tap(recording, 8)]), recording)
+}
+
+// In thousandths of the recording.
+type Share = Int where 0 <= it < 1000
+type Shares = List<Share> where it.size <= 12
+
+test "the rules hold whatever is marked, and the unused marks change nothing" (
+  parade: Parade,
+  shares: Shares,
+  bar: BarBeats,
+) {
+  set_time_limit(120s)
+  samples = samples_of([:tune(:march, 120)] + parade)
+  var marks = shares.map(share => samples.size * share / 1000).sorted()
+  marks.dedup()
+  track = find_marked_beats(samples, usual, marks, bar)
+  expect_rules_of(track, samples, usual)
+
+  var used = List<Int>()
+  for at, index in indexes_of(track) {
+    if index == unused_mark { continue }
+
+    expect (track.beats[index].position - marks[at]).abs() <= 480 and numbers_of(track)[index] == 1
+    used.push(marks[at])
+  }
+
+  again = find_marked_beats(samples, usual, used, bar)
+  expect again.beats == track.beats and again.stretches == track.stretches
 }

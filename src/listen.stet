@@ -4,21 +4,37 @@ import ./chain
 import ./onsets { StepFrames }
 import ./phase { Hearing, Held }
 import ./pulse
+import ./settle { Place }
+import ./sixteenths
 import ./sound { Sound }
 import ./spacing { Spacing }
 import ./tempo
-import ./track { Guess }
+import ./track { Guess, Track }
 
 // A position in the recording, with room for a nudge past its end.
 type Frame = Int where 0 <= it <= 1 << 57
 
-// Returns the beats that seem to follow a real pulse, in order.
-pub fn guesses(sound: Sound, spacing: Spacing) -> List<Guess> {
+// Returns the beats that seem to follow a real pulse, in order, as the marks settle them.
+pub fn guesses(sound: Sound, spacing: Spacing, marks: [Size]) -> List<Guess> {
   require spacing.shortest >= onsets.step_frames(sound.rate)
 
   step_frames = onsets.step_frames(sound.rate)
+  powers = onsets.powers(sound)
+  contour = onsets.contour(onsets.strength(powers))
+  hearing = Hearing { powers, contour, periods: tempo.periods(contour, spacing, step_frames) }
+  unmarked = in_range(runs(hearing, spacing, step_frames), spacing, step_frames)
+  if marks.is_empty() or contour.is_empty() { return unmarked }
+
+  found = Track.from_guesses(sound, spacing, unmarked)
+  settle.guesses(found, sound, sixteenths_of(found, hearing, step_frames), marks)
+}
+
+// Returns the parts of the runs that keep to the tempo range.
+fn in_range(held: [Held], spacing: Spacing, step_frames: StepFrames) -> List<Guess> {
+  proved require phase.runs_lie_below(held, (1 << 56) / step_frames)
+
   var pieces = List<List<Guess>>()
-  for run in runs(sound, spacing, step_frames) {
+  for run in held {
     var previous: Frame? = none
     for beat, step in run.steps {
       position = place(step, previous, spacing, step_frames)
@@ -38,14 +54,11 @@ pub fn guesses(sound: Sound, spacing: Spacing) -> List<Guess> {
   pieces.filter(piece => piece.size >= pulse.shortest_run).flat_map(piece => piece)
 }
 
-fn runs(sound: Sound, spacing: Spacing, step_frames: StepFrames) -> List<Held> {
+fn runs(hearing: Hearing, spacing: Spacing, step_frames: StepFrames) -> List<Held> {
   require spacing.shortest >= step_frames
-  claim phase.runs_lie_below(result, sound.frames() / onsets.step_frames(sound.rate))
+  claim phase.runs_lie_below(result, hearing.contour.size)
 
-  powers = onsets.powers(sound)
-  contour = onsets.contour(onsets.strength(powers))
-  periods = tempo.periods(contour, spacing, step_frames)
-  hearing = Hearing { powers, contour, periods }
+  (powers, contour, periods) = (hearing.powers, hearing.contour, hearing.periods)
   var best = hearing.runs(chain.chains(contour, periods, spacing, step_frames))
   for sixteenths in tempo.miscounts {
     invariant phase.runs_lie_below(best, contour.size)
@@ -58,6 +71,40 @@ fn runs(sound: Sound, spacing: Spacing, step_frames: StepFrames) -> List<Held> {
   }
 
   best
+}
+
+// Returns each tracked stretch's sixteenths, placed as they would be if they were its beats.
+fn sixteenths_of(found: Track, hearing: Hearing, step_frames: StepFrames) -> List<Place> {
+  require hearing.periods.size > 0
+
+  var places = List<Place>()
+  for beats in found.beats.chunks_by(beat => beat.stretch) {
+    // A beat may have been nudged past the last whole step.
+    block = min(beats[0].position / step_frames / tempo.block_steps, hearing.periods.size - 1)
+    steps = beats.map(beat => F64(beat.position) / F64(step_frames))
+    rows = sixteenths.around(hearing.contour, steps, hearing.periods[block])
+    for column in 0..3 {
+      var previous: Frame? = none
+      for at, row in rows {
+        // A recording may have been trimmed to its first stroke, and a beat sits just ahead of
+        // that.
+        if row[column] < -furthest_nudge_steps or row[column] >= hearing.contour.size { continue }
+
+        position = place(max(row[column], 0), previous, found.spacing, step_frames)
+        beat = beats[max(at - 1, 0)]
+        places.push(Place {
+          position,
+          confidence: beat.confidence,
+          stretch: beat.stretch,
+          sixteenths: column + 1,
+        })
+
+        previous = position
+      }
+    }
+  }
+
+  places
 }
 
 // 20 ms, which is about as far as a beat can move and still be heard on its stroke.

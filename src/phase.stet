@@ -263,7 +263,7 @@ fn marks_after(chain: [Size], sixteenths: Sixteenths) -> List<Mark> {
 type Mark = Int where -(1 << 57) <= it <= 1 << 57
 
 // A band's swing is judged from two bars on each side.
-const swing_beats = 8
+pub const swing_beats = 8
 
 // What it costs to look a sixth of a beat from the mark, where a drum stroke earns about 3. It
 // keeps to the mark when nothing is played there, and off a swung sixteenth that's next to a
