@@ -22,6 +22,14 @@ test "$(grep -c 'uncertain' found.txt)" = 3
 # Each tune's tempo rises and falls, so a loop's ends match around its one peak and its one trough.
 test "$(grep -c '^loop: ' found.txt)" = 4
 
+# One mark is on the first tune's ninth beat, and one is in the crowd. The second tune has none.
+./find_loops parade.raw 44100 2 85 140 4 4 220500 2300000 > found.txt
+grep -qx 'mark: frame 220500 is on beat 6' found.txt
+grep -qx 'mark: frame 2300000 is unused' found.txt
+test "$(grep -c 'from beat 3 of a bar' found.txt)" = 1
+test "$(grep -c '^loop: ' found.txt)" = 2
+grep -q '^loop: frames 220220 to 604120,' found.txt
+
 : > empty.raw
 ./find_loops empty.raw 44100 2 85 140 16 > found.txt
 test ! -s found.txt
@@ -42,3 +50,6 @@ refuses "sample rate" empty.raw 100 2 85 140 16
 refuses "channels" parade.raw 44100 11 85 140 16
 refuses "tempos" empty.raw 44100 2 140 85 16
 refuses "one beat" empty.raw 44100 2 85 140 0
+refuses "one bar" empty.raw 44100 2 85 140 0 4
+refuses "2 to 12" empty.raw 44100 2 85 140 4 13
+refuses "strictly increase" parade.raw 44100 2 85 140 4 4 9 5

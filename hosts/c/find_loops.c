@@ -1,4 +1,5 @@
 // A small caller. It reads raw 16-bit samples from a file, and prints what the library finds.
+// Given the beats in a bar, and then the frames of any marks, it cuts loops in bars and not in beats.
 
 #include "brassbeat.h"
 
@@ -20,8 +21,10 @@ static const char *problem_text(brassbeat_Problem problem) {
     case brassbeat_Problem_bad_channels: return "the samples don't divide into that many channels";
     case brassbeat_Problem_bad_tempo_range: return "the tempos must be a range within 20 to 600";
     case brassbeat_Problem_array_too_small: return "an array is too small";
-    case brassbeat_Problem_bad_loop_length: return "a loop needs at least one beat";
+    case brassbeat_Problem_bad_loop_length: return "a loop needs at least one beat, or one bar";
     case brassbeat_Problem_bad_tolerance: return "the tolerance must be from 0 to 1000";
+    case brassbeat_Problem_bad_bar_length: return "a bar must have from 2 to 12 beats";
+    case brassbeat_Problem_bad_marks: return "the marks must strictly increase, inside the recording";
     default: abort();
   }
 }
@@ -35,7 +38,7 @@ static int64_t number(const char *text) {
   char *end;
   errno = 0;
   long long value = strtoll(text, &end, 10);
-  if (errno || end == text || *end) die("each setting must be a whole number");
+  if (errno || end == text || *end) die("each setting and mark must be a whole number");
   return value;
 }
 
@@ -67,6 +70,9 @@ static void print_stretches(const brassbeat_Track *track, double rate) {
   count_or_die(brassbeat_fill_beats(track, (brassbeat_MutableIntSlice){positions, beats},
                                     (brassbeat_MutableF32Slice){confidences, beats}));
 
+  int64_t *numbers = allocate(beats, sizeof *numbers);
+  count_or_die(brassbeat_fill_numbers(track, (brassbeat_MutableIntSlice){numbers, beats}));
+
   size_t count = (size_t)brassbeat_stretch_count(track);
   brassbeat_Stretch *stretches = allocate(count, sizeof *stretches);
   count_or_die(brassbeat_fill_stretches(track, (brassbeat_MutableStretchSlice){stretches, count}));
@@ -82,17 +88,37 @@ static void print_stretches(const brassbeat_Track *track, double rate) {
     size_t first = beat;
     double total = 0;
     while (beat < beats && positions[beat] < stretches[i].end) total += confidences[beat++];
-    printf("%zu beats, confidence %.2f\n", beat - first, total / (double)(beat - first));
+    printf("%zu beats, confidence %.2f", beat - first, total / (double)(beat - first));
+    if (numbers[first] != 0) printf(", from beat %" PRId64 " of a bar", numbers[first]);
+    putchar('\n');
   }
 
   free(positions);
   free(confidences);
+  free(numbers);
   free(stretches);
 }
 
+static void print_marks(const brassbeat_Track *track, const int64_t *marks) {
+  size_t count = (size_t)brassbeat_mark_count(track);
+  int64_t *indexes = allocate(count, sizeof *indexes);
+  count_or_die(brassbeat_fill_marks(track, (brassbeat_MutableIntSlice){indexes, count}));
+  for (size_t i = 0; i < count; i++) {
+    if (indexes[i] == brassbeat_unused_mark) {
+      printf("mark: frame %" PRId64 " is unused\n", marks[i]);
+    } else {
+      printf("mark: frame %" PRId64 " is on beat %" PRId64 "\n", marks[i], indexes[i]);
+    }
+  }
+
+  free(indexes);
+}
+
 int main(int argc, char **argv) {
-  if (argc != 7) {
-    fputs("usage: find_loops FILE RATE CHANNELS SLOWEST_BPM FASTEST_BPM LOOP_BEATS\n", stderr);
+  if (argc < 7) {
+    fputs("usage: find_loops FILE RATE CHANNELS SLOWEST_BPM FASTEST_BPM LOOP_BEATS\n"
+          "       find_loops FILE RATE CHANNELS SLOWEST_BPM FASTEST_BPM LOOP_BARS BAR_BEATS [MARK...]\n",
+          stderr);
     return 2;
   }
 
@@ -102,19 +128,33 @@ int main(int argc, char **argv) {
     .slowest_bpm = number(argv[4]),
     .fastest_bpm = number(argv[5]),
   };
-  int64_t loop_beats = number(argv[6]);
+  int64_t loop_length = number(argv[6]);
+
+  bool is_in_bars = argc > 7;
+  int64_t beats_in_bar = is_in_bars ? number(argv[7]) : 0;
+  size_t mark_count = is_in_bars ? (size_t)argc - 8 : 0;
+  int64_t *marks = allocate(mark_count, sizeof *marks);
+  for (size_t i = 0; i < mark_count; i++) marks[i] = number(argv[8 + i]);
 
   size_t size;
   int16_t *samples = read_samples(argv[1], &size);
-  brassbeat_TrackOrProblem found = brassbeat_find_beats((brassbeat_I16Slice){samples, size}, &settings);
+  brassbeat_I16Slice recording = {samples, size};
+  brassbeat_TrackOrProblem found =
+      is_in_bars
+          ? brassbeat_find_marked_beats(recording, &settings, (brassbeat_IntSlice){marks, mark_count}, beats_in_bar)
+          : brassbeat_find_beats(recording, &settings);
   free(samples);
   if (found.kind != brassbeat_TrackOrProblem_ok) die(problem_text(found.failed));
 
   brassbeat_Loop loops[most_loops];
-  int64_t count = count_or_die(brassbeat_suggest_loops(
-      &found.ok, loop_beats, tolerance_per_mille, (brassbeat_MutableLoopSlice){loops, most_loops}));
+  brassbeat_MutableLoopSlice room = {loops, most_loops};
+  int64_t count =
+      count_or_die(is_in_bars ? brassbeat_suggest_bar_loops(&found.ok, loop_length, tolerance_per_mille, room)
+                              : brassbeat_suggest_loops(&found.ok, loop_length, tolerance_per_mille, room));
 
   print_stretches(&found.ok, (double)settings.sample_rate);
+  print_marks(&found.ok, marks);
+  free(marks);
   for (int64_t i = 0; i < count; i++) {
     printf("loop: frames %" PRId64 " to %" PRId64 ", %.1f to %.1f bpm, confidence %.2f\n",
            loops[i].start, loops[i].end, loops[i].start_bpm, loops[i].end_bpm, loops[i].confidence);

@@ -1,5 +1,5 @@
 // Runs the library on as many minutes of the parade as its argument says, and checks what comes back
-// against the rules and against where the beats really are.
+// against the rules and against where the beats really are. It does so again with marks.
 
 #undef NDEBUG
 #include "brassbeat.h"
@@ -10,7 +10,7 @@
 #include <string.h>
 #include <time.h>
 
-enum { slowest_bpm = 85, fastest_bpm = 140, loop_beats = 16 };
+enum { slowest_bpm = 85, fastest_bpm = 140, loop_beats = 16, bar_beats = 4, minute_marks = 5 };
 
 typedef struct { int16_t *samples; int64_t frames; int64_t *beats; size_t beat_count; } Parade;
 
@@ -59,14 +59,14 @@ static size_t count_of(brassbeat_IntOrProblem result) {
   return (size_t)result.ok;
 }
 
-static Found analyze(const Parade *parade) {
-  brassbeat_Settings settings = {
-    .sample_rate = parade_rate, .channels = 2, .slowest_bpm = slowest_bpm, .fastest_bpm = fastest_bpm};
-  brassbeat_TrackOrProblem result =
-      brassbeat_find_beats((brassbeat_I16Slice){parade->samples, 2 * (size_t)parade->frames}, &settings);
-  assert(result.kind == brassbeat_TrackOrProblem_ok);
-  brassbeat_Track *track = &result.ok;
+static const brassbeat_Settings settings = {
+  .sample_rate = parade_rate, .channels = 2, .slowest_bpm = slowest_bpm, .fastest_bpm = fastest_bpm};
 
+static brassbeat_I16Slice samples_of(const Parade *parade) {
+  return (brassbeat_I16Slice){parade->samples, 2 * (size_t)parade->frames};
+}
+
+static Found read_track(const brassbeat_Track *track) {
   size_t beats = (size_t)brassbeat_beat_count(track);
   size_t stretches = (size_t)brassbeat_stretch_count(track);
   assert(beats > 0);
@@ -103,7 +103,6 @@ static Found analyze(const Parade *parade) {
   assert(is_still_dirty(found.confidences, beats, beats + 1, sizeof(float)));
   assert(is_still_dirty(found.stretches, stretches, stretches + 1, sizeof(brassbeat_Stretch)));
   assert(is_still_dirty(found.loops, found.loop_count, beats, sizeof(brassbeat_Loop)));
-  brassbeat_drop_Track(track);
   return found;
 }
 
@@ -157,31 +156,113 @@ static void check_loops(const Found *found) {
   }
 }
 
-int main(int argc, char **argv) {
-  assert(argc == 2);
-  size_t minutes = strtoul(argv[1], NULL, 10);
-  Parade parade = record(minutes);
-
-  clock_t began = clock();
-  Found found = analyze(&parade);
-  double seconds = (double)(clock() - began) / CLOCKS_PER_SEC;
-
-  check_stretches(&parade, &found);
+// Expects the parade's beats in one stretch for each minute, and then frees what was found.
+static void check_found(const Parade *parade, Found found, size_t minutes, double seconds) {
+  check_stretches(parade, &found);
   check_loops(&found);
-  size_t right = check_beats(&parade, &found);
+  size_t right = check_beats(parade, &found);
   printf("%zu minutes in %.1f s: %zu of %zu beats found, %zu false, %zu stretches, %zu loops\n", minutes,
-         seconds, right, parade.beat_count, found.beat_count - right, found.stretch_count, found.loop_count);
+         seconds, right, parade->beat_count, found.beat_count - right, found.stretch_count, found.loop_count);
   fflush(stdout);
 
-  assert(right * 10 >= parade.beat_count * 9);
+  assert(right * 10 >= parade->beat_count * 9);
   assert(right * 1000 >= found.beat_count * 999);
   assert(found.stretch_count == 2 * minutes + 1);
   assert(found.loop_count >= minutes);
 
-  free(parade.samples);
-  free(parade.beats);
   free(found.positions);
   free(found.confidences);
   free(found.stretches);
   free(found.loops);
+}
+
+static double seconds_since(clock_t began) { return (double)(clock() - began) / CLOCKS_PER_SEC; }
+
+static void test_unmarked(const Parade *parade, size_t minutes) {
+  clock_t began = clock();
+  brassbeat_TrackOrProblem track = brassbeat_find_beats(samples_of(parade), &settings);
+  assert(track.kind == brassbeat_TrackOrProblem_ok);
+  Found found = read_track(&track.ok);
+  check_found(parade, found, minutes, seconds_since(began));
+  brassbeat_drop_Track(&track.ok);
+}
+
+// Takes each "and" for the beat, so that marks on those have to move every tune.
+static void turn_beats_around(Parade *parade) {
+  size_t count = 0;
+  for (size_t i = 1; i < parade->beat_count; i++) {
+    int64_t gap = parade->beats[i] - parade->beats[i - 1];
+    if (gap < parade_rate) parade->beats[count++] = parade->beats[i - 1] + gap / 2;
+  }
+  parade->beat_count = count;
+}
+
+// Each minute has marks on four ones, which are 30 ms late, and then one in the crowd.
+static int64_t *tap_along(const Parade *parade, size_t minutes) {
+  int64_t *marks = dirty(minutes * minute_marks, sizeof *marks), *next = marks;
+  const int64_t *tune = parade->beats;
+  for (int64_t start = 0; start < parade->frames; start += parade_minute_frames) {
+    while (*tune < start) tune++;
+    for (int one = 1; one < minute_marks; one++) *next++ = tune[3 * bar_beats * one] + parade_rate * 3 / 100;
+    *next++ = start + parade_crowd_start + 4 * parade_rate;
+  }
+  return marks;
+}
+
+// Replaces the loops that were found with loops of bars, and checks those and the marks.
+static void check_bars(const brassbeat_Track *track, Found *found, const int64_t *marks, size_t mark_count) {
+  size_t beats = found->beat_count;
+  int64_t *numbers = dirty(beats + 1, sizeof *numbers), *indexes = dirty(mark_count + 1, sizeof *indexes);
+  assert(count_of(brassbeat_fill_numbers(track, (brassbeat_MutableIntSlice){numbers, beats + 1})) == beats);
+  assert(count_of(brassbeat_fill_marks(track, (brassbeat_MutableIntSlice){indexes, mark_count + 1})) == mark_count);
+  assert(is_still_dirty(numbers, beats, beats + 1, sizeof *numbers));
+  assert(is_still_dirty(indexes, mark_count, mark_count + 1, sizeof *indexes));
+
+  for (size_t i = 0; i < mark_count; i++) {
+    if (i % minute_marks == minute_marks - 1) {
+      assert(indexes[i] == brassbeat_unused_mark);
+    } else {
+      assert(indexes[i] >= 0 && (size_t)indexes[i] < beats && numbers[indexes[i]] == 1);
+      assert(llabs(found->positions[indexes[i]] - marks[i]) <= parade_rate * 6 / 100);
+    }
+  }
+
+  found->loop_count = count_of(
+      brassbeat_suggest_bar_loops(track, loop_beats / bar_beats, 15, (brassbeat_MutableLoopSlice){found->loops, beats}));
+  for (size_t i = 0; i < found->loop_count; i++) {
+    for (int beat = 0; beat <= loop_beats; beat++) {
+      assert(numbers[found->loops[i].first_beat + beat] == beat % bar_beats + 1);
+    }
+  }
+
+  free(numbers);
+  free(indexes);
+}
+
+static void test_marked(const Parade *parade, size_t minutes) {
+  int64_t *marks = tap_along(parade, minutes);
+  size_t mark_count = minutes * minute_marks;
+
+  clock_t began = clock();
+  brassbeat_TrackOrProblem track =
+      brassbeat_find_marked_beats(samples_of(parade), &settings, (brassbeat_IntSlice){marks, mark_count}, bar_beats);
+  assert(track.kind == brassbeat_TrackOrProblem_ok);
+  Found found = read_track(&track.ok);
+  check_bars(&track.ok, &found, marks, mark_count);
+  printf("With %zu marks, ", mark_count);
+  check_found(parade, found, minutes, seconds_since(began));
+  brassbeat_drop_Track(&track.ok);
+  free(marks);
+}
+
+int main(int argc, char **argv) {
+  assert(argc == 2);
+  size_t minutes = strtoul(argv[1], NULL, 10);
+  Parade parade = record(minutes);
+  test_unmarked(&parade, minutes);
+  turn_beats_around(&parade);
+  test_marked(&parade, minutes);
+
+  free(parade.samples);
+  free(parade.beats);
 }
