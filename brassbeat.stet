@@ -97,10 +97,18 @@ export fn find_marked_beats(
 
   var found = Track.from_guesses(sound, spacing, listen.guesses(sound, spacing, taps))
   found.count_bars(taps, bar)
+  proof spacing_keeps_tempo(found, settings)
   found
 }
 
 fn checked_marks(marks: [Int], frames: Size) -> List<Size> fails Problem {
+  claim succeeds
+    == every i, mark in marks { 0 <= mark < frames and (i == 0 or marks[i - 1] < mark) }
+  claim if fails { fails :bad_marks }
+  claim if succeeds {
+    result.size == marks.size and every i, mark in marks { result[i] == mark }
+  }
+
   for i, mark in marks {
     if not 0 <= mark < frames or (i > 0 and mark <= marks[i - 1]) { fail :bad_marks }
   }
@@ -129,25 +137,35 @@ spec fn keeps_the_rules(track: Track, samples: [i16], settings: Settings) -> Boo
   frames = samples.size / settings.channels
   is_inside = every beat in track.beats { beat.position < frames }
 
-  // Two neighbouring beats in one tracked stretch keep to the tempo range.
-  keeps_tempo = every stretch in track.stretches {
-    every i in 1..track.beats.size {
-      if stretch.start <= track.beats[i - 1].position and track.beats[i].position < stretch.end {
-        is_in_tempo(track.beats[i].position - track.beats[i - 1].position, settings)
-      }
-    }
-  }
-
   avoids_silence = every beat in track.beats {
     has_sound_near(samples, settings.sample_rate, settings.channels, beat.position)
   }
 
   // The stretches cover the whole recording, and the loops' tempos are worked out from its rate.
   is_inside
-    and keeps_tempo
+    and keeps_tempo(track, settings)
     and avoids_silence
     and track.end() == frames
     and track.rate == settings.sample_rate
+}
+
+// Two neighbouring beats in one tracked stretch keep to the tempo range.
+spec fn keeps_tempo(track: Track, settings: Settings) -> Bool {
+  every stretch in track.stretches {
+    every i in 1..track.beats.size {
+      if stretch.start <= track.beats[i - 1].position and track.beats[i].position < stretch.end {
+        is_in_tempo(track.beats[i].position - track.beats[i - 1].position, settings)
+      }
+    }
+  }
+}
+
+proof fn spacing_keeps_tempo(track: Track, settings: Settings) {
+  require every gap: Int {
+    if track.spacing.allows(gap) { is_in_tempo(gap, settings) }
+  }
+
+  claim keeps_tempo(track, settings)
 }
 
 spec fn is_in_tempo(gap: Int, settings: Settings) -> Bool {

@@ -26,7 +26,7 @@ pub fn guesses(sound: Sound, spacing: Spacing, marks: [Size]) -> List<Guess> {
   if marks.is_empty() or contour.is_empty() { return unmarked }
 
   found = Track.from_guesses(sound, spacing, unmarked)
-  settle.guesses(found, sound, sixteenths_of(found, hearing, step_frames), marks)
+  settle.guesses(found, sound, sixteenths_of(found, hearing, sound.frames(), step_frames), marks)
 }
 
 // Returns the parts of the runs that keep to the tempo range.
@@ -73,9 +73,16 @@ fn runs(hearing: Hearing, spacing: Spacing, step_frames: StepFrames) -> List<Hel
   best
 }
 
-// Returns each tracked stretch's sixteenths, placed as they would be if they were its beats.
-fn sixteenths_of(found: Track, hearing: Hearing, step_frames: StepFrames) -> List<Place> {
+// Returns the sixteenths of each tracked stretch that are in the recording, placed as they would be
+// if they were its beats.
+fn sixteenths_of(
+  found: Track,
+  hearing: Hearing,
+  frames: Size,
+  step_frames: StepFrames,
+) -> List<Place> {
   require hearing.periods.size > 0
+  claim every spot in result { spot.stretch < found.stretches.size }
 
   var places = List<Place>()
   for beats in found.beats.chunks_by(beat => beat.stretch) {
@@ -86,11 +93,12 @@ fn sixteenths_of(found: Track, hearing: Hearing, step_frames: StepFrames) -> Lis
     for column in 0..3 {
       var previous: Frame? = none
       for at, row in rows {
-        // A recording may have been trimmed to its first stroke, and a beat sits just ahead of
-        // that.
-        if row[column] < -furthest_nudge_steps or row[column] >= hearing.contour.size { continue }
+        // A recording may be trimmed to its first stroke, and a beat sits just ahead of that.
+        if not -furthest_nudge_steps <= row[column] <= frames / step_frames { continue }
 
         position = place(max(row[column], 0), previous, found.spacing, step_frames)
+        if position >= frames { continue }
+
         beat = beats[max(at - 1, 0)]
         places.push(Place {
           position,

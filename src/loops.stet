@@ -236,15 +236,13 @@ fn is_whole_bars(track: Track, first: Size, beats: LoopBeats) -> Bool {
   require first < track.beats.size - beats
   claim result == holds_whole_bars(track, first, beats)
 
-  var due = 1
-  for i in 0..beats {
-    invariant due == i % track.beats_in_bar + 1
+  if beats % track.beats_in_bar != 0 { return false }
 
-    if track.beats[first + i].number != due { return false }
-    due = if due == track.beats_in_bar { 1 } else { due + 1 }
+  for i in 0..beats + 1 {
+    if track.beats[first + i].number != i % track.beats_in_bar + 1 { return false }
   }
 
-  due == 1 and track.beats[first + beats].number == 1
+  true
 }
 
 fn tempo_of(beats: Int, frames: Size, rate: SampleRate) -> F32 {

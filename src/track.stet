@@ -146,28 +146,58 @@ spec fn comes_later(guesses: [Guess], at: Int) -> Bool {
 
 // Finds each mark's beat, and numbers the beats from those.
 pub fn Track.count_bars(edit self, marks: [Size], beats_in_bar: BarBeats) {
+  claim @stretches == old @stretches and @spacing == old @spacing and @rate == old @rate
+  claim @beats.size == old @beats.size
+    and every i, beat in @beats { beat.position == (old @beats)[i].position }
+
+  claim @places_marks(marks)
+  claim @beats_in_bar == beats_in_bar and @counts_from_marks()
+
   positions = @beats.map(beat => beat.position)
   @mark_beats = marks.map(mark => reach.nearest(positions, mark, @rate))
   @beats_in_bar = beats_in_bar
 
   ones = @mark_beats.filter_map(beat => beat).sorted()
-  @beats = List.filled_by(@beats.size, at => {
-    Beat { ..@beats[at], number: number_of(at, @beats, ones, beats_in_bar) }
-  })
+  numbers = List.filled_by(@beats.size, at => @number_of(at, ones))
+  spec before = self
+  prove every at, number in numbers { before.counts_as(at, number) }
+  @beats = List.filled_by(@beats.size, at => Beat { ..@beats[at], number: numbers[at] })
+  prove every at, beat in @beats { @counts_as(at, beat.number) } by {
+    prove beat.number == numbers[at] and before.counts_as(at, beat.number)
+    prove every one in 0..@beats.size { @is_marked_with(one, at) == before.is_marked_with(one, at) }
+    prove every one in 0..@beats.size { @governs(one, at) == before.governs(one, at) }
+  }
 }
 
-// Counts on from the last of the ones in this beat's stretch, or failing that back from the next.
-fn number_of(at: Size, beats: [Beat], ones: [Size], beats_in_bar: BarBeats) -> Size {
-  proved require at < beats.size and every one in ones { one < beats.size }
-
-  next = ones.partition_point(one => one <= at)
-  for nearby in [next - 1, next] {
-    if ones.get(nearby) is some(one) and beats[one].stretch == beats[at].stretch {
-      return (at - one).floor_mod(beats_in_bar) + 1
-    }
+// A beat's number in its bar. `ones` lists the marked beats in order.
+fn Track.number_of(self, at: Size, ones: [Size]) -> Size {
+  proved require at < @beats.size and every one in ones { one < @beats.size and @is_marked(one) }
+  proved require every one in 0..@beats.size {
+    if @is_marked(one) { ones.has(one) }
   }
 
-  0
+  proved require every j in 0..ones.size {
+    every i in 0..j { ones[i] <= ones[j] }
+  }
+
+  claim @counts_as(at, result)
+
+  prove every j in 0..@beats.size {
+    every i in 0..j { @beats[i].stretch <= @beats[j].stretch }
+  }
+
+  stretch = @beats[at].stretch
+  next = ones.partition_point(marked => marked <= at)
+  one = if next > 0 and @beats[ones[next - 1]].stretch == stretch {
+    ones[next - 1]
+  } else if next < ones.size and @beats[ones[next]].stretch == stretch {
+    ones[next]
+  } else {
+    return 0
+  }
+
+  prove @governs(one, at)
+  (at - one).floor_mod(@beats_in_bar) + 1
 }
 
 // A mark's beat is the nearest, or the earlier of two. It's unused just if none is within 60 ms.
@@ -185,16 +215,18 @@ pub spec fn Track.places_marks(self, marks: [Int]) -> Bool {
   }
 }
 
-// Each beat is counted from the mark that governs it, and has no number if its stretch has no mark.
 pub spec fn Track.counts_from_marks(self) -> Bool {
-  every i, beat in @beats {
-    if any one in 0..@beats.size { @is_marked_with(one, i) } {
-      any one in 0..@beats.size {
-        @governs(one, i) and beat.number == (i - one).floor_mod(@beats_in_bar) + 1
-      }
-    } else {
-      beat.number == 0
+  every at, beat in @beats { @counts_as(at, beat.number) }
+}
+
+// A beat is counted from the mark that governs it, and has no number if its stretch has no mark.
+spec fn Track.counts_as(self, at: Int, number: Int) -> Bool {
+  if any one in 0..@beats.size { @is_marked_with(one, at) } {
+    any one in 0..@beats.size {
+      @governs(one, at) and number == (at - one).floor_mod(@beats_in_bar) + 1
     }
+  } else {
+    number == 0
   }
 }
 
@@ -212,7 +244,11 @@ spec fn Track.is_marked_with(self, one: Int, at: Int) -> Bool {
   0 <= one < @beats.size
     and 0 <= at < @beats.size
     and @beats[one].stretch == @beats[at].stretch
-    and any marked in @mark_beats { marked is some(index) and index == one }
+    and @is_marked(one)
+}
+
+spec fn Track.is_marked(self, beat: Int) -> Bool {
+  any marked in @mark_beats { marked is some(index) and index == beat }
 }
 
 // The frame at which the stretches end.
