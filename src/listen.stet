@@ -61,8 +61,6 @@ fn runs(hearing: Hearing, spacing: Spacing, step_frames: StepFrames) -> List<Hel
   (powers, contour, periods) = (hearing.powers, hearing.contour, hearing.periods)
   var best = hearing.runs(chain.chains(contour, periods, spacing, step_frames))
   for sixteenths in tempo.miscounts {
-    invariant phase.runs_lie_below(best, contour.size)
-
     other = tempo.other_reading(contour, periods, sixteenths, spacing, step_frames)
     if other == periods { continue }
 

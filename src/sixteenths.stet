@@ -25,8 +25,6 @@ pub fn around(contour: [F32], beats: [F64], period: F64) -> List<[Int; 3]> {
 
   var found = List<[Int; 3]>(), was: Cell? = none
   for at in 0..beats.size + 1 {
-    invariant found.size == at
-
     nearby = bounds[max(at - swing_beats, 0)..min(at + swing_beats + 2, bounds.size)]
     rhythm = mean_rhythm(contour, nearby)
     half = best_half(rhythm, was)

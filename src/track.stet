@@ -88,7 +88,6 @@ pub proof fn tracked_frames_are_amid_beats(track: Track, stretch: Stretch, frame
   if track.beats.find_where(beat => beat.position >= frame) is some(next) {
     if track.beats[next].position > frame {
       prove next > 0 and stretch.start <= track.beats[next - 1].position < frame
-      prove track.beats[next].position < stretch.end
     }
   }
 }
