@@ -22,11 +22,12 @@ pub fn around(contour: [F32], beats: [F64], period: F64) -> List<[Int; 3]> {
   before = beats[0] - mean_gap(beats.first_items(end_beats), period)
   after = beats[beats.size - 1] + mean_gap(beats.last_items(end_beats), period)
   bounds = [before] + beats + [after]
+  rhythms =
+    List.filled_by(beats.size + 1, at => rhythm_between(contour, bounds[at], bounds[at + 1]))
 
   var found = List<[Int; 3]>(), was: Cell? = none
-  for at in 0..beats.size + 1 {
-    nearby = bounds[max(at - swing_beats, 0)..min(at + swing_beats + 2, bounds.size)]
-    rhythm = mean_rhythm(contour, nearby)
+  for at in 0..rhythms.size {
+    rhythm = mean_rhythm(rhythms[max(at - swing_beats, 0)..min(at + swing_beats + 1, rhythms.size)])
     half = best_half(rhythm, was)
     was = half
     chosen = [best_split(rhythm, 0, half), half, best_split(rhythm, half, cells)]
@@ -48,16 +49,23 @@ fn step_at(cell: Cell, from: F64, to: F64) -> Int {
   (from + (to - from) * F64(cell) / F64(cells)).round().to_int_clamped(-(1 << 56), 1 << 56)
 }
 
-fn mean_rhythm(contour: [F32], beats: [F64]) -> Rhythm {
+fn rhythm_between(contour: [F32], from: F64, to: F64) -> Rhythm {
   var rhythm = [F32(0); cells + 1]
-  for beat in 1..beats.size {
-    for cell in 0..=cells {
-      step = step_at(cell, beats[beat - 1], beats[beat])
-      rhythm[cell] += mean(window(contour, step, step + 1)) / F32(beats.size - 1)
-    }
+  for cell in 0..=cells {
+    step = step_at(cell, from, to)
+    rhythm[cell] = mean(window(contour, step, step + 1))
   }
 
   rhythm
+}
+
+fn mean_rhythm(rhythms: [Rhythm]) -> Rhythm {
+  var total = [F32(0); cells + 1]
+  for rhythm in rhythms {
+    for cell in 0..=cells { total[cell] += rhythm[cell] }
+  }
+
+  arrays.map(total, level => level / F32(rhythms.size))
 }
 
 // What it costs to divide a beat or an eighth as far off its middle as triplets do, where a drum
