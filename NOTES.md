@@ -46,6 +46,7 @@
 - A mark reaches the nearest beat within 60 ms, of those found with no marks, or failing that the nearest sixteenth within 60 ms, the earlier on a tie. A stretch's sixteenths are the three places between each two beats, as the band swings them, and three more beyond each end.
 - The first mark to reach a stretch settles it. If that's at a sixteenth, all the stretch's beats move to that sixteenth, in the band's timing. A stretch that no used mark reaches keeps its beats.
 - A moved stretch has a beat beyond its old first or last only where a mark reaches that place. Each moved beat has the confidence of the beat that it moved from.
+- A sixteenth that falls up to 20 ms before the recording begins is put on its first frame, so a recording that's trimmed to the one can be marked there.
 - Silence and the tempo range cut a moved stretch as they do any other, though its pieces are kept however short they are. A piece with no mark of its own isn't numbered.
 - A mark is used if it ends up within 60 ms of a beat. Its beat is the nearest, the earlier on a tie, and two marks may share one.
 - Beats are numbered on from each used mark, and back from a stretch's first, but never across an uncertain stretch. A later mark may cut the bar before it short, and no loop of bars has such a bar. Where there's no count, the number is 0.
