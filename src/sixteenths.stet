@@ -1,7 +1,6 @@
 // Finds where the band plays the three sixteenths between its beats, for a mark to choose from. The
 // beats may themselves be on any sixteenth, so the swing may seem to go either way.
 
-import arrays
 import ./phase { swing_beats }
 import ./signal { mean, window }
 
@@ -30,8 +29,9 @@ pub fn around(contour: [F32], beats: [F64], period: F64) -> List<[Int; 3]> {
     rhythm = mean_rhythm(rhythms[max(at - swing_beats, 0)..min(at + swing_beats + 1, rhythms.size)])
     half = best_half(rhythm, was)
     was = half
-    chosen = [best_split(rhythm, 0, half), half, best_split(rhythm, half, cells)]
-    found.push(arrays.map(chosen, cell => step_at(cell, bounds[at], bounds[at + 1])))
+    (early, late) = (best_split(rhythm, 0, half), best_split(rhythm, half, cells))
+    (from, to) = (bounds[at], bounds[at + 1])
+    found.push([step_at(early, from, to), step_at(half, from, to), step_at(late, from, to)])
   }
 
   found
@@ -60,12 +60,13 @@ fn rhythm_between(contour: [F32], from: F64, to: F64) -> Rhythm {
 }
 
 fn mean_rhythm(rhythms: [Rhythm]) -> Rhythm {
-  var total = [F32(0); cells + 1]
+  var levels = [F32(0); cells + 1]
   for rhythm in rhythms {
-    for cell in 0..=cells { total[cell] += rhythm[cell] }
+    for cell in 0..=cells { levels[cell] += rhythm[cell] }
   }
 
-  arrays.map(total, level => level / F32(rhythms.size))
+  for edit level in levels { level /= F32(rhythms.size) }
+  levels
 }
 
 // What it costs to divide a beat or an eighth as far off its middle as triplets do, where a drum

@@ -4,8 +4,8 @@ fn strokes(at: [Int]) -> List<F32> {
 }
 
 // The sixteenths between two beats that are 144 steps apart, counted from the first.
-fn between(at: [Int]) -> [Int; 3] {
-  arrays.map(around(strokes(at), [144.0, 288.0, 432.0], 0.0)[1], step => step - 144)
+fn between(at: [Int]) -> List<Int> {
+  around(strokes(at), [144.0, 288.0, 432.0], 0.0)[1].map(step => step - 144)
 }
 
 test between {
