@@ -1185,7 +1185,19 @@ test "a mark settles a band that swings, whichever sixteenth its bass leans on" 
   line = Drums { bass, snare: "7222", cymbal: ".", slop: 0.008, swing: swung.swing() }
   var recording = drums.start(seed: seed)
   line.play(edit recording, 48, F64(bpm))
-  mark = tap(recording, 4 * bar, F64(late) / 1000.0)
+  expect_obeyed(recording, tap(recording, 4 * bar, F64(late) / 1000.0))
+}
+
+test "an early tap that reaches a swung pickup leaves the beats on it" {
+  line = Drums { bass: "...9", snare: "7222", cymbal: ".", swing: Swing { sixteenths: 0.67 } }
+  var recording = drums.start()
+  line.play(edit recording, 48, 132.0)
+  expect not unmarked(recording).beats.any(beat => is_on_a_beat(beat.position, recording))
+  expect_obeyed(recording, tap(recording, 20, each(-0.03, 0.0)))
+}
+
+// Expects the band's beats in bars from its first, given a mark that's near one of its ones.
+fn expect_obeyed(recording: Take, mark: Int) {
   (before, track) = (unmarked(recording), marked(recording, [mark]))
 
   // An early tap may reach a swung pickup that was taken for the beat, and then that stands.
