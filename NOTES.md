@@ -1,8 +1,9 @@
 # Notes
 
 ## Open questions about the spec
-- **May a mark put a beat where nobody plays?** Taken as yes, unless it's silent there, since the one may be a rest. So a stray tap on one of the three sixteenths just beyond a tune moves the whole tune, if it's the first mark to reach it.
-- **Does a mark settle a stretch if its own sixteenth can't have a beat,** because that's silent or inside the next stretch? Taken as no, since an unused mark changes nothing. The next mark to reach the stretch settles it. If that happens to put a beat within 60 ms of the earlier mark, the earlier one is used after all.
+- **Should a break be carried if it's silent where a beat would go?** Taken as no, since rule 3 outranks the ticket. The whole break stays uncertain. A street is seldom that quiet, but a recorder's noise gate may be.
+- **Should a break be carried if its even beats would be outside the tempo range?** Taken as no, since rule 2 outranks the ticket, and rule 17 forbids moving the beats on each side. That can happen to a band at the very edge of the range that comes back a little early or late.
+- **Does the limit count a heard beat that a mark moves into a break?** Taken as no: it counts the beats that are filled in, before any mark moves them. So a moved stretch has one more beat in the frames that were uncertain, which is the last one before the break, with its own confidence.
 
 ## Rules that must always hold
 1. Each beat comes after the one before it, and lies inside the recording.
@@ -20,6 +21,8 @@
 13. A loop of bars begins and ends on a one, and holds exactly the whole bars that I asked for. Rules 5, 6 and 11 apply to it too.
 14. Each used mark is within 60 ms of a beat that's numbered 1, and an unused one changes nothing.
 15. Rules 1, 2, 3 and 5 hold whatever I mark.
+16. No break gets more beats than my limit.
+17. With no marks, carrying a break never moves or drops a beat that's found without carrying.
 
 ## Other rules that a user would notice
 - Samples are signed 16-bit, with channels interleaved, and the whole recording comes in one call.
@@ -34,7 +37,7 @@
 - If even eighths or sixteenths let a tune be counted three, five or six sixteenths at a time, a bass that favors the beat settles that too.
 - The pulse has to be held for eight beats, inside the tempo range, before any of them is reported. Silence may then cut that run into shorter stretches.
 - A strong echo of a crowd is a pulse if it keeps time for eight beats.
-- One missed beat doesn't lose the pulse, unless it's silent. Two in a row do.
+- One missed beat doesn't lose the pulse, unless it's silent. Two in a row do, unless that break is carried.
 - The first and last beats of a tune are left out if they're much less sure than the rest. That's usually a beat or two, but may be a bar or two that sound different.
 - An echo may add one beat at the end of a tune, where its last bar ends. A clap just ahead of a tune's first stroke may be taken for that stroke.
 - A band that's outside the tempo range is marked uncertain, unless half or double its tempo is inside.
@@ -43,10 +46,16 @@
 - Loops are ranked by their mean confidence, less 0.1 for each 1% by which their ends differ. Of two equals, the earlier comes first.
 - An empty recording has no beats and no stretches, and isn't an error.
 - A bar has 2 to 12 beats, and marks strictly increase and lie inside the recording. Those are checked in that order after the settings, and the bar's length is checked even if there are no marks.
-- A mark reaches the nearest beat within 60 ms, of those found with no marks, or failing that the nearest sixteenth within 60 ms, the earlier on a tie. A stretch's sixteenths are the three places between each two beats, as the band swings them, and three more beyond each end.
+- A mark reaches the nearest beat within 60 ms, of those found or filled in with no marks, or failing that the nearest sixteenth within 60 ms, the earlier on a tie. A stretch's sixteenths are the three places between each two beats, as the band swings them, and three more beyond each end.
 - The first mark to reach a stretch settles it. If that's at a sixteenth, all the stretch's beats move to that sixteenth, in the band's timing. A stretch that no used mark reaches keeps its beats.
+- A mark may put a beat where nobody plays, unless it's silent there. So a stray tap on one of the three sixteenths just beyond a tune moves the whole tune, if it's the first mark to reach it.
+- A mark settles nothing if its sixteenth is silent or inside the next stretch, and leaves that to the next mark. If that one puts a beat within 60 ms of the earlier mark, the earlier one is used after all.
 - A moved stretch has a beat beyond its old first or last only where a mark reaches that place. Each moved beat has the confidence of the beat that it moved from.
 - A sixteenth that falls up to 20 ms before the recording begins is put on its first frame, so a recording that's trimmed to the one can be marked there.
 - Silence and the tempo range cut a moved stretch as they do any other, though its pieces are kept however short they are. A piece with no mark of its own isn't numbered.
 - A mark is used if it ends up within 60 ms of a beat. Its beat is the nearest, the earlier on a tie, and two marks may share one.
 - Beats are numbered on from each used mark, and back from a stretch's first, but never across an uncertain stretch. A later mark may cut the bar before it short, and no loop of bars has such a bar. Where there's no count, the number is 0.
+- The limit on the beats that are filled into one break is from 0 to 16, and is checked after the marks. At 0 nothing is carried, as in the calls that take no limit.
+- A break is an uncertain stretch between two tracked ones of at least five beats each, as they're found with no marks and nothing carried. One beat is the mean of the last four gaps before it and the first four after it.
+- The band came back in time if the longer of those two times is at most 5% over the shorter, and from the last beat before the break to the first after it is within 60 ms of the nearest whole number of beats, which is two or more. Of two numbers that are as near, it's the smaller.
+- If so, and no more beats are missing than the limit, they're filled in evenly, to within a frame, with confidence 0. The break and its neighbours become one tracked stretch, which marks, numbers and loops treat as any other. A break that isn't carried stays uncertain, and gets no beats.
