@@ -2,6 +2,7 @@
 
 must not panic
 
+import ./src/breaks { BreakLimit }
 import ./src/listen
 import ./src/loops { Loop, LoopBeats, PerMille }
 import ./src/sound { Channels, SampleRate, Sound, has_sound_near }
@@ -23,6 +24,7 @@ pub type Problem =
   | bad_tolerance    // It isn't from 0 to 1000.
   | bad_bar_length   // It isn't from min_bar_beats to max_bar_beats.
   | bad_marks        // They don't strictly increase, or one is outside the recording.
+  | bad_break_limit  // It isn't from 0 to max_break_limit.
 
 // Finds the beats in a whole recording of 16-bit samples, whose channels are interleaved.
 export fn find_beats(samples: [i16], settings: Settings) -> Track fails Problem {
@@ -54,36 +56,40 @@ export fn find_marked_beats(
 ) -> Track fails Problem {
   claim terminates
 
-  spec has_good_marks = every i, mark in marks {
-    0 <= mark and mark * settings.channels < samples.size and (i == 0 or marks[i - 1] < mark)
-  }
-
-  claim if settings_problem(samples, settings) is some(problem) {
+  claim if marking_problem(samples, settings, marks, beats_in_bar) is some(problem) {
     fails problem
-  } else if not 2 <= beats_in_bar <= 12 {
-    fails :bad_bar_length
-  } else if not has_good_marks {
-    fails :bad_marks
   } else {
     succeeds
   }
 
   claim if succeeds { keeps_the_rules(result, samples, settings) }
-  claim if succeeds { result.places_marks(marks) }
-  claim if succeeds {
-    result.beats_in_bar == beats_in_bar and result.counts_from_marks()
+  claim if succeeds { counts_its_bars(result, marks, beats_in_bar) }
+
+  find_carried_beats(samples, settings, marks, beats_in_bar, 0)
+}
+
+// Finds the beats as find_marked_beats does, and carries them through each break where the band
+// comes back in time with at most `break_limit` beats missing. Those are filled in evenly, with
+// confidence 0, and the stretches on each side become one. There needn't be any marks.
+export fn find_carried_beats(
+  samples: [i16],
+  settings: Settings,
+  marks: [Int],
+  beats_in_bar: Int,
+  break_limit: Int,
+) -> Track fails Problem {
+  claim terminates
+
+  claim if marking_problem(samples, settings, marks, beats_in_bar) is some(problem) {
+    fails problem
+  } else if not 0 <= break_limit <= 16 {
+    fails :bad_break_limit
+  } else {
+    succeeds
   }
 
-  // A used mark's beat is a one, and no beat is numbered past the end of its bar.
-  claim if succeeds {
-    every marked in result.mark_beats {
-      if marked is some(one) { result.beats[one].number == 1 }
-    }
-  }
-
-  claim if succeeds {
-    every beat in result.beats { beat.number <= beats_in_bar }
-  }
+  claim if succeeds { keeps_the_rules(result, samples, settings) }
+  claim if succeeds { counts_its_bars(result, marks, beats_in_bar) }
 
   rate = SampleRate.of(settings.sample_rate) else fail :bad_sample_rate
   channels = Channels.of(settings.channels) else fail :bad_channels
@@ -94,8 +100,9 @@ export fn find_marked_beats(
   bar = BarBeats.of(beats_in_bar) else fail :bad_bar_length
   sound = Sound { samples, rate, channels }
   taps = checked_marks(marks, sound.frames())
+  limit = BreakLimit.of(break_limit) else fail :bad_break_limit
 
-  var found = Track.from_guesses(sound, spacing, listen.guesses(sound, spacing, taps))
+  var found = listen.track_of(sound, spacing, taps, limit)
   found.count_bars(taps, bar)
   proof spacing_keeps_tempo(found, settings)
   found
@@ -127,6 +134,34 @@ spec fn settings_problem(samples: [i16], settings: Settings) -> Problem? {
   if not has_good_rate { return :bad_sample_rate }
   if not has_whole_frames { return :bad_channels }
   if has_good_range { none } else { :bad_tempo_range }
+}
+
+// The first problem with the settings, the bar's length or the marks, if there is one.
+spec fn marking_problem(
+  samples: [i16],
+  settings: Settings,
+  marks: [Int],
+  beats_in_bar: Int,
+) -> Problem? {
+  has_good_marks = every i, mark in marks {
+    0 <= mark and mark * settings.channels < samples.size and (i == 0 or marks[i - 1] < mark)
+  }
+
+  if settings_problem(samples, settings) is some(problem) { return problem }
+  if not 2 <= beats_in_bar <= 12 { return :bad_bar_length }
+  if has_good_marks { none } else { :bad_marks }
+}
+
+// Each mark has its beat, and the beats are numbered from those.
+spec fn counts_its_bars(track: Track, marks: [Int], beats_in_bar: Int) -> Bool {
+  // A used mark's beat is a one, and no beat is numbered past the end of its bar.
+  track.places_marks(marks)
+    and track.beats_in_bar == beats_in_bar
+    and track.counts_from_marks()
+    and every marked in track.mark_beats {
+      if marked is some(one) { track.beats[one].number == 1 }
+    }
+    and every beat in track.beats { beat.number <= beats_in_bar }
 }
 
 // What holds of a recording's track, whatever is marked. That the beats strictly increase is a

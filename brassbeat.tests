@@ -1273,3 +1273,140 @@ test "the rules hold whatever is marked, and the unused marks change nothing" (
   again = find_marked_beats(samples, usual, used, bar)
   expect again.beats == track.beats and again.stretches == track.stretches
 }
+
+// A second of street, and then 48 beats at 100 a minute, a break and 48 more.
+fn with_break(line: Drums, pause: F64 = 2.4, back_bpm: F64 = 100.0) -> Take {
+  var recording = drums.start(48_000)
+  line.play(edit recording, 48)
+  recording.wait(pause)
+  line.play(edit recording, 48, back_bpm)
+  recording
+}
+
+// Ends the recording with a second of street, and looks for its beats at 85 to 140 a minute.
+fn carried(take recording: Take, limit: Int = 8, marks: [Int] = []) -> Track {
+  settings = settings_at(recording.rate)
+  find_carried_beats(drums.finish(edit recording), settings, marks, 4, limit)
+}
+
+// The beat whose frame_of is within `ms` of this frame.
+fn beat_near(frame: Int, ms: Int = 25) -> Int {
+  beat = (frame - frame_of(0) + 14_400) / 28_800
+  expect (frame - frame_of(beat)).abs() <= 48 * ms
+  beat
+}
+
+fn Track.is_same_as(self, other: Track) -> Bool {
+  @beats == other.beats and @stretches == other.stretches
+}
+
+// Expects each beat that was heard, as it was, and no confidence in any other.
+fn expect_kept(heard: Track, track: Track) {
+  frames = positions_of(heard)
+  kept = track.beats.filter(beat => frames.has(beat.position) or beat.confidence != 0.0)
+  expect kept.map(beat => (beat.position, beat.confidence))
+    == heard.beats.map(beat => (beat.position, beat.confidence))
+}
+
+test "the beat is carried through a bar's break, and a loop takes it in" {
+  (heard, track) = (unmarked(with_break(plain)), carried(with_break(plain)))
+  expect heard.tracked_count() == 2 and track.end() == 2_976_000
+  expect track.tracked_count() == 1 and track.beats.size >= 96
+  expect track.beats.all(beat => 0 <= beat_near(beat.position) < 100)
+  expect_kept(heard, track)
+
+  var found = [blank; 8]
+  expect suggest_loops(heard, 64, 15, edit found) == 0
+  expect suggest_loops(track, 64, 15, edit found) == 1
+}
+
+test "one mark counts both sides of a break, even from inside it" {
+  mark = each(278_400, 1_430_400)
+  track = carried(with_break(plain), marks: [mark])
+  expect track.tracked_count() == 1 and track.beats.size >= 96
+  expect numbers_of(track) == track.beats.map(beat => beat_near(beat.position) % 4 + 1)
+  expect frame_of(beat_near(track.beats[indexes_of(track)[0]].position)) == mark
+  expect bar_loops(track, 16).map(cut => beat_near(cut.start) % 4) == [0]
+}
+
+test "a limit of just the missing beats is enough, and one fewer isn't" {
+  recording = with_break(plain)
+  heard = unmarked(recording)
+  pause = heard.stretches[2]
+  missing = beat_near(pause.end) - beat_near(pause.start) - 1
+  expect 4 <= missing <= 5
+  expect carried(recording, missing).is_same_as(carried(recording))
+  expect carried(recording, missing - 1).is_same_as(heard)
+  expect carried(recording, 0).is_same_as(heard)
+}
+
+test "a break of two bars needs a higher limit" {
+  recording = with_break(plain, 4.8)
+  expect carried(recording, 7).is_same_as(unmarked(recording))
+  expect carried(recording, 7).tracked_count() == 2
+  expect carried(recording, 16).tracked_count() == 1
+}
+
+test "a band that's 30 ms late is carried" {
+  expect carried(with_break(plain, 2.43)).tracked_count() == 1
+}
+
+test "a band that comes back off the beat, or at another tempo, isn't carried" {
+  (pause, back_bpm) = each((2.55, 100.0), (2.7, 100.0), (2.264, 110.0))
+  recording = with_break(plain, pause, back_bpm)
+  track = carried(recording)
+  expect track.is_same_as(unmarked(recording)) and track.tracked_count() == 2
+}
+
+test "the limit is for each break, and not for all of them" {
+  var recording = drums.start(48_000)
+  for turn in 0..3 {
+    if turn > 0 { recording.wait(2.4) }
+    plain.play(edit recording, 32)
+  }
+
+  track = carried(recording)
+  expect track.tracked_count() == 1 and track.beats.size >= 100
+  expect carried(recording, 5).is_same_as(track)
+  expect carried(recording, 3).tracked_count() == 3
+}
+
+test "one mark moves both sides of a break off the \"and\"" {
+  recording = with_break(street_beat)
+  heard = unmarked(recording)
+  expect heard.tracked_count() == 2
+  expect heard.beats.all(beat => beat_near(beat.position - 14_400) >= 0)
+
+  track = carried(recording, marks: [278_400])
+  expect track.tracked_count() == 1 and track.beats.size >= 92
+  expect numbers_of(track) == track.beats.map(beat => beat_near(beat.position, 35) % 4 + 1)
+}
+
+test "a bad limit is refused after the settings, the bar and the marks" {
+  samples = List.filled(100, i16(0))
+  settings = settings_at(48_000)
+  expect find_carried_beats(samples, settings, [], 4, each(0, 16)) succeeds
+
+  limit = each(-1, 17, Int.min_value(), Int.max_value())
+  expect find_carried_beats(samples, settings, [], 4, limit) fails :bad_break_limit
+  expect find_carried_beats(samples, settings, [100], 4, limit) fails :bad_marks
+  expect find_carried_beats(samples, settings, [], 13, limit) fails :bad_bar_length
+  backward = Settings { ..settings, slowest_bpm: 141 }
+  expect find_carried_beats(samples, backward, [], 4, limit) fails :bad_tempo_range
+}
+
+test "a break in dead silence stays uncertain" {
+  var recording = with_break(plain)
+  var samples = drums.finish(edit recording)
+  samples[frame_of(50) - 2400..frame_of(50) + 2400].fill(0)
+  track = find_carried_beats(samples, settings_at(48_000), [], 4, 8)
+  expect track.is_same_as(find_beats(samples, settings_at(48_000))) and track.tracked_count() == 2
+}
+
+test "a late band at the very edge of the range isn't carried" {
+  var recording = with_break(plain, 2.43)
+  samples = drums.finish(edit recording)
+  settings = Settings { ..settings_at(48_000), slowest_bpm: 100 }
+  track = find_carried_beats(samples, settings, [], 4, 8)
+  expect track.is_same_as(find_beats(samples, settings)) and track.tracked_count() == 2
+}

@@ -1,5 +1,6 @@
-// Runs the stages of the analysis, from samples to guesses at the beats.
+// Runs the stages of the analysis, from samples to a track.
 
+import ./breaks { BreakLimit }
 import ./chain
 import ./onsets { StepFrames }
 import ./phase { Hearing, Held }
@@ -14,8 +15,9 @@ import ./track { Guess, Track }
 // A position in the recording, with room for a nudge past its end.
 type Frame = Int where 0 <= it <= 1 << 57
 
-// Returns the beats that seem to follow a real pulse, in order, as the marks settle them.
-pub fn guesses(sound: Sound, spacing: Spacing, marks: [Size]) -> List<Guess> {
+// Returns the beats that seem to follow a real pulse, carried through breaks, and then settled by
+// the marks.
+pub fn track_of(sound: Sound, spacing: Spacing, marks: [Size], limit: BreakLimit) -> Track {
   require spacing.shortest >= onsets.step_frames(sound.rate)
 
   step_frames = onsets.step_frames(sound.rate)
@@ -23,10 +25,12 @@ pub fn guesses(sound: Sound, spacing: Spacing, marks: [Size]) -> List<Guess> {
   contour = onsets.contour(onsets.strength(powers))
   hearing = Hearing { powers, contour, periods: tempo.periods(contour, spacing, step_frames) }
   unmarked = in_range(runs(hearing, spacing, step_frames), spacing, step_frames)
-  if marks.is_empty() or contour.is_empty() { return unmarked }
+  heard = Track.from_guesses(sound, spacing, unmarked)
+  found = if limit == 0 { heard } else { breaks.carry(heard, sound, limit) }
+  if marks.is_empty() or contour.is_empty() { return found }
 
-  found = Track.from_guesses(sound, spacing, unmarked)
-  settle.guesses(found, sound, sixteenths_of(found, hearing, sound.frames(), step_frames), marks)
+  between = sixteenths_of(found, hearing, sound.frames(), step_frames)
+  Track.from_guesses(sound, spacing, settle.guesses(found, sound, between, marks))
 }
 
 // Returns the parts of the runs that keep to the tempo range.
