@@ -59,3 +59,4 @@
 - A break is an uncertain stretch between two tracked ones of at least five beats each, as they're found with no marks and nothing carried. One beat is the mean of the last four gaps before it and the first four after it.
 - The band came back in time if the longer of those two times is at most 5% over the shorter, and from the last beat before the break to the first after it is within 60 ms of the nearest whole number of beats, which is two or more. Of two numbers that are as near, it's the smaller.
 - If so, and no more beats are missing than the limit, they're filled in evenly, to within a frame, with confidence 0. The break and its neighbours become one tracked stretch, which marks, numbers and loops treat as any other. A break that isn't carried stays uncertain, and gets no beats.
+- In a carried break, the sixteenths keep the swing that the band had before it, whatever is heard there.

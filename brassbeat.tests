@@ -1410,3 +1410,68 @@ test "a late band at the very edge of the range isn't carried" {
   track = find_carried_beats(samples, settings, [], 4, 8)
   expect track.is_same_as(find_beats(samples, settings)) and track.tracked_count() == 2
 }
+
+test "claps in a long break don't pull the beats that a mark moves, however the band swings" {
+  swung = each(Swung.eighths(50), :eighths(64), :sixteenths(64))
+  line = Drums { bass: "..9.", snare: "7222", cymbal: ".", slop: 0.008, swing: swung.swing() }
+  var recording = drums.start(seed: each(1..=4))
+  line.play(edit recording, 32)
+  for _ in 0..12 {
+    recording.beats.push(recording.now)
+    recording.snare(recording.now + 0.6 * recording.rng.float(), 5000.0)
+    recording.wait(0.6)
+  }
+
+  line.play(edit recording, 32)
+  expect unmarked(recording).tracked_count() == 2
+
+  track = carried(recording, 16, [tap(recording, 8)])
+  expect_followed(track, recording)
+  expect track.beats.all(beat => beat.number == real_beat(beat.position, recording) % 4 + 1)
+
+  // Moved beats fall on whole steps, which are 40 frames.
+  filled = track.beats.filter(beat => beat.confidence == 0.0).map(beat => beat.position)
+  gaps = List.filled_by(filled.size - 1, at => filled[at + 1] - filled[at])
+  expect gaps.size >= 10 and gaps.all(gap => (gap - gaps[0]).abs() <= 40)
+}
+
+// The band stops for so many beats, and comes back so many milliseconds late.
+type RestBeats = Int where 1 <= it <= 17
+type LateMs = Int where -80 <= it <= 80
+type Stops = List<(RestBeats, LateMs)> where 1 <= it.size <= 2
+
+test "the rules hold whatever is carried and marked" (
+  stops: Stops,
+  limit: BreakLimit,
+  is_faint: Bool,
+  shares: Shares,
+  groove: Groove,
+  bpm: DrumTempo,
+) {
+  set_time_limit(120s)
+  var recording = Take.new()
+  recording.play(groove, 12, F64(bpm), F64(bpm))
+  for (beats, late) in stops {
+    recording.wait(60.0 * F64(beats) / F64(bpm) + F64(late) / 1000.0)
+    recording.play(groove, 12, F64(bpm), F64(bpm))
+  }
+
+  // A faint street is at the edge of silence.
+  recording.add_street_noise(if is_faint { 0.002 } else { 0.05 })
+  samples = recording.samples()
+  heard = find_beats(samples, usual)
+  track = find_carried_beats(samples, usual, [], 4, limit)
+  expect_rules_of(track, samples, usual)
+  expect_kept(heard, track)
+  for pause in heard.stretches.filter(stretch => not stretch.is_tracked) {
+    filled = track.beats.count(beat => pause.start <= beat.position < pause.end)
+    expect filled <= limit and (filled == 0) == track.stretches.has(pause)
+  }
+
+  var marks = shares.map(share => samples.size * share / 1000).sorted()
+  marks.dedup()
+  settled = find_carried_beats(samples, usual, marks, 4, limit)
+  expect_rules_of(settled, samples, usual)
+  used = marks.filter(mark => settled.beats.any(beat => (beat.position - mark).abs() <= 480))
+  expect find_carried_beats(samples, usual, used, 4, limit).is_same_as(settled)
+}

@@ -29,7 +29,7 @@ pub fn track_of(sound: Sound, spacing: Spacing, marks: [Size], limit: BreakLimit
   found = if limit == 0 { heard } else { breaks.carry(heard, sound, limit) }
   if marks.is_empty() or contour.is_empty() { return found }
 
-  between = sixteenths_of(found, hearing, sound.frames(), step_frames)
+  between = sixteenths_of(found, heard, hearing, sound.frames(), step_frames)
   Track.from_guesses(sound, spacing, settle.guesses(found, sound, between, marks))
 }
 
@@ -76,9 +76,10 @@ fn runs(hearing: Hearing, spacing: Spacing, step_frames: StepFrames) -> List<Hel
 }
 
 // Returns the sixteenths of each tracked stretch that are in the recording, placed as they would be
-// if they were its beats.
+// if they were its beats. `heard` is the track as it was before any break was carried.
 fn sixteenths_of(
   found: Track,
+  heard: Track,
   hearing: Hearing,
   frames: Size,
   step_frames: StepFrames,
@@ -91,7 +92,10 @@ fn sixteenths_of(
     // A beat may have been nudged past the last whole step.
     block = min(beats[0].position / step_frames / tempo.block_steps, hearing.periods.size - 1)
     steps = beats.map(beat => F64(beat.position) / F64(step_frames))
-    rows = sixteenths.around(hearing.contour, steps, hearing.periods[block])
+    rows = sixteenths.around(hearing.contour, steps, hearing.periods[block], at => {
+      0 < at < beats.size and heard.is_lost_at(beats[at].position - 1)
+    })
+
     for column in 0..3 {
       var previous: Frame? = none
       for at, row in rows {

@@ -14,22 +14,36 @@ type Rhythm = [F32; cells + 1]
 
 // Returns the steps of the three sixteenths before each beat, and then of those after the last.
 // They may be outside the recording. A lone beat has no gaps to go by, and takes `period`.
-pub fn around(contour: [F32], beats: [F64], period: F64) -> List<[Int; 3]> {
+//
+// `is_break` says whether the gap before a beat is part of a break. What's heard there isn't the
+// band, so those gaps are passed over, and keep the swing that came before them.
+pub fn around(
+  contour: [F32],
+  beats: [F64],
+  period: F64,
+  is_break: fn(Size) -> Bool,
+) -> List<[Int; 3]> {
   require beats.size > 0
   claim result.size == beats.size + 1
 
   before = beats[0] - mean_gap(beats.first_items(end_beats), period)
   after = beats[beats.size - 1] + mean_gap(beats.last_items(end_beats), period)
   bounds = [before] + beats + [after]
-  rhythms =
-    List.filled_by(beats.size + 1, at => rhythm_between(contour, bounds[at], bounds[at + 1]))
+  played = List<Size>.filled_by(beats.size + 1, at => at).filter(at => not is_break(at))
+  rhythms = played.map(at => rhythm_between(contour, bounds[at], bounds[at + 1]))
 
-  var found = List<[Int; 3]>(), was: Cell? = none
-  for at in 0..rhythms.size {
-    rhythm = mean_rhythm(rhythms[max(at - swing_beats, 0)..min(at + swing_beats + 1, rhythms.size)])
-    half = best_half(rhythm, was)
-    was = half
-    (early, late) = (best_split(rhythm, 0, half), best_split(rhythm, half, cells))
+  var found = List<[Int; 3]>(), was: Cell? = none, next = 0
+  var early: Cell = cells / 4, half: Cell = cells / 2, late: Cell = 3 * cells / 4
+  for at in 0..beats.size + 1 {
+    if played.get(next) == at {
+      nearby = rhythms[max(next - swing_beats, 0)..min(next + swing_beats + 1, rhythms.size)]
+      rhythm = mean_rhythm(nearby)
+      half = best_half(rhythm, was)
+      was = half
+      (early, late) = (best_split(rhythm, 0, half), best_split(rhythm, half, cells))
+      next += 1
+    }
+
     (from, to) = (bounds[at], bounds[at + 1])
     found.push([step_at(early, from, to), step_at(half, from, to), step_at(late, from, to)])
   }

@@ -250,6 +250,12 @@ spec fn Track.is_marked(self, beat: Int) -> Bool {
   any marked in @mark_beats { marked is some(index) and index == beat }
 }
 
+// Whether this frame is in an uncertain stretch.
+pub fn Track.is_lost_at(self, frame: Int) -> Bool {
+  at = @stretches.partition_point(stretch => stretch.end <= frame)
+  @stretches.get(at) is some(stretch) and not stretch.is_tracked
+}
+
 // The frame at which the stretches end.
 pub fn Track.end(self) -> Int {
   if @stretches.last() is some(last) { last.end } else { 0 }

@@ -66,3 +66,9 @@ test numbered {
   [1000, 1001, 7800], 4 => "41234 4123"
   [3000], 12            => "10111212 0000"
 }
+
+test "the pulse is lost from just past a stretch's last beat up to the next one's first" {
+  track = track_of(following([100, 1100, 4000]))
+  expect track.is_lost_at(each(0, 99, 1101, 3999, 4001))
+  expect not track.is_lost_at(each(100, 600, 1100, 4000))
+}
