@@ -30,6 +30,18 @@ test "$(grep -c 'from beat 3 of a bar' found.txt)" = 1
 test "$(grep -c '^loop: ' found.txt)" = 2
 grep -q '^loop: frames 220220 to 604120,' found.txt
 
+# Each tune stops for a bar, and the first has a mark. Its break is from frame 580,000 to 700,000.
+./make_parade --breaks > breaks.raw
+./find_loops breaks.raw 44100 2 85 140 6 4 220500 > heard.txt
+test "$(grep -c ' beats, ' heard.txt)" = 4
+test "$(grep -c '^loop: ' heard.txt)" = 0
+./find_loops --carry 3 breaks.raw 44100 2 85 140 6 4 220500 | cmp - heard.txt
+./find_loops --carry 8 breaks.raw 44100 2 85 140 6 4 220500 > found.txt
+test "$(grep -c ' beats, ' found.txt)" = 2
+grep -q '^loop: frames 220220 to 798160,' found.txt
+./find_loops --carry 8 breaks.raw 44100 2 85 140 16 > found.txt
+test "$(grep -c ' beats, ' found.txt)" = 2
+
 : > empty.raw
 ./find_loops empty.raw 44100 2 85 140 16 > found.txt
 test ! -s found.txt
@@ -53,3 +65,6 @@ refuses "one beat" empty.raw 44100 2 85 140 0
 refuses "one bar" empty.raw 44100 2 85 140 0 4
 refuses "2 to 12" empty.raw 44100 2 85 140 4 13
 refuses "strictly increase" parade.raw 44100 2 85 140 4 4 9 5
+refuses "0 to 16" --carry 17 empty.raw 44100 2 85 140 16
+refuses "0 to 16" --carry -1 empty.raw 44100 2 85 140 4 4
+refuses "2 to 12" --carry 17 empty.raw 44100 2 85 140 4 13

@@ -1,5 +1,6 @@
 // A small caller. It reads raw 16-bit samples from a file, and prints what the library finds.
 // Given the beats in a bar, and then the frames of any marks, it cuts loops in bars and not in beats.
+// With --carry, it fills up to that many beats into each break.
 
 #include "brassbeat.h"
 
@@ -7,8 +8,9 @@
 #include <inttypes.h>
 #include <stdio.h>
 #include <stdlib.h>
+#include <string.h>
 
-enum { most_loops = 5, tolerance_per_mille = 15 };
+enum { most_loops = 5, tolerance_per_mille = 15, usual_bar_beats = 4 };
 
 static _Noreturn void die(const char *message) {
   fprintf(stderr, "find_loops: %s\n", message);
@@ -25,6 +27,7 @@ static const char *problem_text(brassbeat_Problem problem) {
     case brassbeat_Problem_bad_tolerance: return "the tolerance must be from 0 to 1000";
     case brassbeat_Problem_bad_bar_length: return "a bar must have from 2 to 12 beats";
     case brassbeat_Problem_bad_marks: return "the marks must strictly increase, inside the recording";
+    case brassbeat_Problem_bad_break_limit: return "the most beats in a break must be from 0 to 16";
     default: abort();
   }
 }
@@ -115,9 +118,16 @@ static void print_marks(const brassbeat_Track *track, const int64_t *marks) {
 }
 
 int main(int argc, char **argv) {
+  int64_t break_limit = 0;
+  if (argc > 2 && strcmp(argv[1], "--carry") == 0) {
+    break_limit = number(argv[2]);
+    argc -= 2;
+    argv += 2;
+  }
+
   if (argc < 7) {
-    fputs("usage: find_loops FILE RATE CHANNELS SLOWEST_BPM FASTEST_BPM LOOP_BEATS\n"
-          "       find_loops FILE RATE CHANNELS SLOWEST_BPM FASTEST_BPM LOOP_BARS BAR_BEATS [MARK...]\n",
+    fputs("usage: find_loops [--carry BEATS] FILE RATE CHANNELS SLOWEST_BPM FASTEST_BPM LOOP_BEATS\n"
+          "       find_loops [--carry BEATS] FILE RATE CHANNELS SLOWEST_BPM FASTEST_BPM LOOP_BARS BAR_BEATS [MARK...]\n",
           stderr);
     return 2;
   }
@@ -131,7 +141,7 @@ int main(int argc, char **argv) {
   int64_t loop_length = number(argv[6]);
 
   bool is_in_bars = argc > 7;
-  int64_t beats_in_bar = is_in_bars ? number(argv[7]) : 0;
+  int64_t beats_in_bar = is_in_bars ? number(argv[7]) : usual_bar_beats;
   size_t mark_count = is_in_bars ? (size_t)argc - 8 : 0;
   int64_t *marks = allocate(mark_count, sizeof *marks);
   for (size_t i = 0; i < mark_count; i++) marks[i] = number(argv[8 + i]);
@@ -139,10 +149,8 @@ int main(int argc, char **argv) {
   size_t size;
   int16_t *samples = read_samples(argv[1], &size);
   brassbeat_I16Slice recording = {samples, size};
-  brassbeat_TrackOrProblem found =
-      is_in_bars
-          ? brassbeat_find_marked_beats(recording, &settings, (brassbeat_IntSlice){marks, mark_count}, beats_in_bar)
-          : brassbeat_find_beats(recording, &settings);
+  brassbeat_TrackOrProblem found = brassbeat_find_carried_beats(
+      recording, &settings, (brassbeat_IntSlice){marks, mark_count}, beats_in_bar, break_limit);
   free(samples);
   if (found.kind != brassbeat_TrackOrProblem_ok) die(problem_text(found.failed));
 

@@ -4,6 +4,7 @@
 #pragma once
 
 #include <math.h>
+#include <stdbool.h>
 #include <stdint.h>
 #include <stdlib.h>
 
@@ -37,8 +38,9 @@ static inline void parade_strike(ParadeMinute *minute, int at, double bass, doub
   }
 }
 
-// Each seed gives another minute.
-static inline void parade_play(ParadeMinute *minute, uint64_t seed) {
+// Each seed gives another minute. If it has a break, the band rests for its seventh bar. The tempo is
+// near its peak there, so it's much the same on each side.
+static inline void parade_play(ParadeMinute *minute, uint64_t seed, bool has_break) {
   static const char bass[] = "90000060800090409000006000709000";
   static const char snare[] = "51151151115171115115711151117131";
 
@@ -52,7 +54,9 @@ static inline void parade_play(ParadeMinute *minute, uint64_t seed) {
   for (int note = 0; now * parade_rate < parade_crowd_start; note++) {
     if (note % 4 == 0) minute->beats[minute->beat_count++] = (int64_t)(now * parade_rate);
     int at = (int)((now + 0.007 * parade_noise(&seed)) * parade_rate);
-    parade_strike(minute, at, (bass[note % 32] - '0') / 9.0, (snare[note % 32] - '0') / 9.0, &seed);
+    if (!has_break || note / 16 != 6) {
+      parade_strike(minute, at, (bass[note % 32] - '0') / 9.0, (snare[note % 32] - '0') / 9.0, &seed);
+    }
     now += 15 / (usual_bpm + 6 * sin(now / 7));
   }
 

@@ -1,5 +1,6 @@
 // Runs the library on as many minutes of the parade as its argument says, and checks what comes back
-// against the rules and against where the beats really are. It does so again with marks.
+// against the rules and against where the beats really are. It does so again with marks, and then
+// does both with a break in each tune.
 
 #undef NDEBUG
 #include "brassbeat.h"
@@ -10,9 +11,9 @@
 #include <string.h>
 #include <time.h>
 
-enum { slowest_bpm = 85, fastest_bpm = 140, loop_beats = 16, bar_beats = 4, minute_marks = 5 };
+enum { slowest_bpm = 85, fastest_bpm = 140, loop_beats = 16, bar_beats = 4, minute_marks = 5, break_limit = 8 };
 
-typedef struct { int16_t *samples; int64_t frames; int64_t *beats; size_t beat_count; } Parade;
+typedef struct { int16_t *samples; int64_t frames; int64_t *beats; size_t beat_count; bool has_breaks; } Parade;
 
 typedef struct {
   int64_t *positions;
@@ -40,11 +41,11 @@ static bool is_still_dirty(const void *items, size_t from, size_t to, size_t siz
   return true;
 }
 
-static Parade record(size_t minutes) {
+static Parade record(size_t minutes, bool has_breaks) {
   static ParadeMinute minute;
-  Parade parade = {dirty(minutes, sizeof minute.samples), 0, dirty(minutes, sizeof minute.beats), 0};
+  Parade parade = {dirty(minutes, sizeof minute.samples), 0, dirty(minutes, sizeof minute.beats), 0, has_breaks};
   for (size_t seed = 1; seed <= minutes; seed++) {
-    parade_play(&minute, seed);
+    parade_play(&minute, seed, has_breaks);
     memcpy(parade.samples + 2 * parade.frames, minute.samples, sizeof minute.samples);
     for (int i = 0; i < minute.beat_count; i++) {
       parade.beats[parade.beat_count++] = parade.frames + minute.beats[i];
@@ -180,7 +181,10 @@ static double seconds_since(clock_t began) { return (double)(clock() - began) / 
 
 static void test_unmarked(const Parade *parade, size_t minutes) {
   clock_t began = clock();
-  brassbeat_TrackOrProblem track = brassbeat_find_beats(samples_of(parade), &settings);
+  brassbeat_TrackOrProblem track =
+      parade->has_breaks
+          ? brassbeat_find_carried_beats(samples_of(parade), &settings, (brassbeat_IntSlice){NULL, 0}, bar_beats, break_limit)
+          : brassbeat_find_beats(samples_of(parade), &settings);
   assert(track.kind == brassbeat_TrackOrProblem_ok);
   Found found = read_track(&track.ok);
   check_found(parade, found, minutes, seconds_since(began));
@@ -242,10 +246,12 @@ static void check_bars(const brassbeat_Track *track, Found *found, const int64_t
 static void test_marked(const Parade *parade, size_t minutes) {
   int64_t *marks = tap_along(parade, minutes);
   size_t mark_count = minutes * minute_marks;
+  brassbeat_IntSlice taps = {marks, mark_count};
 
   clock_t began = clock();
   brassbeat_TrackOrProblem track =
-      brassbeat_find_marked_beats(samples_of(parade), &settings, (brassbeat_IntSlice){marks, mark_count}, bar_beats);
+      parade->has_breaks ? brassbeat_find_carried_beats(samples_of(parade), &settings, taps, bar_beats, break_limit)
+                         : brassbeat_find_marked_beats(samples_of(parade), &settings, taps, bar_beats);
   assert(track.kind == brassbeat_TrackOrProblem_ok);
   Found found = read_track(&track.ok);
   check_bars(&track.ok, &found, marks, mark_count);
@@ -255,14 +261,20 @@ static void test_marked(const Parade *parade, size_t minutes) {
   free(marks);
 }
 
-int main(int argc, char **argv) {
-  assert(argc == 2);
-  size_t minutes = strtoul(argv[1], NULL, 10);
-  Parade parade = record(minutes);
+static void test_parade(size_t minutes, bool has_breaks) {
+  Parade parade = record(minutes, has_breaks);
   test_unmarked(&parade, minutes);
   turn_beats_around(&parade);
   test_marked(&parade, minutes);
 
   free(parade.samples);
   free(parade.beats);
+}
+
+int main(int argc, char **argv) {
+  assert(argc == 2);
+  size_t minutes = strtoul(argv[1], NULL, 10);
+  test_parade(minutes, false);
+  puts("With a break in each tune:");
+  test_parade(minutes, true);
 }
