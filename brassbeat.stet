@@ -42,6 +42,8 @@ export fn find_beats(samples: [i16], settings: Settings) -> Track fails Problem 
     }
   }
 
+  claim if succeeds { is_carried(result, samples, settings, 0) }
+
   find_marked_beats(samples, settings, [], usual_bar_beats)
 }
 
@@ -64,6 +66,7 @@ export fn find_marked_beats(
 
   claim if succeeds { keeps_the_rules(result, samples, settings) }
   claim if succeeds { counts_its_bars(result, marks, beats_in_bar) }
+  claim if succeeds and marks.is_empty() { is_carried(result, samples, settings, 0) }
 
   find_carried_beats(samples, settings, marks, beats_in_bar, 0)
 }
@@ -90,6 +93,7 @@ export fn find_carried_beats(
 
   claim if succeeds { keeps_the_rules(result, samples, settings) }
   claim if succeeds { counts_its_bars(result, marks, beats_in_bar) }
+  claim if succeeds and marks.is_empty() { is_carried(result, samples, settings, break_limit) }
 
   rate = SampleRate.of(settings.sample_rate) else fail :bad_sample_rate
   channels = Channels.of(settings.channels) else fail :bad_channels
@@ -103,9 +107,43 @@ export fn find_carried_beats(
   limit = BreakLimit.of(break_limit) else fail :bad_break_limit
 
   var found = listen.track_of(sound, spacing, taps, limit)
+  spec uncounted = found
   found.count_bars(taps, bar)
+  prove if marks.is_empty() {
+    breaks.is_carried_from(listen.hear(sound, spacing).track, found, sound, limit)
+  } by {
+    breaks.numbers_dont_matter(listen.hear(sound, spacing).track, uncounted, found, sound, limit)
+  }
+
   proof spacing_keeps_tempo(found, settings)
   found
+}
+
+// With no marks, carrying keeps each beat that find_beats gives, and no stretch that it leaves
+// uncertain gets more beats than the limit.
+pub proof fn carrying_does_no_harm(samples: [i16], settings: Settings, bar: Int, limit: Int) {
+  claim if find_beats(samples, settings) returns heard {
+    if find_carried_beats(samples, settings, [], bar, limit) returns track {
+      breaks.keeps_beats(heard, track) and breaks.keeps_limit(heard, track, limit)
+    }
+  }
+
+  if find_beats(samples, settings) returns heard {
+    if find_carried_beats(samples, settings, [], bar, limit) returns track {
+      compares_with_none_carried(heard, track, samples, settings, limit)
+    }
+  }
+}
+
+proof fn compares_with_none_carried(
+  heard: Track,
+  track: Track,
+  samples: [i16],
+  settings: Settings,
+  limit: Int,
+) {
+  require is_carried(heard, samples, settings, 0), is_carried(track, samples, settings, limit)
+  claim breaks.keeps_beats(heard, track) and breaks.keeps_limit(heard, track, limit)
 }
 
 fn checked_marks(marks: [Int], frames: Size) -> List<Size> fails Problem {
@@ -150,6 +188,17 @@ spec fn marking_problem(
   if settings_problem(samples, settings) is some(problem) { return problem }
   if not 2 <= beats_in_bar <= 12 { return :bad_bar_length }
   if has_good_marks { none } else { :bad_marks }
+}
+
+// The track is what's heard in the recording, with its breaks carried up to the limit.
+spec fn is_carried(track: Track, samples: [i16], settings: Settings, limit: Int) -> Bool {
+  rate = SampleRate.of(settings.sample_rate) else return false
+  channels = Channels.of(settings.channels) else return false
+  slowest = Bpm.of(settings.slowest_bpm) else return false
+  fastest = Bpm.of(settings.fastest_bpm) else return false
+  spacing = Spacing.for_tempos(slowest, fastest, rate) else return false
+  sound = Sound { samples, rate, channels }
+  breaks.is_carried_from(listen.hear(sound, spacing).track, track, sound, limit)
 }
 
 // Each mark has its beat, and the beats are numbered from those.

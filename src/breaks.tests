@@ -1,5 +1,3 @@
-import ./spacing { Spacing }
-
 // At 8 kHz, 60 ms is 480 frames.
 test gaps_in_time {
   16_000, 20_000, 16_000, 8000   => 5

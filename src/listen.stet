@@ -15,22 +15,38 @@ import ./track { Guess, Track }
 // A position in the recording, with room for a nudge past its end.
 type Frame = Int where 0 <= it <= 1 << 57
 
-// Returns the beats that seem to follow a real pulse, carried through breaks, and then settled by
-// the marks.
+// The track with no marks and no break carried, and the onsets and tempos that it was found from.
+pub data Heard { track: Track, contour: List<F32>, periods: List<F64> }
+  where periods.size == contour.size.ceil_div(tempo.block_steps)
+
+// Returns the beats that were heard, carried through breaks, and then settled by the marks.
 pub fn track_of(sound: Sound, spacing: Spacing, marks: [Size], limit: BreakLimit) -> Track {
   require spacing.shortest >= onsets.step_frames(sound.rate)
+  claim result.is_of(sound, spacing)
+  claim if marks.is_empty() {
+    breaks.is_carried_from(hear(sound, spacing).track, result, sound, limit)
+  }
+
+  heard = hear(sound, spacing)
+  found = if limit == 0 { heard.track } else { breaks.carry(heard.track, sound, limit) }
+  if marks.is_empty() or heard.contour.is_empty() { return found }
+
+  between = sixteenths_of(found, heard, sound.frames(), onsets.step_frames(sound.rate))
+  Track.from_guesses(sound, spacing, settle.guesses(found, sound, between, marks))
+}
+
+// Finds the beats that seem to follow a real pulse.
+pub fn hear(sound: Sound, spacing: Spacing) -> Heard {
+  require spacing.shortest >= onsets.step_frames(sound.rate)
+  claim result.track.is_of(sound, spacing)
 
   step_frames = onsets.step_frames(sound.rate)
   powers = onsets.powers(sound)
   contour = onsets.contour(onsets.strength(powers))
-  hearing = Hearing { powers, contour, periods: tempo.periods(contour, spacing, step_frames) }
-  unmarked = in_range(runs(hearing, spacing, step_frames), spacing, step_frames)
-  heard = Track.from_guesses(sound, spacing, unmarked)
-  found = if limit == 0 { heard } else { breaks.carry(heard, sound, limit) }
-  if marks.is_empty() or contour.is_empty() { return found }
-
-  between = sixteenths_of(found, heard, hearing, sound.frames(), step_frames)
-  Track.from_guesses(sound, spacing, settle.guesses(found, sound, between, marks))
+  periods = tempo.periods(contour, spacing, step_frames)
+  held = runs(Hearing { powers, contour, periods }, spacing, step_frames)
+  track = Track.from_guesses(sound, spacing, in_range(held, spacing, step_frames))
+  Heard { track, contour, periods }
 }
 
 // Returns the parts of the runs that keep to the tempo range.
@@ -76,24 +92,18 @@ fn runs(hearing: Hearing, spacing: Spacing, step_frames: StepFrames) -> List<Hel
 }
 
 // Returns the sixteenths of each tracked stretch that are in the recording, placed as they would be
-// if they were its beats. `heard` is the track as it was before any break was carried.
-fn sixteenths_of(
-  found: Track,
-  heard: Track,
-  hearing: Hearing,
-  frames: Size,
-  step_frames: StepFrames,
-) -> List<Place> {
-  require hearing.periods.size > 0
+// if they were its beats.
+fn sixteenths_of(found: Track, heard: Heard, frames: Size, step_frames: StepFrames) -> List<Place> {
+  require heard.periods.size > 0
   claim every spot in result { spot.stretch < found.stretches.size }
 
   var places = List<Place>()
   for beats in found.beats.chunks_by(beat => beat.stretch) {
     // A beat may have been nudged past the last whole step.
-    block = min(beats[0].position / step_frames / tempo.block_steps, hearing.periods.size - 1)
+    block = min(beats[0].position / step_frames / tempo.block_steps, heard.periods.size - 1)
     steps = beats.map(beat => F64(beat.position) / F64(step_frames))
-    rows = sixteenths.around(hearing.contour, steps, hearing.periods[block], at => {
-      0 < at < beats.size and heard.is_lost_at(beats[at].position - 1)
+    rows = sixteenths.around(heard.contour, steps, heard.periods[block], at => {
+      0 < at < beats.size and heard.track.is_lost_at(beats[at].position - 1)
     })
 
     for column in 0..3 {

@@ -109,9 +109,16 @@ pub fn Track.from_guesses(sound: Sound, spacing: Spacing, guesses: [Guess]) -> T
     }
   }
 
+  // If they're all like that, the beats are just the guesses.
+  claim if are_sound(guesses, sound) { result.mirrors(guesses) }
+
   var track = Track { beats: [], stretches: [], spacing, rate: sound.rate }
   var kept_previous = false
   for next, guess in guesses {
+    invariant if are_sound(guesses, sound) {
+      track.mirrors(guesses[..next]) and kept_previous == (next > 0)
+    }
+
     invariant every beat in track.beats { is_guessed(guesses[..next], beat) }
     invariant every at in 0..next {
       if sound.is_audible_at(guesses[at].position) and comes_later(guesses, at) {
@@ -138,6 +145,26 @@ spec fn is_guessed(guesses: [Guess], beat: Beat) -> Bool {
   }
 }
 
+// Each guess is audible, and leaves room for an uncertain stretch before the next.
+pub spec fn are_sound(guesses: [Guess], sound: Sound) -> Bool {
+  every at, guess in guesses {
+    sound.is_audible_at(guess.position)
+      and (at == 0 or guesses[at - 1].position + 1 < guess.position)
+  }
+}
+
+// There's a beat for each guess. It shares a stretch with the one before just if the guess follows,
+// inside the tempo range.
+pub spec fn Track.mirrors(self, guesses: [Guess]) -> Bool {
+  @beats.size == guesses.size and every at, guess in guesses {
+    @beats[at].position == guess.position
+      and @beats[at].confidence == guess.confidence
+      and (at == 0
+        or (@beats[at - 1].stretch == @beats[at].stretch)
+          == (guess.follows and @spacing.allows(guess.position - guesses[at - 1].position)))
+  }
+}
+
 // Whether a guess is past all those before it, with room for an uncertain stretch in between.
 spec fn comes_later(guesses: [Guess], at: Int) -> Bool {
   0 <= at < guesses.size and every i in 0..at { guesses[i].position + 1 < guesses[at].position }
@@ -145,10 +172,7 @@ spec fn comes_later(guesses: [Guess], at: Int) -> Bool {
 
 // Finds each mark's beat, and numbers the beats from those.
 pub fn Track.count_bars(edit self, marks: [Size], beats_in_bar: BarBeats) {
-  claim @stretches == old @stretches and @spacing == old @spacing and @rate == old @rate
-  claim @beats.size == old @beats.size
-    and every i, beat in @beats { beat.position == (old @beats)[i].position }
-
+  claim @has_beats_of(old self) and @spacing == old @spacing and @rate == old @rate
   claim @places_marks(marks)
   claim @beats_in_bar == beats_in_bar and @counts_from_marks()
 
@@ -165,6 +189,26 @@ pub fn Track.count_bars(edit self, marks: [Size], beats_in_bar: BarBeats) {
     prove beat.number == numbers[at] and before.counts_as(at, beat.number)
     prove every one in 0..@beats.size { @is_marked_with(one, at) == before.is_marked_with(one, at) }
     prove every one in 0..@beats.size { @governs(one, at) == before.governs(one, at) }
+  }
+}
+
+// The track covers this recording, at this range of tempos, and has no beat in its silence.
+pub spec fn Track.is_of(self, sound: Sound, spacing: Spacing) -> Bool {
+  @spacing == spacing
+    and @rate == sound.rate
+    and @end() == sound.frames()
+    and every beat in @beats {
+      beat.position < sound.frames()
+        and has_sound_near(sound.samples, sound.rate, sound.channels, beat.position)
+    }
+}
+
+// The two have the same stretches and beats, however those are numbered.
+pub spec fn Track.has_beats_of(self, other: Track) -> Bool {
+  @stretches == other.stretches and @beats.size == other.beats.size and every i, beat in @beats {
+    beat.position == other.beats[i].position
+      and beat.confidence == other.beats[i].confidence
+      and beat.stretch == other.beats[i].stretch
   }
 }
 
