@@ -250,12 +250,7 @@ proof fn limit_is_kept(heard: Track, track: Track, limit: Int, places: [Int]) {
       }
     }
   } by {
-    prove every beat in heard.beats { not stretch.start <= beat.position < stretch.end }
-    prove places[places.size - 1] >= from
-    if places.find_where(place => place >= from) is some(next) {
-      prove places[next] > to
-      prove next > 0 and places[next - 1] < from
-    }
+    if places.find_where(place => place >= from) is some(next) { prove places[next] > to }
   }
 }
 
@@ -290,7 +285,6 @@ fn missing_before(heard: Track, sound: Sound, at: Size, limit: BreakLimit) -> Li
 
   frames = List<Size>.filled_by(gaps - 1, beat => last + across * (beat + 1) / gaps)
   prove every i, frame in frames { frame == even_frame(last, first, i + 1, gaps) }
-  prove every i in 1..gaps { frames[i - 1] == even_frame(last, first, i, gaps) }
   prove even_frame(last, first, 0, gaps) == last and even_frame(last, first, gaps, gaps) == first
   prove every i in 0..gaps {
     heard.spacing.allows(even_frame(last, first, i + 1, gaps) - even_frame(last, first, i, gaps))
