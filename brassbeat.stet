@@ -40,6 +40,8 @@ export fn find_beats(samples: [i16], settings: Settings) -> Track fails Problem 
     if succeeds and samples.all(sample => level - 32 <= sample <= level + 32) {
       result.beats.is_empty()
     }
+  } by {
+    sound.steady_level_is_silent(samples, settings.sample_rate, settings.channels, level)
   }
 
   claim if succeeds { is_carried(result, samples, settings, 0) }

@@ -29,6 +29,11 @@ pub spec fn has_sound_near(samples: [i16], rate: Int, channels: Int, position: I
   }
 }
 
+pub proof fn steady_level_is_silent(samples: [i16], rate: Int, channels: Int, level: Int) {
+  require channels >= 1, samples.all(sample => level - 32 <= sample <= level + 32)
+  claim every position: Int { not has_sound_near(samples, rate, channels, position) }
+}
+
 // Whether `position` is in the recording, and any channel swings beyond silence within 20 ms of it.
 // The margin lets a beat sit just ahead of a drum's attack.
 pub fn Sound.is_audible_at(self, position: Int) -> Bool {
