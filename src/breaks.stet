@@ -1,5 +1,7 @@
 // Carries the beat through a break, where the band stops and then comes back in time.
 
+part proofs/breaks
+
 import ./sound { SampleRate, Sound }
 import ./spacing { Spacing }
 import ./track { Beat, Guess, Track, are_sound }
@@ -135,27 +137,6 @@ pub spec fn is_carried_from(heard: Track, track: Track, sound: Sound, limit: Int
     }
 }
 
-pub proof fn numbers_dont_matter(
-  heard: Track,
-  track: Track,
-  numbered: Track,
-  sound: Sound,
-  limit: Int,
-) {
-  require is_carried_from(heard, track, sound, limit), numbered.has_beats_of(track)
-  claim is_carried_from(heard, numbered, sound, limit)
-
-  prove every from in 0..track.beats.size {
-    every to in 0..track.beats.size {
-      every at in 1..heard.beats.size {
-        if bridges(track, from, to, heard.beats[at - 1], heard.beats[at]) {
-          bridges(numbered, from, to, heard.beats[at - 1], heard.beats[at])
-        }
-      }
-    }
-  }
-}
-
 // Returns the track with each break that can be carried filled in, and joined to its neighbours.
 pub fn carry(heard: Track, sound: Sound, limit: BreakLimit) -> Track {
   proved require every beat in heard.beats { sound.is_audible_at(beat.position) }
@@ -163,7 +144,7 @@ pub fn carry(heard: Track, sound: Sound, limit: BreakLimit) -> Track {
   claim fills_what_is_due(heard, result, sound, limit)
 
   var guesses = List<Guess>()
-  spec var places: [Int] = []
+  spec var places: [Int] = []  // The index of each heard beat's guess.
   for at, beat in heard.beats {
     invariant places.size == at and every place in places { 0 <= place < guesses.size }
     invariant if at == 0 {
@@ -201,57 +182,6 @@ pub fn carry(heard: Track, sound: Sound, limit: BreakLimit) -> Track {
 
   proof limit_is_kept(heard, track, limit, places)
   track
-}
-
-// What `bridges` needs of the guesses.
-spec fn leads_up(
-  guesses: [Guess],
-  from: Int,
-  to: Int,
-  last: Beat,
-  first: Beat,
-  spacing: Spacing,
-) -> Bool {
-  0 <= from < to < guesses.size
-    and every i in from + 1..to {
-      guesses[i].confidence == 0.0
-        and guesses[i].position == even_frame(last.position, first.position, i - from, to - from)
-    }
-    and every i in from + 1..to + 1 {
-      (guesses[i].follows and spacing.allows(guesses[i].position - guesses[i - 1].position))
-        == (to - from > 1 or last.stretch == first.stretch)
-    }
-}
-
-// `places` has the index in the track of each beat that was heard.
-proof fn limit_is_kept(heard: Track, track: Track, limit: Int, places: [Int]) {
-  require places.size == heard.beats.size
-  require every k, place in places {
-    0 <= place < track.beats.size and track.beats[place].position == heard.beats[k].position
-  }
-
-  require if places.is_empty() {
-    track.beats.is_empty()
-  } else {
-    places[0] == 0 and places[places.size - 1] == track.beats.size - 1
-  }
-
-  require every k in 1..places.size { places[k] - places[k - 1] - 1 <= limit }
-  claim keeps_limit(heard, track, limit)
-
-  prove every stretch in heard.stretches {
-    every to in 0..track.beats.size {
-      every from in 0..to + 1 {
-        if not stretch.is_tracked
-            and stretch.start <= track.beats[from].position
-            and track.beats[to].position < stretch.end {
-          to - from + 1 <= limit
-        }
-      }
-    }
-  } by {
-    if places.find_where(place => place >= from) is some(next) { prove places[next] > to }
-  }
 }
 
 // The frames to fill in before this beat. There are none unless it ends a break that's carried.
@@ -293,11 +223,6 @@ fn missing_before(heard: Track, sound: Sound, at: Size, limit: BreakLimit) -> Li
   }
 
   if frames.all(frame => sound.is_audible_at(frame)) { frames } else { [] }
-}
-
-proof fn even_gap_is_allowed(last: Int, first: Int, i: Int, gaps: Int, spacing: Spacing) {
-  require 0 <= i < gaps <= 17, gaps * spacing.shortest <= first - last <= gaps * spacing.longest
-  claim spacing.allows(even_frame(last, first, i + 1, gaps) - even_frame(last, first, i, gaps))
 }
 
 // Whether this beat begins a stretch, and both that and the one before are long enough to time.
