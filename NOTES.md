@@ -1,9 +1,7 @@
 # Notes
 
 ## Open questions about the spec
-- **Should a break be carried if it's silent where a beat would go?** Taken as no, since rule 3 outranks the ticket. The whole break stays uncertain. A street is seldom that quiet, but a recorder's noise gate may be.
-- **Should a break be carried if its even beats would be outside the tempo range?** Taken as no, since rule 2 outranks the ticket, and rule 17 forbids moving the beats on each side. That can happen to a band at the very edge of the range that comes back a little early or late.
-- **Does the limit count a heard beat that a mark moves into a break?** Taken as no: it counts the beats that are filled in, before any mark moves them. So a moved stretch has one more beat in the frames that were uncertain, which is the last one before the break, with its own confidence.
+None.
 
 ## Rules that must always hold
 1. Each beat comes after the one before it, and lies inside the recording.
@@ -21,7 +19,7 @@
 13. A loop of bars begins and ends on a one, and holds exactly the whole bars that I asked for. Rules 5, 6 and 11 apply to it too.
 14. Each used mark is within 60 ms of a beat that's numbered 1, and an unused one changes nothing.
 15. Rules 1, 2, 3 and 5 hold whatever I mark.
-16. No break gets more beats than my limit.
+16. No break gets more beats than my limit. That counts the beats that are filled in, before any mark moves them.
 17. With no marks, carrying a break never moves or drops a beat that's found without carrying.
 
 ## Other rules that a user would notice
@@ -59,4 +57,6 @@
 - A break is an uncertain stretch between two tracked ones of at least five beats each, as they're found with no marks and nothing carried. One beat is the mean of the last four gaps before it and the first four after it.
 - The band came back in time if the longer of those two times is at most 5% over the shorter, and from the last beat before the break to the first after it is within 60 ms of the nearest whole number of beats, which is two or more. Of two numbers that are as near, it's the smaller.
 - If so, and no more beats are missing than the limit, they're filled in evenly, to within a frame, with confidence 0. The break and its neighbours become one tracked stretch, which marks, numbers and loops treat as any other. A break that isn't carried stays uncertain, and gets no beats.
+- A break isn't carried if it's silent where a beat would go, or if its even beats would be outside the tempo range.
+- A mark that moves a stretch moves the last beat before a carried break into it, with its own confidence.
 - In a carried break, the sixteenths keep the swing that the band had before it, whatever is heard there.
