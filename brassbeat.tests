@@ -1475,3 +1475,63 @@ test "the rules hold whatever is carried and marked" (
   used = marks.filter(mark => settled.beats.any(beat => (beat.position - mark).abs() <= 480))
   expect find_carried_beats(samples, usual, used, 4, limit).is_same_as(settled)
 }
+
+// Two more lines over the street beat's bass. One has only eighths, and one fills each sixteenth.
+const even_eighths = Drums { ..street_beat, snare: "4.4.9.4.", cymbal: "." }
+const late_bell = Drums { ..street_beat, cymbal: ".9.." }
+
+// Expects one stretch of most of the beats, at this tempo. They may be on any one sixteenth.
+fn expect_tempo(track: Track, recording: Take, bpm: F64) {
+  expect track.tracked_count() == 1 and track.beats.size >= recording.beats.size - 16
+  for at in 1..track.beats.size {
+    gap = F64(track.beats[at].position - track.beats[at - 1].position) / F64(recording.rate)
+    expect (gap * bpm / 60.0).is_near(1.0, 0.1)
+  }
+}
+
+// Expects only the band's beats, each with its number in a bar of four or else with none.
+fn expect_no_false_count(track: Track, recording: Take) {
+  expect track.beats.count(beat => not is_on_a_beat(beat.position, recording)) == 0
+  for beat in track.beats.filter(beat => beat.number != 0) {
+    expect beat.number == real_beat(beat.position, recording) % 4 + 1
+  }
+}
+
+test "a syncopated band isn't counted three or six sixteenths at a time" {
+  (line, bpm) = each((street_beat, 138.0), (even_eighths, 135.0), (late_bell, 87.0))
+  var recording = drums.start(48_000)
+  line.play(edit recording, 96, bpm)
+  expect_tempo(unmarked(recording), recording, bpm)
+  expect_settled(marked(recording, [tap(recording, 8)]), recording)
+}
+
+test "a syncopated band that's outside the range gets no beats and no loops" {
+  (line, bpm) = each((late_bell, 80.0), (even_eighths, 140.0))
+  var recording = drums.start(48_000)
+  line.play(edit recording, 96, bpm)
+  settings = Settings { ..settings_at(48_000), slowest_bpm: 90, fastest_bpm: 130 }
+  track = find_beats(drums.finish(edit recording), settings)
+  var found = [blank; 8]
+  expect track.beats.size == 0 and suggest_loops(track, 16, 15, edit found) == 0
+}
+
+// A tune that plays so many beats of its usual line on each side of some with another bass.
+fn with_other_bass(
+  line: Drums,
+  bass: Text,
+  beats: (Int, Int, Int),
+  bpm: F64,
+  take recording: Take = drums.start(48_000),
+) -> Take {
+  line.play(edit recording, beats.0, bpm)
+  Drums { ..line, bass }.play(edit recording, beats.1, bpm)
+  line.play(edit recording, beats.2, bpm)
+  recording
+}
+
+test "four bars of bass in threes don't put the count out" {
+  recording = with_other_bass(plain, "9..", (48, 16, 48), each(101.0, 86.0, 131.0))
+  track = marked(recording, [tap(recording, 8)])
+  expect_no_false_count(track, recording)
+  expect_settled(track, recording)
+}
