@@ -1535,3 +1535,43 @@ test "four bars of bass in threes don't put the count out" {
   expect_no_false_count(track, recording)
   expect_settled(track, recording)
 }
+
+table Snare  | part: Str {
+  street     | "7227227272272272"
+  eighths    | "4.4.9.4."
+  sixteenths | "3333933333339333"
+}
+
+table Bell | part: Str {
+  silent   | "."
+  late     | ".9.."
+  halfway  | "..9."
+  early    | "...9"
+}
+
+// Two bars of bass that strike each one, and any of the other eighths.
+fn syncopated(strokes: [Bool; 16]) -> Text {
+  List
+    .filled_by(16, at => if at % 8 == 0 { "9." } else if strokes[at] { "8." } else { ".." })
+    .join("")
+}
+
+type AnyTempo = Int where 72 <= it <= 165
+
+test "a steady band is tracked at its own tempo, or not at all if that's outside the range" (
+  strokes: [Bool; 16],
+  snare: Snare,
+  bell: Bell,
+  bpm: AnyTempo,
+  seed: Int,
+) {
+  set_time_limit(120s)
+  line = Drums { bass: syncopated(strokes), snare: snare.part, cymbal: bell.part, slop: 0.007 }
+  var recording = drums.start(seed: seed)
+  line.play(edit recording, 48, F64(bpm))
+  track = track_of(edit recording)
+
+  // A band that's just at a limit, or a beat a minute over it, has tests of its own.
+  if 86 <= bpm <= 139 { expect_tempo(track, recording, F64(bpm)) }
+  if not 84 <= bpm <= 141 { expect track.beats.size == 0 }
+}
