@@ -32,7 +32,7 @@ None.
 - A lean of up to four bars doesn't move the beat. If the beat slips by half and the bass stays on the other side for five bars or more, that's a stumble by the band, which ends the stretch. These bars are of four beats, whatever bar length I pass.
 - The low band's upper edge is gentle, so where there's no bass, a snare with a strong body near 220 Hz may be weighed as one.
 - The bass is weighed over a whole run of the pulse, before silence or the tempo range cuts it into stretches.
-- If even eighths or sixteenths let a tune be counted three, five or six sixteenths at a time, a bass that favors the beat settles that too.
+- If even eighths or sixteenths let a tune be counted three, five, six or seven sixteenths at a time, the count whose bars repeat best wins, even if that's outside the tempo range. Where they repeat alike, a bass that favors the beat settles it. A few bars that would be counted another way keep the tune's tempo.
 - The pulse has to be held for eight beats, inside the tempo range, before any of them is reported. Silence may then cut that run into shorter stretches.
 - A strong echo of a crowd is a pulse if it keeps time for eight beats.
 - One missed beat doesn't lose the pulse, unless it's silent. Two in a row do, unless that break is carried.

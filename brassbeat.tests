@@ -1515,6 +1515,26 @@ test "a syncopated band that's outside the range gets no beats and no loops" {
   expect track.beats.size == 0 and suggest_loops(track, 16, 15, edit found) == 0
 }
 
+test "a band that's well over the range isn't counted six or seven sixteenths at a time" {
+  (line, bpm) = each(
+    (Drums { bass: "9.8.8.8.....8.8.9.8.8...8.8.8..." }, 163.0),
+    (Drums { ..late_bell, bass: "9.8.8.8...8...8.9.............8.", snare: "33339333" }, 159.0),
+  )
+
+  var recording = drums.start(seed: 140)
+  Drums { ..line, slop: 0.007 }.play(edit recording, 48, bpm)
+  expect track_of(edit recording).beats.size == 0
+}
+
+test "a drifting band that's outside the range gets no beats" {
+  var recording = Take.new()
+  recording.play(each(Groove.march, :second_line), 32, 110.0, 116.0)
+  recording.add_street_noise(0.05)
+  (slowest_bpm, fastest_bpm) = each((80, 105), (125, 170))
+  track = find_beats(recording.samples(), Settings { ..usual, slowest_bpm, fastest_bpm })
+  expect track.beats.is_empty()
+}
+
 // A tune that plays so many beats of its usual line on each side of some with another bass.
 fn with_other_bass(
   line: Drums,

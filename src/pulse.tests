@@ -3,15 +3,19 @@ import ./chain
 import ./onsets
 import ./spacing { Bpm, Spacing }
 
-// The confidence of every beat that the chains offer.
-fn confidences_in(recording: Take, slowest: Bpm = 80, fastest: Bpm = 150) -> List<F32> {
+// The step and the confidence of every beat that the chains offer.
+fn beats_in(recording: Take, slowest: Bpm = 80, fastest: Bpm = 150) -> List<(Size, F32)> {
   samples = recording.samples()
   spacing = Spacing.for_tempos(slowest, fastest, 8000) else panic("the range has tempos")
   contour = onsets.contour(onsets.strength(onsets.powers(mono(samples))))
   periods = tempo.periods(contour, spacing, 40)
-  chain.chains(contour, periods, spacing, 40)
-    .flat_map(steps => confidences(contour, periods, steps))
+  chain.chains(contour, periods, spacing, 40).flat_map(steps => {
+    sureness = confidences(contour, periods, steps)
+    List<(Size, F32)>.filled_by(steps.size, beat => (steps[beat], sureness[beat]))
+  })
 }
+
+fn confidences_in(recording: Take) -> List<F32> { beats_in(recording).map(beat => beat.1) }
 
 fn band_in_noise(groove: Groove, noise: F64) -> Take {
   var recording = Take.new()
@@ -40,7 +44,12 @@ test "random claps and shouts have a low confidence" {
 test "a band outside the range isn't mistaken for a tempo inside it" {
   (slowest, fastest) = each((80, 105), (125, 170))
   recording = band_in_noise(each(Groove.march, :second_line), 0.05)
-  expect held_runs(confidences_in(recording, slowest, fastest)).is_empty()
+  beats = beats_in(recording, slowest, fastest)
+  for run in held_runs(beats.map(beat => beat.1)) {
+    for at in run.from + 1..run.to {
+      expect not slowest <= 12_000 / (beats[at].0 - beats[at - 1].0) <= fastest
+    }
+  }
 }
 
 // Each digit is a beat's confidence, in ninths.
