@@ -1595,3 +1595,14 @@ test "a steady band is tracked at its own tempo, or not at all if that's outside
   if 86 <= bpm <= 139 { expect_tempo(track, recording, F64(bpm)) }
   if not 84 <= bpm <= 141 { expect track.beats.size == 0 }
 }
+
+test "a pause of over two beats isn't tracked through when the band comes back late" {
+  track = carried(with_break(street_beat, 1.32), each(0, 16))
+  var found = [blank; 8]
+  expect track.tracked_count() == 2 and suggest_loops(track, 64, 15, edit found) == 0
+}
+
+test "a pause of two beats ends the stretch unless it's carried, and one of a beat doesn't" {
+  (pause, limit, stretches) = each((1.2, 0, 2), (1.2, 8, 1), (0.6, 0, 1))
+  expect carried(with_break(street_beat, pause), limit).tracked_count() == stretches
+}
