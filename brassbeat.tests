@@ -1606,3 +1606,41 @@ test "a pause of two beats ends the stretch unless it's carried, and one of a be
   (pause, limit, stretches) = each((1.2, 0, 2), (1.2, 8, 1), (0.6, 0, 1))
   expect carried(with_break(street_beat, pause), limit).tracked_count() == stretches
 }
+
+type PauseSixteenths = Int where 8 <= it <= 14
+type Loudness = Int where 20 <= it <= 100
+
+test "two beats with only the street end a stretch, whichever sixteenth the band is followed on" (
+  strokes: [Bool; 16],
+  snare: Snare,
+  bell: Bell,
+  pause: PauseSixteenths,
+  late: TapMs,
+  percent: Loudness,
+  bpm: DrumTempo,
+  seed: Int,
+) {
+  set_time_limit(120s)
+  line = Drums { bass: syncopated(strokes), snare: snare.part, cymbal: bell.part, slop: 0.007 }
+  var recording = drums.start(seed: seed)
+  line.play(edit recording, 24, F64(bpm))
+  stopped = recording.now
+  recording.wait(15.0 * F64(pause) / F64(bpm) + F64(late) / 1000.0)
+  resumed = recording.now
+  line.play(edit recording, 24, F64(bpm))
+  for edit level in recording.wave { level *= F64(percent) / 100.0 }
+
+  track = track_of(edit recording)
+  expect track.tracked_count() >= 2
+  expect not track.stretches.any(stretch => {
+    stretch.is_tracked and seconds(stretch.start) < stopped and seconds(stretch.end) > resumed
+  })
+}
+
+test "two beats in which the snare only plays softly don't end a stretch" {
+  var recording = drums.start()
+  street_beat.play(edit recording, 32)
+  Drums { bass: ".", snare: "3", cymbal: "." }.play(edit recording, 2)
+  street_beat.play(edit recording, 32)
+  expect track_of(edit recording).tracked_count() == 1
+}
