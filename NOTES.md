@@ -21,6 +21,7 @@ None.
 15. Rules 1, 2, 3 and 5 hold whatever I mark.
 16. No break gets more beats than my limit. That counts the beats that are filled in, before any mark moves them.
 17. With no marks, carrying a break never moves or drops a beat that's found without carrying.
+18. Two beats in a row with only the street end a tracked stretch, unless that break is carried.
 
 ## Other rules that a user would notice
 - Samples are signed 16-bit, with channels interleaved, and the whole recording comes in one call.
@@ -35,7 +36,7 @@ None.
 - If even eighths or sixteenths let a tune be counted three, five, six or seven sixteenths at a time, the count whose bars repeat best wins, even if that's outside the tempo range. Where they repeat alike, a bass that favors the beat settles it. A few bars that would be counted another way keep the tune's tempo.
 - The pulse has to be held for eight beats, inside the tempo range, before any of them is reported. Silence may then cut that run into shorter stretches.
 - A strong echo of a crowd is a pulse if it keeps time for eight beats.
-- One missed beat doesn't lose the pulse, unless it's silent. Two in a row do, unless that break is carried.
+- One missed beat doesn't lose the pulse, unless it's silent. Two in a row do, unless that break is carried. That includes a line so sparse that it has no stroke on two of the beats that are followed, or between them.
 - The first and last beats of a tune are left out if they're much less sure than the rest. That's usually a beat or two, but may be a bar or two that sound different.
 - An echo may add one beat at the end of a tune, where its last bar ends. A clap just ahead of a tune's first stroke may be taken for that stroke.
 - A band that's outside the tempo range is marked uncertain, unless half or double its tempo is inside.

@@ -108,14 +108,34 @@ fn rises(power: [F32]) -> List<F32> {
   claim result.size == power.size
 
   List.filled_by(power.size, step => {
-    before = amplitude(power, step - lead_in_steps, step)
-    after = amplitude(power, step, step + attack_steps)
-    rise = after - waver * before
-    if rise <= 0.0 or is_buzz(power, step) { return 0.0 }
+    rise = rise_at(power, step)
+    if rise == 0.0 { return 0.0 }
 
     level = amplitude(power, step - steps_per_second, step + steps_per_second)
     rise / (level + F32(silence_level))
   })
+}
+
+fn rise_at(power: [F32], step: Size) -> F32 {
+  before = amplitude(power, step - lead_in_steps, step)
+  after = amplitude(power, step, step + attack_steps)
+  rise = after - waver * before
+  if rise <= 0.0 or is_buzz(power, step) { 0.0 } else { rise }
+}
+
+// The largest rise in as much of `from..to` as the recording has, in the units of a sample.
+pub fn Powers.loudest_rise(self, from: Int, to: Int) -> F32 {
+  var loudest = F32(0)
+  for step in max(from, 0)..min(to, @low.size) {
+    loudest = max(loudest, rise_at(@low, step) + rise_at(@high, step))
+  }
+
+  loudest
+}
+
+// The amplitude of the low and high sound over `from..to`, in the same units.
+pub fn Powers.level(self, from: Int, to: Int) -> F32 {
+  amplitude(@low, from, to) + amplitude(@high, from, to)
 }
 
 // What repeats within 50 ms is heard as a buzz, and not as a rhythm.

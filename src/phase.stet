@@ -202,7 +202,7 @@ fn Hearing.held(self, chain: [Size]) -> List<Held> {
 
   if chain.size < pulse.shortest_run { return [] }
 
-  confidences = pulse.confidences(@contour, @periods, chain)
+  confidences = pulse.confidences(@powers, @contour, @periods, chain)
   pulse.held_runs(confidences).map(run => Held {
     steps: copy chain[run.from..run.to],
     confidences: copy confidences[run.from..run.to],

@@ -1,13 +1,19 @@
 // Judges how sure each beat of a chain is, and where the chain has lost the pulse.
 
 import ./confidence { Confidence }
+import ./onsets { Powers }
 import ./signal { likeness, magnitude, mean, ramp, window }
 import ./tempo
 
 // Returns a confidence from 0 to 1 for each beat. A chain will find loud moments even in a crowd's
 // noise, so loudness shows little. What shows a pulse is that the rhythm within a beat comes round
 // again on other beats, and that the chain didn't have to lurch to reach it.
-pub fn confidences(contour: [F32], periods: [F64], chain: [Size]) -> List<Confidence> {
+pub fn confidences(
+  powers: Powers,
+  contour: [F32],
+  periods: [F64],
+  chain: [Size],
+) -> List<Confidence> {
   require chain.size >= 2, periods.size == contour.size.ceil_div(tempo.block_steps)
   proved require every step in chain { step < contour.size }
   claim result.size == chain.size
@@ -15,12 +21,36 @@ pub fn confidences(contour: [F32], periods: [F64], chain: [Size]) -> List<Confid
   rhythms =
     List.filled_by(chain.size, beat => { rhythm(contour, chain[beat], gap_after(chain, beat)) })
 
+  rests =
+    List.filled_by(chain.size - 1, beat => is_rest(powers, contour, chain[beat], chain[beat + 1]))
+
   List.filled_by(chain.size, beat => {
+    // A missed beat's rhythm may reach as far as the band's return, and seem like any other.
+    if rests.get(beat - 1) == true or rests.get(beat) == true { return 0.0 }
+
     // The better side counts, so that the beats next to a pause aren't marked down for it.
     echo = max(recurrence(rhythms, beat, -1), recurrence(rhythms, beat, 1))
     clarity = tempo.clarity(contour, chain[beat], periods[chain[beat] / tempo.block_steps])
     confidence.nearest(echo * clarity * steadiness(chain, beat))
   })
+}
+
+// A drum stroke is about 3 in the contour, so anything over this is plainly a stroke.
+const plain_onset: F32 = 1.0
+
+// The street's own wavering is less than this share of its level, and of the band's strokes.
+const street_share: F32 = 0.5
+const band_share: F32 = 0.15
+
+// Whether there's only the street on two beats in a row, and between them. A soft stroke stands out
+// from a quiet street, and one in a loud street is still near those in the bar on either side.
+pub fn is_rest(powers: Powers, contour: [F32], beat: Size, next: Size) -> Bool {
+  if window(contour, beat, next + 1).any(onset => onset > plain_onset) { return false }
+
+  bar = 4 * (next - beat)
+  band = min(powers.loudest_rise(beat - bar, beat), powers.loudest_rise(next, next + bar))
+  powers.loudest_rise(beat, next + 1)
+    < min(street_share * powers.level(beat, next + 1), band_share * band)
 }
 
 // The last beat has no gap after it, and takes the one before.
