@@ -555,6 +555,13 @@ test "bass that favors the beats keeps them, whichever sixteenths a cymbal plays
   expect_bass_weighed(on_beats, halfway, between, thousands, bpm, seed)
 }
 
+test "a bass that's just twice as strong keeps the beats from a bell four times as loud" {
+  line = Drums { bass: "4.5.4...4.2.4.1.", cymbal: "...8", cymbal_peak: 18_000.0, slop: 0.008 }
+  var recording = drums.start(seed: each(0..40))
+  line.play(edit recording, 48, 136.0)
+  expect_followed(track_of(edit recording), recording)
+}
+
 test "a bass that's only just twice as strong may lose to a far louder bell ahead of each beat" {
   expect_bass_weighed([4, 4, 4, 4], [5, 0, 2, 1], [0, 0, 8], 18, 136, 2)
 }
