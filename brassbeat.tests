@@ -552,28 +552,6 @@ test "bass that favors the beats keeps them, whichever sixteenths a cymbal plays
   seed: Int,
 ) {
   set_time_limit(120s)
-  expect_bass_weighed(on_beats, halfway, between, thousands, bpm, seed)
-}
-
-test "a bass that's just twice as strong keeps the beats from a bell four times as loud" {
-  line = Drums { bass: "4.5.4...4.2.4.1.", cymbal: "...8", cymbal_peak: 18_000.0, slop: 0.008 }
-  var recording = drums.start(seed: each(0..40))
-  line.play(edit recording, 48, 136.0)
-  expect_followed(track_of(edit recording), recording)
-}
-
-test "a bass that's only just twice as strong may lose to a far louder bell ahead of each beat" {
-  expect_bass_weighed([4, 4, 4, 4], [5, 0, 2, 1], [0, 0, 8], 18, 136, 2)
-}
-
-fn expect_bass_weighed(
-  on_beats: [Accent; 4],
-  halfway: [Ninths; 4],
-  between: [Ninths; 3],
-  thousands: CymbalPeak,
-  bpm: DrumTempo,
-  seed: Int,
-) {
   line = Drums {
     bass: favoring(on_beats, halfway),
     cymbal: ".{between[0]}{between[1]}{between[2]}",
@@ -583,17 +561,14 @@ fn expect_bass_weighed(
 
   var recording = drums.start(seed: seed)
   line.play(edit recording, 48, F64(bpm))
-  track = track_of(edit recording)
+  expect_followed(track_of(edit recording), recording)
+}
 
-  // A bass that's very near twice may go either way, as README.md says. A bell that's four times as
-  // loud and rings over each beat can tip it, and then the bell has to be followed throughout.
-  is_just_twice = on_beats.sum() % 2 == 0 and 2 * halfway.sum() >= on_beats.sum()
-  is_rung_over = thousands * between[2] >= 9 * on_beats.sum()
-  if is_just_twice and is_rung_over and not track.is_true_to(recording) {
-    for edit beat in recording.beats { beat += 45.0 / F64(bpm) }
-  }
-
-  expect_followed(track, recording)
+test "a bass that's just twice as strong keeps the beats from a bell four times as loud" {
+  line = Drums { bass: "4.5.4.0.4.2.4.1.", cymbal: ".008", cymbal_peak: 18_000.0, slop: 0.008 }
+  var recording = drums.start(seed: each(0..40))
+  line.play(edit recording, 48, 136.0)
+  expect_followed(track_of(edit recording), recording)
 }
 
 test "a bass that leans on a sixteenth doesn't take the beats from a loud cymbal that's on them" {

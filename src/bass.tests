@@ -64,3 +64,21 @@ test "silence and empty sets decide nothing" {
   powers = onsets.powers(mono(samples))
   expect not favors(powers, [0, 100], [50]) and not favors(powers, [], [])
 }
+
+type BellPeak = Int where 0 <= it <= 16
+type Sixteenth = Int where 1 <= it <= 3
+
+test "a bell's ring doesn't change how strong the bass's strokes measure" (
+  thousands: BellPeak,
+  sixteenth: Sixteenth,
+  seed: Int,
+) {
+  strengths = [0.0, 1000.0 * F64(thousands)].map(cymbal_peak => {
+    var recording = drums.start(seed: seed)
+    cymbal = [".9..", "..9.", "...9"][sixteenth - 1]
+    Drums { bass: "4...", snare: ".", cymbal, cymbal_peak }.play(edit recording, 96, 136.0)
+    strength(onsets.powers(mono(drums.finish(edit recording))), steps_at(recording, 0.0))
+  })
+
+  expect (strengths[1] / strengths[0]).is_near(1.0, 0.05)
+}
