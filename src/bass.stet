@@ -34,10 +34,6 @@ const noise_margin: F32 = 2.0
 const chance_margin: F32 = 4.0
 
 fn total(powers: Powers, steps: [Size]) -> Strokes {
-  low_width = middle_from_hz - low_from_hz
-  middle_share = F32(low_width / (high_from_hz - middle_from_hz))
-  high_share = F32(low_width / (F64(powers.rate) / 2.0 - high_from_hz))
-
   var strength = F32(0), edge = F32(0), background = F32(0)
   var net_rise = F32(0), wavering = F32(0)
   for step in steps {
@@ -46,11 +42,12 @@ fn total(powers: Powers, steps: [Size]) -> Strokes {
     before = mean(window(powers.low, from - lead_in_steps, from))
     rise = mean(window(powers.low, from, to)) - before
 
-    // A crash is noise at every pitch, so a loud one spills into the low band. It can't have put
-    // more in each hertz there than it did in either of the bands above.
+    // What had spilled before the stroke is part of `before`, and mustn't be taken off twice.
+    gained = rise + min(spill(powers, from - lead_in_steps, from), before)
+    spilled = spill(powers, from, to)
+    if gained > noise_margin * spilled { strength += (gained - spilled).sqrt() }
+
     from_middle = middle_share * mean(window(powers.middle, from, to))
-    spill = min(from_middle, high_share * mean(window(powers.high, from, to)))
-    if rise > noise_margin * spill { strength += (rise - spill).sqrt() }
     edge += (noise_margin * from_middle).sqrt()
     background += max(before, noise_margin * from_middle).sqrt()
     net_rise += rise - noise_margin * from_middle
@@ -61,4 +58,15 @@ fn total(powers: Powers, steps: [Size]) -> Strokes {
   is_above_background = strength > background
   is_beyond_chance = strength > edge and net_rise > chance_margin * wavering.sqrt()
   Strokes { strength, is_bass: is_above_background or is_beyond_chance }
+}
+
+const low_width = middle_from_hz - low_from_hz
+const middle_share = F32(low_width / (high_from_hz - middle_from_hz))
+
+// A crash is noise at every pitch, so a loud one spills into the low band. It can't have put more
+// in each hertz there than it did in either of the bands above.
+fn spill(powers: Powers, from: Int, to: Int) -> F32 {
+  high_share = F32(low_width / (F64(powers.rate) / 2.0 - high_from_hz))
+  from_middle = middle_share * mean(window(powers.middle, from, to))
+  min(from_middle, high_share * mean(window(powers.high, from, to)))
 }
