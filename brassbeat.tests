@@ -1626,3 +1626,31 @@ test "two beats in which the snare only plays softly don't end a stretch" {
   street_beat.play(edit recording, 32)
   expect track_of(edit recording).tracked_count() == 1
 }
+
+// Plays so many beats at this share of full strength, and then so many at all of it. Expects about
+// as many beats in the distant part as there are when the rest is cut off, and returns the track.
+fn expect_heard_from_afar(
+  line: Drums,
+  share: F64,
+  beats: (Int, Int),
+  bpm: F64,
+  edit recording: Take,
+) -> Track {
+  line.play(edit recording, beats.0, bpm)
+  for edit level in recording.wave { level *= share }
+  line.play(edit recording, beats.1, bpm)
+  cut = tap(recording, beats.0, -0.1)
+  samples = drums.finish(edit recording)
+  settings = settings_at(recording.rate)
+  (track, alone) = (find_beats(samples, settings), find_beats(samples[..cut], settings))
+  expect track.beats.count(beat => beat.position < cut) >= alone.beats.size - 16
+  track
+}
+
+test "a distant band keeps its beats when it comes nearer later" {
+  var recording = drums.start(48_000, each(1..=3))
+  line = Drums { ..plain, bass: "9.......8......." }
+  track = expect_heard_from_afar(line, 0.02, (128, 256), 100.0, edit recording)
+  expect track.beats.all(beat => is_on_a_beat(beat.position, recording))
+  expect track.beats.size >= 256 + 96
+}
