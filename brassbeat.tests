@@ -1654,3 +1654,21 @@ test "a distant band keeps its beats when it comes nearer later" {
   expect track.beats.all(beat => is_on_a_beat(beat.position, recording))
   expect track.beats.size >= 256 + 96
 }
+
+// In thousandths of full strength.
+type Distant = Int where 30 <= it <= 120
+type DistantBars = Int where 6 <= it <= 16
+
+test "a band that comes nearer loses at most four bars of the beats that it got without that" (
+  strength: Distant,
+  bars: DistantBars,
+  snare: Snare,
+  bpm: DrumTempo,
+  seed: Int,
+) {
+  set_time_limit(120s)
+  line = Drums { ..plain, bass: "9.......8.......", snare: snare.part }
+  var recording = drums.start(seed: seed)
+  share = F64(strength) / 1000.0
+  _ = expect_heard_from_afar(line, share, (4 * bars, 64), F64(bpm), edit recording)
+}

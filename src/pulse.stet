@@ -162,6 +162,9 @@ fn trimmed(confidences: [F32], run: Run) -> Run {
   require run.to <= confidences.size
   claim result.to <= run.to
 
+  // However sure the rest is, an end loses no more than two bars.
+  claim result.from <= run.from + 8 and run.to - 8 <= result.to
+
   least = 0.85 * mean(confidences[run.from..run.to])
   var from = run.from, to = run.to
   while to - from >= 2 and min(confidences[from], confidences[from + 1]) < least { from += 1 }
