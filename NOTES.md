@@ -22,6 +22,7 @@ None.
 16. No break gets more beats than my limit. That counts the beats that are filled in, before any mark moves them.
 17. With no marks, carrying a break never moves or drops a beat that's found without carrying.
 18. Two beats in a row with only the street end a tracked stretch, unless that break is carried.
+19. A band that comes nearer later doesn't lose more than four bars of the beats that it got without that.
 
 ## Other rules that a user would notice
 - Samples are signed 16-bit, with channels interleaved, and the whole recording comes in one call.
@@ -37,7 +38,7 @@ None.
 - The pulse has to be held for eight beats, inside the tempo range, before any of them is reported. Silence may then cut that run into shorter stretches.
 - A strong echo of a crowd is a pulse if it keeps time for eight beats.
 - One missed beat doesn't lose the pulse, unless it's silent. Two in a row do, unless that break is carried. That includes a line so sparse that it has no stroke on two of the beats that are followed, or between them.
-- The first and last beats of a tune are left out if they're much less sure than the rest. That's usually a beat or two, but may be a bar or two that sound different.
+- The first and last beats of a tune are left out if they're much less sure than the rest. That's usually a beat or two, and at most eight at each end of a run of the pulse.
 - An echo may add one beat at the end of a tune, where its last bar ends. A clap just ahead of a tune's first stroke may be taken for that stroke.
 - A band that's outside the tempo range is marked uncertain, unless half or double its tempo is inside.
 - At the edge of the tempo range a beat is moved by up to 20 ms to keep its spacing. If it needs more, the stretch ends there. So a band that's outside by under 1% may be tracked in short stretches. Their loops report the range's limit as their tempo, and may be about 20 ms too long or short.

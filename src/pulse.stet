@@ -156,8 +156,11 @@ fn held_count(confidences: [F32]) -> Size {
   count
 }
 
-// Claps next to the music can half resemble it. So a run has to begin and end with two beats that
-// are nearly as sure as its average.
+// Claps don't keep time for longer than this, so what's less sure beyond it is the band from afar.
+const longest_trim = shortest_run
+
+// Claps next to the music can half resemble it. So a run begins and ends with two beats that are
+// nearly as sure as its average, if those are near enough to its ends.
 fn trimmed(confidences: [F32], run: Run) -> Run {
   require run.to <= confidences.size
   claim result.to <= run.to
@@ -167,7 +170,15 @@ fn trimmed(confidences: [F32], run: Run) -> Run {
 
   least = 0.85 * mean(confidences[run.from..run.to])
   var from = run.from, to = run.to
-  while to - from >= 2 and min(confidences[from], confidences[from + 1]) < least { from += 1 }
-  while to - from >= 2 and min(confidences[to - 2], confidences[to - 1]) < least { to -= 1 }
+  while to - from >= 2 and from - run.from < longest_trim {
+    if min(confidences[from], confidences[from + 1]) >= least { break }
+    from += 1
+  }
+
+  while to - from >= 2 and run.to - to < longest_trim {
+    if min(confidences[to - 2], confidences[to - 1]) >= least { break }
+    to -= 1
+  }
+
   Run { from, to }
 }
