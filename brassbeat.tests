@@ -1672,3 +1672,19 @@ test "a band that comes nearer loses at most four bars of the beats that it got 
   share = F64(strength) / 1000.0
   _ = expect_heard_from_afar(line, share, (4 * bars, 64), F64(bpm), edit recording)
 }
+
+test "four bars of bass on the \"and\" don't move the beat or cut the tune" {
+  recording = with_other_bass(plain, "..9.", each((96, 16, 96), (32, 16, 32)), 100.0)
+  expect_followed(unmarked(recording), recording)
+}
+
+test "three bars of bass on the sixteenth before each beat get no false beats" {
+  recording = with_other_bass(plain, "...9", (96, 12, 96), 100.0)
+  track = marked(recording, [tap(recording, 8)])
+  expect_no_false_count(track, recording)
+  expect track.beats.size >= 180
+}
+
+test "five bars of bass on the \"and\" are taken for a stumble" {
+  expect unmarked(with_other_bass(plain, "..9.", (48, 20, 48), 100.0)).tracked_count() == 3
+}
