@@ -1688,3 +1688,48 @@ test "three bars of bass on the sixteenth before each beat get no false beats" {
 test "five bars of bass on the \"and\" are taken for a stumble" {
   expect unmarked(with_other_bass(plain, "..9.", (48, 20, 48), 100.0)).tracked_count() == 3
 }
+
+table Favoring | part: Str {
+  syncopated   | "9.......8.......9.....8.....9..."
+  each_beat    | "9..."
+  half_bars    | "9.......8......."
+  pickup       | "9...8..69...8..."
+}
+
+// A figure of a few sixteenths, which may go against the beat in any way.
+type Figure = List<Bool> where 1 <= it.size <= 8
+type SideBars = Int where 5 <= it <= 12
+
+test "up to four bars of any other bass line don't move the beat or misnumber it" (
+  usually: Favoring,
+  figure: Figure,
+  snare: Snare,
+  bars: (SideBars, FewBars, SideBars),
+  bpm: DrumTempo,
+  seed: Int,
+) {
+  set_time_limit(120s)
+  line = Drums { ..plain, bass: usually.part, snare: snare.part, slop: 0.007 }
+  bass = figure.map(is_struck => if is_struck { "9" } else { "." }).join("")
+  beats = (4 * bars.0, 4 * bars.1, 4 * bars.2)
+  recording = with_other_bass(line, bass, beats, F64(bpm), drums.start(seed: seed))
+  track = marked(recording, [tap(recording, 8)])
+  expect_no_false_count(track, recording)
+
+  // Those bars may be uncertain, with a bar or so on each side.
+  expect track.beats.size >= beats.0 + beats.2 - 12
+}
+
+test "up to four bars on the \"and\" don't cut a tune, whatever its usual bass" (
+  usually: Favoring,
+  has_cymbal: Bool,
+  bars: (SideBars, FewBars, SideBars),
+  bpm: DrumTempo,
+  seed: Int,
+) {
+  set_time_limit(120s)
+  line = Drums { bass: usually.part, cymbal: if has_cymbal { "..9." } else { "." }, slop: 0.007 }
+  beats = (4 * bars.0, 4 * bars.1, 4 * bars.2)
+  recording = with_other_bass(line, "..9.", beats, F64(bpm), drums.start(seed: seed))
+  expect_followed(unmarked(recording), recording)
+}
