@@ -1,7 +1,7 @@
 // Settles which is the beat and which is the "and". The chain follows whatever is loudest, which
 // may be a cymbal between the beats, so the bass has the last word over each whole run.
 
-import ./bass
+import ./bass { bar_beats }
 import ./confidence { Confidence }
 import ./onsets { Powers }
 import ./pulse
@@ -53,11 +53,11 @@ fn Hearing.bass_elsewhere(self, steps: [Size]) -> List<Size>? {
   late = sixteenths_after(@contour, steps, 3)
   if @leads(early, [steps, half, late]) { return early }
   if @leads(late, [steps, half, early]) { return late }
-  if bass.favors(@powers, half, steps) { half } else { none }
+  if bass.mostly_favors(@powers, half, steps) { half } else { none }
 }
 
 fn Hearing.leads(self, steps: [Size], rivals: [[Size]]) -> Bool {
-  rivals.all(others => bass.favors(@powers, steps, others))
+  rivals.all(others => bass.mostly_favors(@powers, steps, others))
 }
 
 // Chooses between two readings of the tempo. The first stands, except where the bass favors the
@@ -129,8 +129,10 @@ fn Hearing.on_bass(self, steps: [Size]) -> List<Size>? {
   }
 
   others = halfway(@contour, steps)
-  if bass.favors(@powers, steps, others) { return copy steps }
-  if bass.favors(@powers, others, steps) { others } else { none }
+
+  // The steps may run through a slip, and one in the first or last few bars may be a stumble.
+  if bass.mostly_favors(@powers, steps, others, margin: bar_beats) { return copy steps }
+  if bass.mostly_favors(@powers, others, steps, margin: bar_beats) { others } else { none }
 }
 
 // Returns one chain through the whole recording. Each of the chains is moved by half a beat if that
@@ -172,26 +174,14 @@ fn Hearing.between_stumbles(self, tune: Span, steady: [Size], slips: [Size]) -> 
   for leg in tune.divided(slips) {
     steps = leg.within(steady)
     others = halfway(@contour, steps)
-    is_in_step = @insists(steps, others)
-    if not is_in_step and not @insists(others, steps) { continue }
+    is_in_step = bass.insists(@powers, steps, others)
+    if not is_in_step and not bass.insists(@powers, others, steps) { continue }
 
     if was_in_step == not is_in_step { stumbles.push(leg.start) }
     was_in_step = is_in_step
   }
 
   tune.divided(stumbles)
-}
-
-const bar_beats = 4
-const few_bars_beats = 4 * bar_beats
-
-// Whether the bass favors `steps` over `others` for more than a few bars. It has to do so without
-// their first few bars, and also without their last few.
-fn Hearing.insists(self, steps: [Size], others: [Size]) -> Bool {
-  rest = min(steps.size, others.size) - few_bars_beats
-  rest >= bar_beats
-    and bass.favors(@powers, steps.first_items(rest), others.first_items(rest))
-    and bass.favors(@powers, steps.last_items(rest), others.last_items(rest))
 }
 
 fn Held.span(self) -> Span { Span { start: @steps[0], end: @steps[@steps.size - 1] + 1 } }
