@@ -22,7 +22,8 @@ None.
 16. No break gets more beats than my limit. That counts the beats that are filled in, before any mark moves them.
 17. With no marks, carrying a break never moves or drops a beat that's found without carrying.
 18. Two beats in a row with only the street end a tracked stretch, unless that break is carried.
-19. A band that comes nearer later doesn't lose more than four bars of the beats that it got without that.
+19. In the middle of a tune whose bass favors the beat, up to four bars of another bass line over a steady snare don't move the beat or misnumber it. Those bars may be uncertain, unless the bass is on the "and". This has the limits that README.md gives under "What to expect".
+20. A band that comes nearer later doesn't lose more than four bars of the beats that it got without that.
 
 ## Other rules that a user would notice
 - Samples are signed 16-bit, with channels interleaved, and the whole recording comes in one call.
@@ -32,6 +33,7 @@ None.
 - A bass stroke's strength is its amplitude from 40 to 160 Hz. The bass decides from a measured ratio of 1.85, so that noise doesn't turn away a band that's just twice as strong. A soft stroke that's buried under a far louder cymbal counts as none. A held low note or a rumble only takes away the bass's say if it's nearly as loud as the strokes, or less so if those are few.
 - The bass moves the beats by a sixteenth only when it's twice as strong on that sixteenth as on each of the other three. So a bass that plays mostly on one sixteenth is followed there, even where the snare has the beat.
 - A lean of up to four bars doesn't move the beat, and one is left out when the bass is weighed, if it's all that keeps the bass from deciding. If the beat slips by half and the bass stays on the other side for five bars or more, that's a stumble by the band, which ends the stretch. These bars are of four beats, whatever bar length I pass.
+- If the beats leave their sixteenth or their tempo with no pause, and are back in step within eight bars, those between are uncertain. They're kept if the bass stays with them for five bars or more. So a band that really plays a few bars that way loses them too.
 - The low band's upper edge is gentle, so where there's no bass, a snare with a strong body near 220 Hz may be weighed as one.
 - The bass is weighed over a whole run of the pulse, before silence or the tempo range cuts it into stretches.
 - If even eighths or sixteenths let a tune be counted three, five, six or seven sixteenths at a time, the count whose bars repeat best wins, even if that's outside the tempo range. Where they repeat alike, a bass that favors the beat settles it. A few bars that would be counted another way keep the tune's tempo.

@@ -1689,6 +1689,28 @@ test "five bars of bass on the \"and\" are taken for a stumble" {
   expect unmarked(with_other_bass(plain, "..9.", (48, 20, 48), 100.0)).tracked_count() == 3
 }
 
+test "a tempo that rises and falls isn't taken for a lean" {
+  var recording = drums.start(seed: each(1..=3))
+  for _ in 0..4 {
+    for (from, to) in [(100.0, 104.0), (104.0, 100.0), (100.0, 96.0), (96.0, 100.0)] {
+      Drums { ..plain, slop: 0.007 }.play(edit recording, 8, from, to)
+    }
+  }
+
+  expect_followed(unmarked(recording), recording)
+}
+
+test "a few bars between two pauses keep their beats, though they're out of step with the rest" {
+  var recording = drums.start()
+  plain.play(edit recording, 32)
+  recording.wait(0.6 * 2.25)
+  plain.play(edit recording, 16)
+  recording.wait(0.6 * 2.75)
+  plain.play(edit recording, 32)
+  track = unmarked(recording)
+  expect track.is_true_to(recording) and track.tracked_count() == 3
+}
+
 table Favoring | part: Str {
   syncopated   | "9.......8.......9.....8.....9..."
   each_beat    | "9..."

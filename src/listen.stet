@@ -2,6 +2,7 @@
 
 import ./breaks { BreakLimit }
 import ./chain
+import ./detours
 import ./onsets { StepFrames }
 import ./phase { Hearing, Held }
 import ./pulse
@@ -9,6 +10,7 @@ import ./settle { Place }
 import ./sixteenths
 import ./sound { Sound }
 import ./spacing { Spacing }
+import ./spans { Span }
 import ./tempo
 import ./track { Guess, Track }
 
@@ -44,19 +46,31 @@ pub fn hear(sound: Sound, spacing: Spacing) -> Heard {
   powers = onsets.powers(sound)
   contour = onsets.contour(onsets.strength(powers))
   periods = tempo.periods(contour, spacing, step_frames)
-  held = runs(Hearing { powers, contour, periods }, spacing, step_frames)
-  track = Track.from_guesses(sound, spacing, in_range(held, spacing, step_frames))
+  hearing = Hearing { powers, contour, periods }
+  held = runs(hearing, spacing, step_frames)
+  guesses = in_range(held, detours.find(hearing, held), spacing, step_frames)
+  track = Track.from_guesses(sound, spacing, guesses)
   Heard { track, contour, periods }
 }
 
-// Returns the parts of the runs that keep to the tempo range.
-fn in_range(held: [Held], spacing: Spacing, step_frames: StepFrames) -> List<Guess> {
+// Returns the parts of the runs that keep to the tempo range, and aren't `astray`.
+fn in_range(
+  held: [Held],
+  astray: [Span],
+  spacing: Spacing,
+  step_frames: StepFrames,
+) -> List<Guess> {
   proved require phase.runs_lie_below(held, (1 << 56) / step_frames)
 
   var pieces = List<List<Guess>>()
   for run in held {
     var previous: Frame? = none
     for beat, step in run.steps {
+      if spans.cover(astray, step) {
+        previous = none
+        continue
+      }
+
       position = place(step, previous, spacing, step_frames)
       follows = previous is some(before) and spacing.allows(position - before)
       guess = Guess { position, confidence: run.confidences[beat], follows }

@@ -36,3 +36,8 @@ pub fn merged(spans: [Span]) -> List<Span> {
 
   joined
 }
+
+// Whether a step is in one of these spans, which are in order and don't overlap.
+pub fn cover(spans: [Span], step: Size) -> Bool {
+  spans.get(spans.partition_point(span => span.end <= step)) is some(span) and span.start <= step
+}

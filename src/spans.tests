@@ -13,3 +13,9 @@ test "a span is only cut at steps inside it" {
 test "spans that overlap are merged, and those that only touch aren't" {
   expect merged([span(9, 12), span(0, 6), span(5, 9), span(1, 2)]) == [span(0, 9), span(9, 12)]
 }
+
+test "spans cover their starts and not their ends" {
+  covered =
+    List<Size>.filled_by(10, step => step).filter(step => cover([span(2, 4), span(6, 7)], step))
+  expect covered == [2, 3, 6] and not cover([], 0)
+}
