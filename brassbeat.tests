@@ -1,5 +1,6 @@
-import ./src/band { Groove, Swing, Take }
+import ./src/band { Groove, Swing, Take, on_time }
 import ./src/drums { Drums }
+import ./src/track { Beat }
 
 const usual = Settings { sample_rate: 8000, channels: 1, slowest_bpm: 80, fastest_bpm: 150 }
 
@@ -7,10 +8,20 @@ fn seconds(frame: Int) -> F64 { F64(frame) / 8000.0 }
 
 fn Track.tracked_count(self) -> Int { @stretches.count(stretch => stretch.is_tracked) }
 
-// Whether every beat that was found is within 25 ms of a real one.
-fn Track.is_true_to(self, recording: Take) -> Bool {
-  @beats.all(beat => recording.error_at(seconds(beat.position)) < 0.025)
+// Expects each of these beats to be one of the band's.
+fn expect_true(beats: [Beat], recording: Take, within: F64 = on_time) {
+  expect beats.filter(beat => recording.beat_at(beat.position, within) is none) == []
 }
+
+// Expects each of these beats to be the band's, and to be numbered in bars from its first.
+fn expect_numbered(beats: [Beat], recording: Take, bar: Int = 4, within: F64 = on_time) {
+  for beat in beats {
+    expect recording.beat_at(beat.position, within).map(real => real % bar + 1) == beat.number
+  }
+}
+
+// Whether a mark is within 60 ms of a beat, at 8 kHz.
+fn reaches(mark: Int, beat: Beat) -> Bool { 1000 * (beat.position - mark).abs() <= 60 * 8000 }
 
 test "a band that speeds up and slows down is tracked as one stretch" {
   var recording = Take.new()
@@ -19,7 +30,7 @@ test "a band that speeds up and slows down is tracked as one stretch" {
   recording.play(groove, 32, 114.0, 104.0)
   recording.add_street_noise(0.05)
   track = find_beats(recording.samples(), usual)
-  expect track.is_true_to(recording)
+  expect_true(track.beats, recording)
   expect track.tracked_count() == 1
   expect track.beats.size >= 60
 }
@@ -29,7 +40,7 @@ test "a band that's far away, or so close that it clips, is still tracked" {
   recording.play(:second_line, 32, 108.0, 112.0)
   recording.add_street_noise(0.05)
   track = find_beats(recording.samples(each(0.01, 3.0)), usual)
-  expect track.is_true_to(recording)
+  expect_true(track.beats, recording)
   expect track.beats.size >= 28
 }
 
@@ -43,7 +54,7 @@ test "the pulse is marked as lost between two tunes" {
   recording.add_street_noise(each(0.0, 0.05))
 
   track = find_beats(recording.samples(), usual)
-  expect track.is_true_to(recording)
+  expect_true(track.beats, recording)
   expect track.tracked_count() == 2
   expect track.beats.size >= 44
   expect track.stretches.any(stretch => {
@@ -60,7 +71,7 @@ test "a stumble of half a beat ends the stretch" {
   recording.play(:second_line, 24, 110.0, 110.0)
   recording.add_street_noise(0.05)
   track = find_beats(recording.samples(), usual)
-  expect track.is_true_to(recording)
+  expect_true(track.beats, recording)
   expect track.tracked_count() == 2
 }
 
@@ -69,7 +80,7 @@ test "a band at the very edge of the range is tracked" {
   recording.play(:march, 32, 120.0, 120.0)
   (slowest_bpm, fastest_bpm) = each((120, 140), (100, 120), (120, 120))
   track = find_beats(recording.samples(), Settings { ..usual, slowest_bpm, fastest_bpm })
-  expect track.is_true_to(recording)
+  expect_true(track.beats, recording)
   expect track.tracked_count() == 1
   expect track.beats.size >= 30
 }
@@ -88,7 +99,7 @@ test "a fast tune that's counted in half time stays on the beat" {
   recording.play(:tresillo, 48, 175.0, 177.0)
   recording.add_street_noise(0.05)
   track = find_beats(recording.samples(), Settings { ..usual, slowest_bpm: 60, fastest_bpm: 200 })
-  expect track.is_true_to(recording)
+  expect_true(track.beats, recording)
   expect track.beats.size >= 22
 }
 
@@ -108,7 +119,7 @@ test "a recorder that's switched on one beat before the band isn't taken for a b
   var samples = recording.samples()
   samples[..12_000].fill(0)
   track = find_beats(samples, usual)
-  expect track.is_true_to(recording)
+  expect_true(track.beats, recording)
   expect track.beats.size == 16
 }
 
@@ -323,13 +334,9 @@ fn settings_at(sample_rate: Int) -> Settings {
   Settings { sample_rate, channels: 1, slowest_bpm: 85, fastest_bpm: 140 }
 }
 
-fn is_on_a_beat(frame: Int, recording: Take) -> Bool {
-  recording.error_at(F64(frame) / F64(recording.rate)) < 0.025
-}
-
 // Expects the band's beats and no others, with only a few missing, in one tracked stretch.
 fn expect_followed(track: Track, recording: Take, missing: Int = 6) {
-  expect track.beats.count(beat => not is_on_a_beat(beat.position, recording)) == 0
+  expect_true(track.beats, recording)
   expect track.tracked_count() == 1
   expect track.beats.size >= recording.beats.size - missing
 }
@@ -343,9 +350,9 @@ test "a cymbal between the beats doesn't pull the beats or the loops off the bas
   var found = [blank; 8]
   count = suggest_loops(track, 16, 15, edit found)
   expect count >= 1
-  expect found[..count].all(
-    cut => is_on_a_beat(cut.start, recording) and is_on_a_beat(cut.end, recording)
-  )
+  for cut in found[..count] {
+    expect recording.beat_at(cut.start) is not none and recording.beat_at(cut.end) is not none
+  }
 }
 
 test "a cymbal that's twice as loud, or at 8 kHz, doesn't pull the beats off" {
@@ -421,7 +428,7 @@ test "a short tune after a pause is decided by its own bass" {
   recording.wait(each(1.5, 1.8, 2.1))
   Drums {}.play(edit recording, 16)
   track = track_of(edit recording)
-  expect track.is_true_to(recording)
+  expect_true(track.beats, recording)
   expect track.tracked_count() == 2
 }
 
@@ -487,7 +494,7 @@ test "the bass decides each side of a stumble, however much longer one of them i
   // The last "and" before the stumble is a whole beat ahead of what follows, so it may pass for
   // one.
   judged = track.beats.filter(beat => not seconds(beat.position).is_near(last_and, 0.025))
-  expect judged.all(beat => is_on_a_beat(beat.position, recording))
+  expect_true(judged, recording)
   expect judged.size >= before + after - 8
 }
 
@@ -596,7 +603,7 @@ test "beats stay on their strokes when a band drifts over either limit of the ra
     track = find_beats(samples, Settings { ..usual, slowest_bpm, fastest_bpm })
 
     // A beat may be moved by 20 ms, from a step that's up to 10 ms from its stroke.
-    expect track.beats.all(beat => recording.error_at(seconds(beat.position)) <= 0.03)
+    expect_true(track.beats, recording, within: 0.03)
     if bpms.all(bpm => F64(slowest_bpm) <= bpm <= F64(fastest_bpm)) {
       expect_followed(track, recording)
     }
@@ -646,7 +653,7 @@ test "a bump on the microphone just before a beat doesn't take away the bass's s
   for edit level in recording.wave { level *= 0.4 }
   recording.bass_drum(recording.beats[40] - 0.03, 30_000.0)
   track = track_of(edit recording)
-  expect track.is_true_to(recording)
+  expect_true(track.beats, recording)
   expect track.beats.size >= 56
 }
 
@@ -731,7 +738,7 @@ test "a narrow street's ringing doesn't carry the pulse through the crowd betwee
 
   // One crowd has a clap 45 ms before the band comes in, and that's heard as its first stroke.
   judged = track.beats.filter(beat => not resumed - 0.05 < seconds(beat.position) < resumed)
-  expect judged.all(beat => is_on_a_beat(beat.position, recording))
+  expect_true(judged, recording)
   expect track.tracked_count() == 2
   expect track.beats.size >= 56
 }
@@ -841,7 +848,7 @@ test "players who change one note in five get no false beats, and keep most of t
   recording.play(each(Groove.all), 64, 104.0, 112.0, variety: 0.2)
   recording.add_street_noise(0.05)
   track = find_beats(recording.samples(), usual)
-  expect track.is_true_to(recording)
+  expect_true(track.beats, recording)
   expect track.beats.size >= 48
 }
 
@@ -872,9 +879,8 @@ test "a band that swings and improvises in a narrow street gives loops of its ow
   track = find_beats(recording.samples(), usual)
 
   // Where the players leave a beat out, it may lean toward the echo of a pickup, and is less sure.
-  expect track.beats.all(beat => {
-    recording.error_at(seconds(beat.position)) < if beat.confidence > 0.7 { 0.025 } else { 0.035 }
-  })
+  expect_true(track.beats, recording, within: 0.035)
+  expect_true(track.beats.filter(beat => beat.confidence > 0.7), recording)
 
   var found = [blank; 8]
   count = suggest_loops(track, 16, 15, edit found)
@@ -920,9 +926,6 @@ fn played(line: Drums) -> Take {
   recording
 }
 
-// The frame of this beat in what's `played`.
-fn frame_of(beat: Int) -> Int { 48_000 + 28_800 * beat }
-
 // Ends the recording with a second of street, and looks for its beats at 85 to 140 a minute.
 fn marked(take recording: Take, marks: [Int], beats_in_bar: Int = 4) -> Track {
   settings = settings_at(recording.rate)
@@ -946,9 +949,10 @@ const plain = Drums { cymbal: "." }
 const street_beat = Drums { bass: "9.....8...8.....9.....8.....9.7." }
 
 test "marks that are on the beats move none, and are given their indexes" {
-  track = marked(played(plain), [frame_of(8), frame_of(42), frame_of(64)])
+  recording = played(plain)
+  track = marked(recording, [recording.frame_of(8), recording.frame_of(42), recording.frame_of(64)])
   expect track.beats.size == 96
-  expect positions_of(track) == positions_of(unmarked(played(plain)))
+  expect positions_of(track) == positions_of(unmarked(recording))
   expect indexes_of(track) == [8, 42, 64]
 }
 
@@ -981,7 +985,8 @@ test "a mark on the recording's last frame is accepted, and unused" {
 }
 
 test "the marks' array is filled from the front, or left alone if it's too small" {
-  track = marked(played(plain), [0, frame_of(8)])
+  recording = played(plain)
+  track = marked(recording, [0, recording.frame_of(8)])
   var indexes = [99; 3]
   expect fill_marks(track, edit indexes[..1]) fails :array_too_small
   expect indexes == [99; 3]
@@ -996,13 +1001,19 @@ fn numbers_of(track: Track) -> List<Int> {
 }
 
 test "each mark starts the count afresh, and may cut the bar before it short" {
-  numbers = numbers_of(marked(played(plain), [frame_of(8), frame_of(42), frame_of(64)]))
+  recording = played(plain)
+  numbers = numbers_of(marked(recording, [
+    recording.frame_of(8),
+    recording.frame_of(42),
+    recording.frame_of(64),
+  ]))
   expect numbers
     == List.filled_by(96, beat => (if 42 <= beat < 64 { beat - 42 } else { beat }) % 4 + 1)
 }
 
 test "the numbers' array is filled from the front, or left alone if it's too small" {
-  track = marked(played(plain), [frame_of(41)])
+  recording = played(plain)
+  track = marked(recording, [recording.frame_of(41)])
   var numbers = [-1; 97]
   expect fill_numbers(track, edit numbers[..95]) fails :array_too_small
   expect numbers == [-1; 97]
@@ -1018,7 +1029,8 @@ fn bar_loops(track: Track, bars: Int, tolerance: Int = 15) -> List<Loop> {
 }
 
 test "a loop of bars has no bar that was cut short, though a loop of beats may" {
-  track = marked(played(plain), [frame_of(8), frame_of(42), frame_of(64)])
+  recording = played(plain)
+  track = marked(recording, [recording.frame_of(8), recording.frame_of(42), recording.frame_of(64)])
   expect bar_loops(track, 5)
     .any(cut => cut.first_beat == 42 and cut.end == track.beats[62].position)
 
@@ -1028,7 +1040,7 @@ test "a loop of bars has no bar that was cut short, though a loop of beats may" 
 
   var with_marks = [blank; 8], without = [blank; 8]
   expect suggest_loops(track, 90, 15, edit with_marks) == 1
-  _ = suggest_loops(unmarked(played(plain)), 90, 15, edit without)
+  _ = suggest_loops(unmarked(recording), 90, 15, edit without)
   expect with_marks == without
 }
 
@@ -1037,22 +1049,17 @@ test "a waltz is counted and looped in threes" {
   expect_settled(marked(played(waltz), [912_000], 3), played(waltz), 3)
 }
 
-// The number of the band's beat that's within 25 ms of this frame, counted from 0.
-fn real_beat(frame: Int, recording: Take) -> Int {
-  time = F64(frame) / F64(recording.rate)
-  recording.beats.find_where(beat => (beat - time).abs() < 0.025) else panic("{frame} is no beat")
-}
-
 // Expects the band's beats, in bars from its first, and loops that are four of those bars.
 fn expect_settled(track: Track, recording: Take, bar: Int = 4, tolerance: Int = 15) {
   expect_followed(track, recording)
-  expect numbers_of(track) == track.beats.map(beat => real_beat(beat.position, recording) % bar + 1)
+  expect_numbered(track.beats, recording, bar)
 
   found = bar_loops(track, 4, tolerance)
   expect found.size >= 3
   for cut in found {
-    first = real_beat(cut.start, recording)
-    expect first % bar == 0 and real_beat(cut.end, recording) == first + 4 * bar
+    expect recording.beat_at(cut.start) is some(first)
+      and first % bar == 0
+      and recording.beat_at(cut.end) == first + 4 * bar
   }
 }
 
@@ -1072,30 +1079,25 @@ test "a loop of no bars is refused, and one that's longer than any recording isn
 
 test "one mark moves a street beat off the \"and\", even on the band's first stroke" {
   recording = played(street_beat)
-  expect unmarked(recording).beats.all(beat => is_on_a_beat(beat.position - 14_400, recording))
+  expect unmarked(recording).beats
+    .all(beat => recording.beat_at(beat.position - 14_400) is not none)
 
   (mark, beat) = each((1_201_440, 40), (48_000, 0))
   track = marked(recording, [mark])
   expect_settled(track, recording)
-  expect real_beat(track.beats[indexes_of(track)[0]].position, recording) == beat
+  expect recording.beat_at(track.beats[indexes_of(track)[0]].position) == beat
 }
 
 test "a mark settles an uneven band that speeds up" {
   var recording = drums.start(48_000)
   Drums { ..street_beat, slop: 0.008 }.play(edit recording, 96, 104.0, 124.0)
-  expect_settled(marked(recording, [tap(recording, 40, -0.03)]), recording, tolerance: 50)
-}
-
-// The frame that's `late` seconds after this beat.
-fn tap(recording: Take, beat: Int, late: F64 = 0.0) -> Int {
-  ((recording.beats[beat] + late) * F64(recording.rate)).to_int() else panic("a take is finite")
+  expect_settled(marked(recording, [recording.frame_of(40, -0.03)]), recording, tolerance: 50)
 }
 
 test "a mark overrules a bass that's on the \"and\", or a sixteenth early" {
   (bass, early) = each(("9.....9...9...9.", 14_400), ("5..9...9...9...9", 7200))
   recording = played(Drums { bass, cymbal: "." })
-  expect unmarked(recording).beats
-    .all(beat => (beat.position + early - 48_000 + 1200) % 28_800 < 2400)
+  expect unmarked(recording).beats.all(beat => recording.beat_at(beat.position + early) is not none)
   expect_settled(marked(recording, [1_200_000]), recording)
 }
 
@@ -1109,9 +1111,9 @@ test "a mark doesn't move or count the tune after a pause, and one in the pause 
 
   first = track.beats.filter(beat => beat.position < 1_560_000)
   expect first.size >= 44
-  expect first.all(beat => beat.number == real_beat(beat.position, recording) % 4 + 1)
+  expect_numbered(first, recording)
   expect indexes_of(track)
-    == [first.find_where(beat => real_beat(beat.position, recording) == 8) else 0, unused_mark]
+    == [first.find_where(beat => recording.beat_at(beat.position) == 8) else 0, unused_mark]
 
   second = track.beats[first.size..]
   expect second == unmarked(recording).beats.filter(beat => beat.position > 1_560_000)
@@ -1141,8 +1143,8 @@ test "moved beats follow the band's timing, and not the tap's" {
   var recording = drums.start()
   street_beat.play(edit recording, 48)
   late = each(-0.05, 0.05)
-  expect marked(recording, [tap(recording, 20, late)]).beats
-    == marked(recording, [tap(recording, 20)]).beats
+  expect marked(recording, [recording.frame_of(20, late)]).beats
+    == marked(recording, [recording.frame_of(20)]).beats
 }
 
 test "a recording that's trimmed to its first stroke is settled by a mark on its first frame" {
@@ -1159,7 +1161,7 @@ test "a moved stretch stays whole at the very edge of the range" {
   samples = drums.finish(edit recording)
   (slowest_bpm, fastest_bpm) = each((100, 120), (85, 100), (100, 100))
   settings = Settings { ..usual, slowest_bpm, fastest_bpm }
-  expect_settled(find_marked_beats(samples, settings, [tap(recording, 40)], 4), recording)
+  expect_settled(find_marked_beats(samples, settings, [recording.frame_of(40)], 4), recording)
 }
 
 test "a mark settles a band that slowly begins to swing" {
@@ -1172,7 +1174,7 @@ test "a mark settles a band that slowly begins to swing" {
     )
   }
 
-  expect_settled(marked(recording, [tap(recording, each(4, 88))]), recording)
+  expect_settled(marked(recording, [recording.frame_of(each(4, 88))]), recording)
 }
 
 type Sixteenth = Int where 1 <= it <= 3
@@ -1192,15 +1194,15 @@ test "a mark settles a band that swings, whichever sixteenth its bass leans on" 
   line = Drums { bass, snare: "7222", cymbal: ".", slop: 0.008, swing: swung.swing() }
   var recording = drums.start(seed: seed)
   line.play(edit recording, 48, F64(bpm))
-  expect_obeyed(recording, tap(recording, 4 * bar, F64(late) / 1000.0))
+  expect_obeyed(recording, recording.frame_of(4 * bar, F64(late) / 1000.0))
 }
 
 test "an early tap that reaches a swung pickup leaves the beats on it" {
   line = Drums { bass: "...9", snare: "7222", cymbal: ".", swing: Swing { sixteenths: 0.67 } }
   var recording = drums.start()
   line.play(edit recording, 48, 132.0)
-  expect not unmarked(recording).beats.any(beat => is_on_a_beat(beat.position, recording))
-  expect_obeyed(recording, tap(recording, 20, each(-0.03, 0.0)))
+  expect unmarked(recording).beats.all(beat => recording.beat_at(beat.position) is none)
+  expect_obeyed(recording, recording.frame_of(20, each(-0.03, 0.0)))
 }
 
 // Expects the band's beats in bars from its first, given a mark that's near one of its ones.
@@ -1208,13 +1210,13 @@ fn expect_obeyed(recording: Take, mark: Int) {
   (before, track) = (unmarked(recording), marked(recording, [mark]))
 
   // An early tap may reach a swung pickup that was taken for the beat, and then that stands.
-  if before.beats.any(beat => (beat.position - mark).abs() <= 480) {
+  if before.beats.any(beat => reaches(mark, beat)) {
     expect positions_of(track) == positions_of(before)
     return
   }
 
   expect track.tracked_count() == 1 and track.beats.size >= before.beats.size - 2
-  expect track.beats.all(beat => beat.number == real_beat(beat.position, recording) % 4 + 1)
+  expect_numbered(track.beats, recording)
 }
 
 test "a band that plays in triplets is settled from its \"and\" all the way to its ends" {
@@ -1225,7 +1227,7 @@ test "a band that plays in triplets is settled from its \"and\" all the way to i
     48,
     88.0,
   )
-  expect_followed(marked(recording, [tap(recording, 8)]), recording)
+  expect_followed(marked(recording, [recording.frame_of(8)]), recording)
 }
 
 // In thousandths of the recording.
@@ -1248,7 +1250,7 @@ test "the rules hold whatever is marked, and the unused marks change nothing" (
   for at, index in indexes_of(track) {
     if index == unused_mark { continue }
 
-    expect (track.beats[index].position - marks[at]).abs() <= 480 and numbers_of(track)[index] == 1
+    expect reaches(marks[at], track.beats[index]) and numbers_of(track)[index] == 1
     used.push(marks[at])
   }
 
@@ -1256,10 +1258,13 @@ test "the rules hold whatever is marked, and the unused marks change nothing" (
   expect again.beats == track.beats and again.stretches == track.stretches
 }
 
-// A second of street, and then 48 beats at 100 a minute, a break and 48 more.
+// A second of street, and then 48 beats at 100 a minute, a break and 48 more. The band's beats are
+// counted on through the break.
 fn with_break(line: Drums, pause: F64 = 2.4, back_bpm: F64 = 100.0) -> Take {
   var recording = drums.start(48_000)
   line.play(edit recording, 48)
+  rests = (pause / 0.6).round().to_int() else panic("a pause is finite")
+  recording.beats.append(List.filled_by(rests, beat => recording.now + 0.6 * F64(beat)))
   recording.wait(pause)
   line.play(edit recording, 48, back_bpm)
   recording
@@ -1269,13 +1274,6 @@ fn with_break(line: Drums, pause: F64 = 2.4, back_bpm: F64 = 100.0) -> Take {
 fn carried(take recording: Take, limit: Int = 8, marks: [Int] = []) -> Track {
   settings = settings_at(recording.rate)
   find_carried_beats(drums.finish(edit recording), settings, marks, 4, limit)
-}
-
-// The beat whose frame_of is within `ms` of this frame.
-fn beat_near(frame: Int, ms: Int = 25) -> Int {
-  beat = (frame - frame_of(0) + 14_400) / 28_800
-  expect (frame - frame_of(beat)).abs() <= 48 * ms
-  beat
 }
 
 fn Track.is_same_as(self, other: Track) -> Bool {
@@ -1291,10 +1289,11 @@ fn expect_kept(heard: Track, track: Track) {
 }
 
 test "the beat is carried through a bar's break, and a loop takes it in" {
-  (heard, track) = (unmarked(with_break(plain)), carried(with_break(plain)))
+  recording = with_break(plain)
+  (heard, track) = (unmarked(recording), carried(recording))
   expect heard.tracked_count() == 2 and track.end() == 2_976_000
   expect track.tracked_count() == 1 and track.beats.size >= 96
-  expect track.beats.all(beat => 0 <= beat_near(beat.position) < 100)
+  expect_true(track.beats, recording)
   expect_kept(heard, track)
 
   var found = [blank; 8]
@@ -1303,19 +1302,22 @@ test "the beat is carried through a bar's break, and a loop takes it in" {
 }
 
 test "one mark counts both sides of a break, even from inside it" {
-  mark = each(278_400, 1_430_400)
-  track = carried(with_break(plain), marks: [mark])
+  (mark, beat) = each((278_400, 8), (1_430_400, 48))
+  recording = with_break(plain)
+  track = carried(recording, marks: [mark])
   expect track.tracked_count() == 1 and track.beats.size >= 96
-  expect numbers_of(track) == track.beats.map(beat => beat_near(beat.position) % 4 + 1)
-  expect frame_of(beat_near(track.beats[indexes_of(track)[0]].position)) == mark
-  expect bar_loops(track, 16).map(cut => beat_near(cut.start) % 4) == [0]
+  expect_numbered(track.beats, recording)
+  expect recording.beat_at(track.beats[indexes_of(track)[0]].position) == beat
+  expect bar_loops(track, 16) is [cut]
+    and recording.beat_at(cut.start) is some(first)
+    and first % 4 == 0
 }
 
 test "a limit of just the missing beats is enough, and one fewer isn't" {
   recording = with_break(plain)
   heard = unmarked(recording)
   pause = heard.stretches[2]
-  missing = beat_near(pause.end) - beat_near(pause.start) - 1
+  missing = (try recording.beat_at(pause.end)) - (try recording.beat_at(pause.start)) - 1
   expect 4 <= missing <= 5
   expect carried(recording, missing).is_same_as(carried(recording))
   expect carried(recording, missing - 1).is_same_as(heard)
@@ -1357,11 +1359,11 @@ test "one mark moves both sides of a break off the \"and\"" {
   recording = with_break(street_beat)
   heard = unmarked(recording)
   expect heard.tracked_count() == 2
-  expect heard.beats.all(beat => beat_near(beat.position - 14_400) >= 0)
+  expect heard.beats.all(beat => recording.beat_at(beat.position - 14_400) is not none)
 
   track = carried(recording, marks: [278_400])
   expect track.tracked_count() == 1 and track.beats.size >= 92
-  expect numbers_of(track) == track.beats.map(beat => beat_near(beat.position, 35) % 4 + 1)
+  expect_numbered(track.beats, recording, within: 0.035)
 }
 
 test "a bad limit is refused after the settings, the bar and the marks" {
@@ -1380,7 +1382,7 @@ test "a bad limit is refused after the settings, the bar and the marks" {
 test "a break in dead silence stays uncertain" {
   var recording = with_break(plain)
   var samples = drums.finish(edit recording)
-  samples[frame_of(50) - 2400..frame_of(50) + 2400].fill(0)
+  samples[recording.frame_of(50, -0.05)..recording.frame_of(50, 0.05)].fill(0)
   track = find_carried_beats(samples, settings_at(48_000), [], 4, 8)
   expect track.is_same_as(find_beats(samples, settings_at(48_000))) and track.tracked_count() == 2
 }
@@ -1407,9 +1409,9 @@ test "claps in a long break don't pull the beats that a mark moves, however the 
   line.play(edit recording, 32)
   expect unmarked(recording).tracked_count() == 2
 
-  track = carried(recording, 16, [tap(recording, 8)])
+  track = carried(recording, 16, [recording.frame_of(8)])
   expect_followed(track, recording)
-  expect track.beats.all(beat => beat.number == real_beat(beat.position, recording) % 4 + 1)
+  expect_numbered(track.beats, recording)
 
   // Moved beats fall on whole steps, which are 40 frames.
   filled = track.beats.filter(beat => beat.confidence == 0.0).map(beat => beat.position)
@@ -1454,7 +1456,7 @@ test "the rules hold whatever is carried and marked" (
   marks.dedup()
   settled = find_carried_beats(samples, usual, marks, 4, limit)
   expect_rules_of(settled, samples, usual)
-  used = marks.filter(mark => settled.beats.any(beat => (beat.position - mark).abs() <= 480))
+  used = marks.filter(mark => settled.beats.any(beat => reaches(mark, beat)))
   expect find_carried_beats(samples, usual, used, 4, limit).is_same_as(settled)
 }
 
@@ -1473,10 +1475,8 @@ fn expect_tempo(track: Track, recording: Take, bpm: F64) {
 
 // Expects only the band's beats, each with its number in a bar of four or else with none.
 fn expect_no_false_count(track: Track, recording: Take) {
-  expect track.beats.count(beat => not is_on_a_beat(beat.position, recording)) == 0
-  for beat in track.beats.filter(beat => beat.number != 0) {
-    expect beat.number == real_beat(beat.position, recording) % 4 + 1
-  }
+  expect_true(track.beats, recording)
+  expect_numbered(track.beats.filter(beat => beat.number != 0), recording)
 }
 
 test "a syncopated band isn't counted three or six sixteenths at a time" {
@@ -1484,7 +1484,7 @@ test "a syncopated band isn't counted three or six sixteenths at a time" {
   var recording = drums.start(48_000)
   line.play(edit recording, 96, bpm)
   expect_tempo(unmarked(recording), recording, bpm)
-  expect_settled(marked(recording, [tap(recording, 8)]), recording)
+  expect_settled(marked(recording, [recording.frame_of(8)]), recording)
 }
 
 test "a syncopated band that's outside the range gets no beats and no loops" {
@@ -1533,7 +1533,7 @@ fn with_other_bass(
 
 test "four bars of bass in threes don't put the count out" {
   recording = with_other_bass(plain, "9..", (48, 16, 48), each(101.0, 86.0, 131.0))
-  track = marked(recording, [tap(recording, 8)])
+  track = marked(recording, [recording.frame_of(8)])
   expect_no_false_count(track, recording)
   expect_settled(track, recording)
 }
@@ -1639,7 +1639,7 @@ fn expect_heard_from_afar(
   line.play(edit recording, beats.0, bpm)
   for edit level in recording.wave { level *= share }
   line.play(edit recording, beats.1, bpm)
-  cut = tap(recording, beats.0, -0.1)
+  cut = recording.frame_of(beats.0, -0.1)
   samples = drums.finish(edit recording)
   settings = settings_at(recording.rate)
   (track, alone) = (find_beats(samples, settings), find_beats(samples[..cut], settings))
@@ -1651,7 +1651,7 @@ test "a distant band keeps its beats when it comes nearer later" {
   var recording = drums.start(48_000, each(1..=3))
   line = Drums { ..plain, bass: "9.......8......." }
   track = expect_heard_from_afar(line, 0.02, (128, 256), 100.0, edit recording)
-  expect track.beats.all(beat => is_on_a_beat(beat.position, recording))
+  expect_true(track.beats, recording)
   expect track.beats.size >= 256 + 96
 }
 
@@ -1680,7 +1680,7 @@ test "four bars of bass on the \"and\" don't move the beat or cut the tune" {
 
 test "three bars of bass on the sixteenth before each beat get no false beats" {
   recording = with_other_bass(plain, "...9", (96, 12, 96), 100.0)
-  track = marked(recording, [tap(recording, 8)])
+  track = marked(recording, [recording.frame_of(8)])
   expect_no_false_count(track, recording)
   expect track.beats.size >= 180
 }
@@ -1708,7 +1708,8 @@ test "a few bars between two pauses keep their beats, though they're out of step
   recording.wait(0.6 * 2.75)
   plain.play(edit recording, 32)
   track = unmarked(recording)
-  expect track.is_true_to(recording) and track.tracked_count() == 3
+  expect_true(track.beats, recording)
+  expect track.tracked_count() == 3
 }
 
 table Favoring | part: Str {
@@ -1735,7 +1736,7 @@ test "up to four bars of any other bass line don't move the beat or misnumber it
   bass = figure.map(is_struck => if is_struck { "9" } else { "." }).join("")
   beats = (4 * bars.0, 4 * bars.1, 4 * bars.2)
   recording = with_other_bass(line, bass, beats, F64(bpm), drums.start(seed: seed))
-  track = marked(recording, [tap(recording, 8)])
+  track = marked(recording, [recording.frame_of(8)])
   expect_no_false_count(track, recording)
 
   // Those bars may be uncertain, with a bar or so on each side.

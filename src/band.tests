@@ -108,9 +108,17 @@ pub fn mono(samples: [i16], rate: SampleRate = 8000) -> Sound {
   Sound { samples, rate, channels: 1 }
 }
 
-// The seconds from `time` to the nearest real beat.
-pub fn Take.error_at(self, time: F64) -> F64 {
-  @beats.map(beat => (beat - time).abs()).min() else F64.infinity()
+// Which of the band's beats, counted from 0, is less than `within` seconds from this frame.
+pub fn Take.beat_at(self, frame: Int, within: F64 = on_time) -> Int? {
+  @beats.find_where(beat => (beat - F64(frame) / F64(@rate)).abs() < within)
+}
+
+// How many seconds a beat may be out, unless a test says otherwise.
+pub const on_time = 0.025
+
+// The frame that's `late` seconds after this beat of the band's.
+pub fn Take.frame_of(self, beat: Int, late: F64 = 0.0) -> Int {
+  whole((@beats[beat] + late) * F64(@rate))
 }
 
 pub fn Take.bass_drum(edit self, time: F64, force: F64) {

@@ -57,5 +57,5 @@ test "the chain finds each beat of a band that speeds up" {
   // A chain may run on to where the next beat would have been, once the band has stopped.
   played = found[0].filter(step => F64(step) / 200.0 < recording.now - 0.025)
   expect played.size == 48
-  expect played.all(step => recording.error_at(F64(step) / 200.0) < 0.025)
+  expect played.all(step => recording.beat_at(40 * step) is not none)
 }
