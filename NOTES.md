@@ -1,7 +1,7 @@
 # Notes
 
 ## Open questions about the spec
-None.
+- **Should a short, faint tune with a sparse bass keep its beats?** At 88 a minute, one is counted three sixteenths at a time and gets none, though a narrower range finds it. tests/pauses.tests has that input. At any tempo, about 1 in 1,250 of the bands that its drawn test of a pause plays get fewer than their two stretches, so a new draw may fail. Mending this would change answers, so it's left as it is.
 
 ## Rules that must always hold
 1. Each beat comes after the one before it, and lies inside the recording.

@@ -1,27 +1,14 @@
-import ./src/band { Groove, Swing, Take, on_time }
+import ./src/band { Groove, Swing, Take }
 import ./src/drums { Drums }
-import ./src/track { Beat }
-
-const usual = Settings { sample_rate: 8000, channels: 1, slowest_bpm: 80, fastest_bpm: 150 }
-
-fn seconds(frame: Int) -> F64 { F64(frame) / 8000.0 }
-
-fn Track.tracked_count(self) -> Int { @stretches.count(stretch => stretch.is_tracked) }
-
-// Expects each of these beats to be one of the band's.
-fn expect_true(beats: [Beat], recording: Take, within: F64 = on_time) {
-  expect beats.filter(beat => recording.beat_at(beat.position, within) is none) == []
+import ./tests/bands {
+  Bar, Bell, DrumTempo, Rate, Snare, Swung, TapMs, add_narrow_street, even_eighths, late_bell,
+  plain, played, street_beat, syncopated, with_break,
 }
-
-// Expects each of these beats to be the band's, and to be numbered in bars from its first.
-fn expect_numbered(beats: [Beat], recording: Take, bar: Int = 4, within: F64 = on_time) {
-  for beat in beats {
-    expect recording.beat_at(beat.position, within).map(real => real % bar + 1) == beat.number
-  }
+import ./tests/helpers {
+  are_alike, bar_loops, beat_loops, blank, expect_followed, expect_kept, expect_numbered,
+  expect_rules, expect_settled, expect_true, indexes_of, numbers_of, positions_of, reaches, seconds,
+  settings_at, track_of, tracked_count, usual,
 }
-
-// Whether a mark is within 60 ms of a beat, at 8 kHz.
-fn reaches(mark: Int, beat: Beat) -> Bool { 1000 * (beat.position - mark).abs() <= 60 * 8000 }
 
 test "a band that speeds up and slows down is tracked as one stretch" {
   var recording = Take.new()
@@ -31,7 +18,7 @@ test "a band that speeds up and slows down is tracked as one stretch" {
   recording.add_street_noise(0.05)
   track = find_beats(recording.samples(), usual)
   expect_true(track.beats, recording)
-  expect track.tracked_count() == 1
+  expect tracked_count(track) == 1
   expect track.beats.size >= 60
 }
 
@@ -44,26 +31,6 @@ test "a band that's far away, or so close that it clips, is still tracked" {
   expect track.beats.size >= 28
 }
 
-test "the pulse is marked as lost between two tunes" {
-  var recording = Take.new()
-  recording.play(:second_line, 24, 100.0, 104.0)
-  stopped = recording.now
-  recording.mill_about(6.3, each(0.0, 4.0))
-  resumed = recording.now
-  recording.play(:tresillo, 24, 126.0, 122.0)
-  recording.add_street_noise(each(0.0, 0.05))
-
-  track = find_beats(recording.samples(), usual)
-  expect_true(track.beats, recording)
-  expect track.tracked_count() == 2
-  expect track.beats.size >= 44
-  expect track.stretches.any(stretch => {
-    not stretch.is_tracked
-      and seconds(stretch.start) < stopped
-      and seconds(stretch.end) > resumed - 0.025
-  })
-}
-
 test "a stumble of half a beat ends the stretch" {
   var recording = Take.new()
   recording.play(:second_line, 24, 110.0, 110.0)
@@ -72,7 +39,7 @@ test "a stumble of half a beat ends the stretch" {
   recording.add_street_noise(0.05)
   track = find_beats(recording.samples(), usual)
   expect_true(track.beats, recording)
-  expect track.tracked_count() == 2
+  expect tracked_count(track) == 2
 }
 
 test "a band at the very edge of the range is tracked" {
@@ -81,7 +48,7 @@ test "a band at the very edge of the range is tracked" {
   (slowest_bpm, fastest_bpm) = each((120, 140), (100, 120), (120, 120))
   track = find_beats(recording.samples(), Settings { ..usual, slowest_bpm, fastest_bpm })
   expect_true(track.beats, recording)
-  expect track.tracked_count() == 1
+  expect tracked_count(track) == 1
   expect track.beats.size >= 30
 }
 
@@ -109,18 +76,6 @@ test "runs of three sixteenths in a slow tune aren't taken for a faster beat" {
   recording.add_street_noise(0.05)
   track = find_beats(recording.samples(), Settings { ..usual, slowest_bpm: 95, fastest_bpm: 125 })
   expect track.beats.is_empty()
-}
-
-test "a recorder that's switched on one beat before the band isn't taken for a beat" {
-  var recording = Take.new()
-  recording.wait(2.0)
-  recording.play(:march, 16, 120.0, 120.0)
-  recording.add_street_noise(0.02)
-  var samples = recording.samples()
-  samples[..12_000].fill(0)
-  track = find_beats(samples, usual)
-  expect_true(track.beats, recording)
-  expect track.beats.size == 16
 }
 
 test "silence, an offset and street noise are each one uncertain stretch" {
@@ -188,15 +143,6 @@ test "arrays are filled from the front, or left alone if they're too small" {
   expect stretches[3] == Stretch { start: -1, end: -1, is_tracked: false }
 }
 
-const blank = Loop {
-  start: -1,
-  end: -1,
-  first_beat: -1,
-  start_bpm: 0.0,
-  end_bpm: 0.0,
-  confidence: 0.0,
-}
-
 test "loops are cut where the tempo holds, and not where the band speeds up" {
   var recording = Take.new()
   recording.play(:second_line, 32, 92.0, 124.0)
@@ -220,34 +166,6 @@ test "loops are cut where the tempo holds, and not where the band speeds up" {
   expect suggest_loops(track, 4, each(-1, 1001), edit found) fails :bad_tolerance
 }
 
-// Checks the rules against the samples, using only what a caller in C can see.
-fn expect_rules(samples: [i16], settings: Settings) {
-  expect_rules_of(find_beats(samples, settings), samples, settings)
-}
-
-fn expect_rules_of(track: Track, samples: [i16], settings: Settings) {
-  var positions = List.filled(beat_count(track), 0)
-  var confidences = List.filled(beat_count(track), F32(0))
-  _ = fill_beats(track, edit positions, edit confidences)
-  expect confidences.all(confidence => 0.0 <= confidence <= 1.0)
-
-  for position in positions {
-    reach = settings.sample_rate / 50
-    near = samples[max(position - reach, 0)..min(position + reach + 1, samples.size)]
-    expect Int(near.max() else 0) - (near.min() else 0) > 64
-  }
-
-  for i in 1..positions.size {
-    gap = positions[i] - positions[i - 1]
-    is_lost = track.stretches.any(stretch => {
-      not stretch.is_tracked and positions[i - 1] < stretch.start < positions[i]
-    })
-
-    bpm = 60.0 * F64(settings.sample_rate) / F64(gap)
-    expect gap > 0 and (is_lost or F64(settings.slowest_bpm) <= bpm <= F64(settings.fastest_bpm))
-  }
-}
-
 type Tempo = Int where 60 <= it <= 200
 type Passage = tune(Groove, Tempo) | crowd | dropout
 type Parade = List<Passage> where it.size <= 4
@@ -268,15 +186,12 @@ fn samples_of(parade: [Passage]) -> List<i16> {
 test "the rules hold for any parade and any range" (parade: Parade, one: Bpm, other: Bpm) {
   set_time_limit(120s)
   samples = samples_of(parade)
-  expect_rules(samples, usual)
+  expect_rules(find_beats(samples, usual), samples, usual)
 
   // Equal tempos have a test of their own, since most of them fit no whole number of frames.
   if one != other {
-    expect_rules(samples, Settings {
-      ..usual,
-      slowest_bpm: min(one, other),
-      fastest_bpm: max(one, other),
-    })
+    settings = Settings { ..usual, slowest_bpm: min(one, other), fastest_bpm: max(one, other) }
+    expect_rules(find_beats(samples, settings), samples, settings)
   }
 }
 
@@ -285,10 +200,10 @@ test "a metronome in dead silence gets a beat on each click, and none where it's
     if frame % 4100 == 2017 and not 60_000 < frame < 66_000 { i16(20_000) } else { i16(0) }
   })
 
-  expect_rules(samples, usual)
   track = find_beats(samples, usual)
+  expect_rules(track, samples, usual)
   expect track.beats.size == samples.count(sample => sample != 0)
-  expect track.tracked_count() == 2
+  expect tracked_count(track) == 2
 }
 
 test "a band that's below the level of silence gets no beats" {
@@ -309,12 +224,11 @@ test "a recorder's offset doesn't put a beat in a dropout, or a loop across it" 
   samples[63_000..66_000].fill(0)
   track = find_beats(with_offset(samples, each(0, 40, -500)), usual)
   expect not track.beats.any(beat => 63_000 <= beat.position < 66_000)
-  expect track.tracked_count() == 2
+  expect tracked_count(track) == 2
 
-  var found = [blank; 8]
-  count = suggest_loops(track, 12, 15, edit found)
-  expect count == 2
-  expect found[..count].all(cut => cut.end < 63_000 or cut.start >= 66_000)
+  found = beat_loops(track, 12)
+  expect found.size == 2
+  expect found.all(cut => cut.end < 63_000 or cut.start >= 66_000)
 }
 
 test "a recorder's offset doesn't lift a band above the level of silence" {
@@ -324,33 +238,15 @@ test "a recorder's offset doesn't lift a band above the level of silence" {
   expect find_beats(with_offset(samples, each(40, -500)), usual).beats.is_empty()
 }
 
-// Ends a drum line's recording, and looks for its beats at 85 to 140 a minute.
-fn track_of(edit recording: Take) -> Track {
-  samples = drums.finish(edit recording)
-  find_beats(samples, settings_at(recording.rate))
-}
-
-fn settings_at(sample_rate: Int) -> Settings {
-  Settings { sample_rate, channels: 1, slowest_bpm: 85, fastest_bpm: 140 }
-}
-
-// Expects the band's beats and no others, with only a few missing, in one tracked stretch.
-fn expect_followed(track: Track, recording: Take, missing: Int = 6) {
-  expect_true(track.beats, recording)
-  expect track.tracked_count() == 1
-  expect track.beats.size >= recording.beats.size - missing
-}
-
 test "a cymbal between the beats doesn't pull the beats or the loops off the bass" {
   var recording = drums.start(48_000)
   Drums {}.play(edit recording, 96)
-  track = track_of(edit recording)
+  track = track_of(recording)
   expect_followed(track, recording)
 
-  var found = [blank; 8]
-  count = suggest_loops(track, 16, 15, edit found)
-  expect count >= 1
-  for cut in found[..count] {
+  found = beat_loops(track, 16)
+  expect found.size >= 1
+  for cut in found {
     expect recording.beat_at(cut.start) is not none and recording.beat_at(cut.end) is not none
   }
 }
@@ -359,19 +255,19 @@ test "a cymbal that's twice as loud, or at 8 kHz, doesn't pull the beats off" {
   (rate, cymbal_peak) = each((48_000, 14_000.0), (8000, 7000.0), (8000, 14_000.0))
   var recording = drums.start(rate)
   Drums { cymbal_peak }.play(edit recording, 96)
-  expect_followed(track_of(edit recording), recording)
+  expect_followed(track_of(recording), recording)
 }
 
 test "a cymbal doesn't pull the beats off an uneven band that speeds up" {
   var recording = drums.start(48_000)
   Drums { slop: 0.008 }.play(edit recording, 96, 104.0, 124.0)
-  expect_followed(track_of(edit recording), recording)
+  expect_followed(track_of(recording), recording)
 }
 
 test "a loud bell on a sixteenth doesn't pull the beats off the bass" {
   var recording = drums.start()
   Drums { cymbal: each("...9", ".9..", ".9.9"), cymbal_peak: 14_000.0 }.play(edit recording, 64)
-  expect_followed(track_of(edit recording), recording)
+  expect_followed(track_of(recording), recording)
 }
 
 test "a cymbal doesn't make a fast tune pass for one at two thirds of its tempo" {
@@ -384,7 +280,7 @@ test "a cymbal doesn't make a fast tune pass for one at two thirds of its tempo"
 
   var recording = drums.start(seed: each(-1, 1))
   line.play(edit recording, 80, bpm)
-  expect_followed(track_of(edit recording), recording)
+  expect_followed(track_of(recording), recording)
 }
 
 test "a cymbal on every sixteenth between the beats doesn't make a slow tune pass for a fast one" {
@@ -394,7 +290,7 @@ test "a cymbal on every sixteenth between the beats doesn't make a slow tune pas
     48,
     each(88.0, 92.0),
   )
-  expect_followed(track_of(edit recording), recording)
+  expect_followed(track_of(recording), recording)
 }
 
 test "a slow tune in even triplets isn't taken for a faster one" {
@@ -402,14 +298,14 @@ test "a slow tune in even triplets isn't taken for a faster one" {
   var recording = drums.start()
   Drums { bass: "9..", snare: ".", cymbal: "9" }.play(edit recording, 48, 66.0)
   recording.beats = List.filled_by(64, beat => 1.0 + F64(beat) * 60.0 / 88.0)
-  expect_followed(track_of(edit recording), recording)
+  expect_followed(track_of(recording), recording)
 }
 
 test "a cymbal that comes in late doesn't break the stretch" {
   var recording = drums.start(48_000)
   Drums { cymbal: "." }.play(edit recording, 16)
   Drums {}.play(edit recording, 80)
-  expect_followed(track_of(edit recording), recording)
+  expect_followed(track_of(recording), recording)
 }
 
 test "a cymbal that comes and goes doesn't break the stretch" {
@@ -419,7 +315,7 @@ test "a cymbal that comes and goes doesn't break the stretch" {
     Drums { cymbal: if turn % 2 == 0 { "..9." } else { "." } }.play(edit recording, beats)
   }
 
-  expect_followed(track_of(edit recording), recording)
+  expect_followed(track_of(recording), recording)
 }
 
 test "a short tune after a pause is decided by its own bass" {
@@ -427,9 +323,9 @@ test "a short tune after a pause is decided by its own bass" {
   Drums {}.play(edit recording, 64)
   recording.wait(each(1.5, 1.8, 2.1))
   Drums {}.play(edit recording, 16)
-  track = track_of(edit recording)
+  track = track_of(recording)
   expect_true(track.beats, recording)
-  expect track.tracked_count() == 2
+  expect tracked_count(track) == 2
 }
 
 test "two bars of bass with the cymbal don't move the beat" {
@@ -437,7 +333,7 @@ test "two bars of bass with the cymbal don't move the beat" {
   Drums {}.play(edit recording, 48)
   Drums { bass: "..9." }.play(edit recording, 8)
   Drums {}.play(edit recording, 40)
-  expect_followed(track_of(edit recording), recording)
+  expect_followed(track_of(recording), recording)
 }
 
 test "a band with no cymbal is followed, whether its bass favors the beat, is even or is absent" {
@@ -449,7 +345,7 @@ test "a band with no cymbal is followed, whether its bass favors the beat, is ev
   )
 
   line.play(edit recording, 96)
-  expect_followed(track_of(edit recording), recording)
+  expect_followed(track_of(recording), recording)
 }
 
 test "a cymbal that swings doesn't pull the beats off, or make them early" {
@@ -459,14 +355,14 @@ test "a cymbal that swings doesn't pull the beats off, or make them early" {
   beats = recording.beats
   Drums { bass: ".", snare: ".", cymbal: "9...", cymbal_peak: 20_000.0 }.play(edit recording, 48)
   recording.beats = beats
-  expect_followed(track_of(edit recording), recording)
+  expect_followed(track_of(recording), recording)
 }
 
 test "bass that's twice as strong halfway takes the beats there, away from a loud snare" {
   var recording = drums.start()
   Drums { bass: "3.8.", snare: "9...", cymbal: "9..." }.play(edit recording, 48)
   for edit beat in recording.beats { beat += 0.3 }
-  expect_followed(track_of(edit recording), recording)
+  expect_followed(track_of(recording), recording)
 }
 
 test "four bars that lean the other way near the end aren't taken for a stumble" {
@@ -475,7 +371,7 @@ test "four bars that lean the other way near the end aren't taken for a stumble"
   usually.play(edit recording, 72, 88.0)
   Drums { ..usually, bass: "..9." }.play(edit recording, 16, 88.0)
   usually.play(edit recording, 8, 88.0)
-  expect_followed(track_of(edit recording), recording)
+  expect_followed(track_of(recording), recording)
 }
 
 test "the bass decides each side of a stumble, however much longer one of them is" {
@@ -488,8 +384,8 @@ test "the bass decides each side of a stumble, however much longer one of them i
   last_and = recording.now - 0.3
   recording.wait(0.3)
   line.play(edit recording, after)
-  track = track_of(edit recording)
-  expect track.tracked_count() == 2
+  track = track_of(recording)
+  expect tracked_count(track) == 2
 
   // The last "and" before the stumble is a whole beat ahead of what follows, so it may pass for
   // one.
@@ -498,12 +394,9 @@ test "the bass decides each side of a stumble, however much longer one of them i
   expect judged.size >= before + after - 8
 }
 
-type Rate = Int where it == 8000 or it == 11_025 or it == 22_050
-type DrumTempo = Int where 88 <= it <= 136
 type Accent = Int where 4 <= it <= 9
 type Ninths = Int where 0 <= it <= 9
 type CymbalPeak = Int where 0 <= it <= 28
-type Bar = Int where 0 <= it <= 20
 
 // A bar of bass with these strokes on the beats. Those halfway are softened until they total no
 // more than half as much.
@@ -547,7 +440,7 @@ test "bass that's twice as strong on the beats keeps them, wherever and however 
 
   // A bar or two at either end that sound unlike the rest are less sure, and may be left out.
   odd_bars = [comes_in, drops_out].map(bar => min(bar, 20 - bar)).filter(bars => bars <= 2).sum()
-  expect_followed(track_of(edit recording), recording, missing: 6 + 4 * odd_bars)
+  expect_followed(track_of(recording), recording, missing: 6 + 4 * odd_bars)
 }
 
 test "bass that favors the beats keeps them, whichever sixteenths a cymbal plays between" (
@@ -568,21 +461,21 @@ test "bass that favors the beats keeps them, whichever sixteenths a cymbal plays
 
   var recording = drums.start(seed: seed)
   line.play(edit recording, 48, F64(bpm))
-  expect_followed(track_of(edit recording), recording)
+  expect_followed(track_of(recording), recording)
 }
 
 test "a bass that's just twice as strong keeps the beats from a bell four times as loud" {
   line = Drums { bass: "4.5.4.0.4.2.4.1.", cymbal: ".008", cymbal_peak: 18_000.0, slop: 0.008 }
   var recording = drums.start(seed: each(0..40))
   line.play(edit recording, 48, 136.0)
-  expect_followed(track_of(edit recording), recording)
+  expect_followed(track_of(recording), recording)
 }
 
 test "a bass that leans on a sixteenth doesn't take the beats from a loud cymbal that's on them" {
   line = Drums { bass: each("6..9", "69..", "6..9..6.", "5959"), snare: "7222", cymbal: "9..." }
   var recording = drums.start()
   line.play(edit recording, 48)
-  expect_followed(track_of(edit recording), recording)
+  expect_followed(track_of(recording), recording)
 }
 
 // In thousandths of the limit.
@@ -598,9 +491,8 @@ test "beats stay on their strokes when a band drifts over either limit of the ra
   bpms = [from, to].map(per_mille => F64(limit * (1000 + per_mille)) / 1000.0)
   var recording = drums.start(seed: seed)
   Drums { cymbal: "." }.play(edit recording, 48, bpms[0], bpms[1])
-  samples = drums.finish(edit recording)
   for (slowest_bpm, fastest_bpm) in [(Int(limit), limit + 20), (limit - 20, Int(limit))] {
-    track = find_beats(samples, Settings { ..usual, slowest_bpm, fastest_bpm })
+    track = track_of(recording, range: (slowest_bpm, fastest_bpm))
 
     // A beat may be moved by 20 ms, from a step that's up to 10 ms from its stroke.
     expect_true(track.beats, recording, within: 0.03)
@@ -637,14 +529,14 @@ test "a few bars that lean the other way don't move the beat or break the stretc
   usually.play(edit recording, 4 * before, F64(bpm))
   meanwhile.play(edit recording, 4 * leaning, F64(bpm))
   usually.play(edit recording, 4 * (20 - before), F64(bpm))
-  expect_followed(track_of(edit recording), recording)
+  expect_followed(track_of(recording), recording)
 }
 
 test "a sousaphone's held note doesn't let a cymbal pull the beats off the bass drum" {
   var recording = drums.start()
   Drums {}.play(edit recording, 64)
   recording.add_drone(each(58.3, 87.3), 3500.0, edge: 0.0)
-  expect_followed(track_of(edit recording), recording)
+  expect_followed(track_of(recording), recording)
 }
 
 test "a bump on the microphone just before a beat doesn't take away the bass's say" {
@@ -652,7 +544,7 @@ test "a bump on the microphone just before a beat doesn't take away the bass's s
   Drums {}.play(edit recording, 64)
   for edit level in recording.wave { level *= 0.4 }
   recording.bass_drum(recording.beats[40] - 0.03, 30_000.0)
-  track = track_of(edit recording)
+  track = track_of(recording)
   expect_true(track.beats, recording)
   expect track.beats.size >= 56
 }
@@ -676,7 +568,7 @@ test "a held low note leaves the bass its say, and has none of its own" (
   var recording = drums.start(seed: seed)
   line.play(edit recording, 48, F64(bpm))
   recording.add_drone(F64(hertz), 100.0 * F64(level), edge: 0.0)
-  expect_followed(track_of(edit recording), recording)
+  expect_followed(track_of(recording), recording)
 }
 
 // The loud cymbal is on the beats here, so a wrong word from the bass would move them off it.
@@ -697,7 +589,7 @@ test "bass that's even, nearly even or absent leaves the beats with the loudest 
 
   var recording = drums.start(rate, seed)
   line.play(edit recording, 48, F64(bpm))
-  expect_followed(track_of(edit recording), recording)
+  expect_followed(track_of(recording), recording)
 }
 
 type EchoMs = Int where 20 <= it <= 300
@@ -720,55 +612,13 @@ test "an echo isn't taken for the beat, whenever it comes back" (
   expect_followed(find_beats(recording.samples(), usual), recording)
 }
 
-// Many walls at once, which blur each stroke into a tail.
-fn add_narrow_street(edit recording: Take) {
-  for delay in [0.023, 0.037, 0.061, 0.097, 0.151] { recording.add_echo(delay, 0.35) }
-  recording.add_street_noise(0.05)
-}
-
-test "a narrow street's ringing doesn't carry the pulse through the crowd between two tunes" {
-  var recording = Take.new()
-  groove = each(Groove.all)
-  recording.play(groove, 32, 100.0, 104.0)
-  recording.mill_about(6.3, 4.0)
-  resumed = recording.now
-  recording.play(groove, 32, 126.0, 122.0)
-  add_narrow_street(edit recording)
-  track = find_beats(recording.samples(), usual)
-
-  // One crowd has a clap 45 ms before the band comes in, and that's heard as its first stroke.
-  judged = track.beats.filter(beat => not resumed - 0.05 < seconds(beat.position) < resumed)
-  expect_true(judged, recording)
-  expect track.tracked_count() == 2
-  expect track.beats.size >= 56
-}
-
-test "a crowd's echo isn't a pulse, even if it comes back after a beat or half of one" {
-  var recording = Take.new()
-  recording.mill_about(30.0, each(1.0, 3.0, 6.0))
-  recording.add_echo(each(0.125, 0.25, 0.5), 0.3)
-  recording.add_street_noise(0.05)
-  expect find_beats(recording.samples(), usual).beats.is_empty()
-}
-
 test "an echo of the bass doesn't let a cymbal pull the beats off" {
   var recording = drums.start()
   Drums { cymbal_peak: 14_000.0, slop: 0.008 }.play(edit recording, 64)
 
   // At this tempo, 0.3 s is halfway to the next beat.
   recording.add_echo(each(0.03, 0.08, 0.15, 0.3), 0.3)
-  expect_followed(track_of(edit recording), recording)
-}
-
-// From straight to triplets.
-type SwingPercent = Int where 50 <= it <= 67
-type Swung = eighths(SwingPercent) | sixteenths(SwingPercent)
-
-fn Swung.swing(self) -> Swing {
-  match self {
-    :eighths(percent) => Swing { eighths: F64(percent) / 100.0 }
-    :sixteenths(percent) => Swing { sixteenths: F64(percent) / 100.0 }
-  }
+  expect_followed(track_of(recording), recording)
 }
 
 test "a band that swings is followed on its beats" (
@@ -807,7 +657,7 @@ test "a cymbal that swings in triplets doesn't pull the beats off" {
   line = Drums { cymbal_peak: each(7000.0, 28_000.0), swing: Swing { eighths: 2.0 / 3.0 } }
   var recording = drums.start()
   line.play(edit recording, 64, each(90.0, 112.0, 134.0))
-  expect_followed(track_of(edit recording), recording)
+  expect_followed(track_of(recording), recording)
 }
 
 test "bass that favors the beats keeps them, however far the drums swing" (
@@ -828,7 +678,7 @@ test "bass that favors the beats keeps them, however far the drums swing" (
 
   var recording = drums.start(seed: seed)
   line.play(edit recording, 48, F64(bpm))
-  expect_followed(track_of(edit recording), recording)
+  expect_followed(track_of(recording), recording)
 }
 
 test "a bass's swung pickup isn't taken for the beat that it leads to" {
@@ -840,7 +690,7 @@ test "a bass's swung pickup isn't taken for the beat that it leads to" {
 
   var recording = drums.start()
   line.play(edit recording, 48, each(92.0, 107.0, 125.0))
-  expect_followed(track_of(edit recording), recording)
+  expect_followed(track_of(recording), recording)
 }
 
 test "players who change one note in five get no false beats, and keep most of the real ones" {
@@ -882,77 +732,20 @@ test "a band that swings and improvises in a narrow street gives loops of its ow
   expect_true(track.beats, recording, within: 0.035)
   expect_true(track.beats.filter(beat => beat.confidence > 0.7), recording)
 
-  var found = [blank; 8]
-  count = suggest_loops(track, 16, 15, edit found)
-  expect count >= 2
-  for cut in found[..count] {
+  found = beat_loops(track, 16)
+  expect found.size >= 2
+  for cut in found {
     (start, end) = (seconds(cut.start) - 0.025, seconds(cut.end) - 0.025)
     expect recording.beats.count(beat => start <= beat < end) == 16
   }
 }
 
-test "an idling engine or a generator's buzz isn't tracked once the band has stopped" {
-  var recording = Take.new()
-  recording.play(:second_line, 24, 108.0, 110.0)
-  recording.wait(20.0)
-  recording.add_drone(each(25.0, 60.0), 0.2)
-  recording.add_street_noise(0.02)
-  expect_followed(find_beats(recording.samples(), usual), recording)
-}
-
-// In tenths of a hertz, from the lowest pitch that can be heard.
-type Pitch = Int where 200 <= it <= 1500
-type Percent = Int where 0 <= it <= 100
-
-test "a steady sound has no beats, whatever its pitch, its edge and its level" (
-  pitch: Pitch,
-  edge: Percent,
-  level: Percent,
-  noise: Percent,
-  rate: Rate,
-) {
-  set_time_limit(120s)
-  var recording = Take.new(rate: rate)
-  recording.wait(12.0)
-  recording.add_drone(F64(pitch) / 10.0, F64(level) / 50.0, F64(edge) / 100.0)
-  recording.add_street_noise(F64(noise) / 2000.0)
-  expect find_beats(recording.samples(), Settings { ..usual, sample_rate: rate }).beats.is_empty()
-}
-
-// A second of street, and then 96 beats at 100 a minute.
-fn played(line: Drums) -> Take {
-  var recording = drums.start(48_000)
-  line.play(edit recording, 96)
-  recording
-}
-
-// Ends the recording with a second of street, and looks for its beats at 85 to 140 a minute.
-fn marked(take recording: Take, marks: [Int], beats_in_bar: Int = 4) -> Track {
-  settings = settings_at(recording.rate)
-  find_marked_beats(drums.finish(edit recording), settings, marks, beats_in_bar)
-}
-
-fn unmarked(take recording: Take) -> Track { track_of(edit recording) }
-
-fn indexes_of(track: Track) -> List<Int> {
-  var indexes = List.filled(mark_count(track), 0)
-  expect fill_marks(track, edit indexes) == indexes.size
-  indexes
-}
-
-fn positions_of(track: Track) -> List<Size> { track.beats.map(beat => beat.position) }
-
-// This is followed on its beats with no marks.
-const plain = Drums { cymbal: "." }
-
-// With no marks, this is followed on the "and".
-const street_beat = Drums { bass: "9.....8...8.....9.....8.....9.7." }
-
 test "marks that are on the beats move none, and are given their indexes" {
   recording = played(plain)
-  track = marked(recording, [recording.frame_of(8), recording.frame_of(42), recording.frame_of(64)])
+  track =
+    track_of(recording, [recording.frame_of(8), recording.frame_of(42), recording.frame_of(64)])
   expect track.beats.size == 96
-  expect positions_of(track) == positions_of(unmarked(recording))
+  expect positions_of(track) == positions_of(track_of(recording))
   expect indexes_of(track) == [8, 42, 64]
 }
 
@@ -981,12 +774,12 @@ test "a mark counts frames, and not samples" {
 }
 
 test "a mark on the recording's last frame is accepted, and unused" {
-  expect indexes_of(marked(played(street_beat), [2_860_799])) == [unused_mark]
+  expect indexes_of(track_of(played(street_beat), [2_860_799])) == [unused_mark]
 }
 
 test "the marks' array is filled from the front, or left alone if it's too small" {
   recording = played(plain)
-  track = marked(recording, [0, recording.frame_of(8)])
+  track = track_of(recording, [0, recording.frame_of(8)])
   var indexes = [99; 3]
   expect fill_marks(track, edit indexes[..1]) fails :array_too_small
   expect indexes == [99; 3]
@@ -994,15 +787,9 @@ test "the marks' array is filled from the front, or left alone if it's too small
   expect indexes == [unused_mark, 8, 99]
 }
 
-fn numbers_of(track: Track) -> List<Int> {
-  var numbers = List.filled(beat_count(track), -1)
-  expect fill_numbers(track, edit numbers) == numbers.size
-  numbers
-}
-
 test "each mark starts the count afresh, and may cut the bar before it short" {
   recording = played(plain)
-  numbers = numbers_of(marked(recording, [
+  numbers = numbers_of(track_of(recording, [
     recording.frame_of(8),
     recording.frame_of(42),
     recording.frame_of(64),
@@ -1013,7 +800,7 @@ test "each mark starts the count afresh, and may cut the bar before it short" {
 
 test "the numbers' array is filled from the front, or left alone if it's too small" {
   recording = played(plain)
-  track = marked(recording, [recording.frame_of(41)])
+  track = track_of(recording, [recording.frame_of(41)])
   var numbers = [-1; 97]
   expect fill_numbers(track, edit numbers[..95]) fails :array_too_small
   expect numbers == [-1; 97]
@@ -1021,16 +808,10 @@ test "the numbers' array is filled from the front, or left alone if it's too sma
   expect numbers[0] == 4 and numbers[95] == 3 and numbers[96] == -1
 }
 
-fn bar_loops(track: Track, bars: Int, tolerance: Int = 15) -> List<Loop> {
-  var found = [blank; 64]
-  count = suggest_bar_loops(track, bars, tolerance, edit found)
-  expect found[count] == blank
-  copy found[..count]
-}
-
 test "a loop of bars has no bar that was cut short, though a loop of beats may" {
   recording = played(plain)
-  track = marked(recording, [recording.frame_of(8), recording.frame_of(42), recording.frame_of(64)])
+  track =
+    track_of(recording, [recording.frame_of(8), recording.frame_of(42), recording.frame_of(64)])
   expect bar_loops(track, 5)
     .any(cut => cut.first_beat == 42 and cut.end == track.beats[62].position)
 
@@ -1038,33 +819,17 @@ test "a loop of bars has no bar that was cut short, though a loop of beats may" 
   expect firsts.size == 2 and firsts[0] + 24 <= 40 and 64 <= firsts[1] and firsts[1] + 24 <= 92
   expect bar_loops(track, 7).all(cut => cut.first_beat + 28 <= 40 or cut.first_beat == 64)
 
-  var with_marks = [blank; 8], without = [blank; 8]
-  expect suggest_loops(track, 90, 15, edit with_marks) == 1
-  _ = suggest_loops(unmarked(recording), 90, 15, edit without)
-  expect with_marks == without
+  expect beat_loops(track, 90).size == 1
+  expect beat_loops(track, 90) == beat_loops(track_of(recording), 90)
 }
 
 test "a waltz is counted and looped in threes" {
   waltz = Drums { bass: "9...........", snare: "7.3.", cymbal: "." }
-  expect_settled(marked(played(waltz), [912_000], 3), played(waltz), 3)
-}
-
-// Expects the band's beats, in bars from its first, and loops that are four of those bars.
-fn expect_settled(track: Track, recording: Take, bar: Int = 4, tolerance: Int = 15) {
-  expect_followed(track, recording)
-  expect_numbered(track.beats, recording, bar)
-
-  found = bar_loops(track, 4, tolerance)
-  expect found.size >= 3
-  for cut in found {
-    expect recording.beat_at(cut.start) is some(first)
-      and first % bar == 0
-      and recording.beat_at(cut.end) == first + 4 * bar
-  }
+  expect_settled(track_of(played(waltz), [912_000], 3), played(waltz), 3)
 }
 
 test "a loop of no bars is refused, and one that's longer than any recording isn't found" {
-  track = marked(played(street_beat), [1_201_440])
+  track = track_of(played(street_beat), [1_201_440])
   var found = [blank; 8]
   expect suggest_bar_loops(track, 0, -1, edit found) fails :bad_loop_length
   expect suggest_bar_loops(track, Int.min_value(), 15, edit found) fails :bad_loop_length
@@ -1079,11 +844,11 @@ test "a loop of no bars is refused, and one that's longer than any recording isn
 
 test "one mark moves a street beat off the \"and\", even on the band's first stroke" {
   recording = played(street_beat)
-  expect unmarked(recording).beats
+  expect track_of(recording).beats
     .all(beat => recording.beat_at(beat.position - 14_400) is not none)
 
   (mark, beat) = each((1_201_440, 40), (48_000, 0))
-  track = marked(recording, [mark])
+  track = track_of(recording, [mark])
   expect_settled(track, recording)
   expect recording.beat_at(track.beats[indexes_of(track)[0]].position) == beat
 }
@@ -1091,14 +856,14 @@ test "one mark moves a street beat off the \"and\", even on the band's first str
 test "a mark settles an uneven band that speeds up" {
   var recording = drums.start(48_000)
   Drums { ..street_beat, slop: 0.008 }.play(edit recording, 96, 104.0, 124.0)
-  expect_settled(marked(recording, [recording.frame_of(40, -0.03)]), recording, tolerance: 50)
+  expect_settled(track_of(recording, [recording.frame_of(40, -0.03)]), recording, tolerance: 50)
 }
 
 test "a mark overrules a bass that's on the \"and\", or a sixteenth early" {
   (bass, early) = each(("9.....9...9...9.", 14_400), ("5..9...9...9...9", 7200))
   recording = played(Drums { bass, cymbal: "." })
-  expect unmarked(recording).beats.all(beat => recording.beat_at(beat.position + early) is not none)
-  expect_settled(marked(recording, [1_200_000]), recording)
+  expect track_of(recording).beats.all(beat => recording.beat_at(beat.position + early) is not none)
+  expect_settled(track_of(recording, [1_200_000]), recording)
 }
 
 test "a mark doesn't move or count the tune after a pause, and one in the pause is unused" {
@@ -1106,8 +871,8 @@ test "a mark doesn't move or count the tune after a pause, and one in the pause 
   street_beat.play(edit recording, 48)
   recording.wait(6.0)
   street_beat.play(edit recording, 48)
-  track = marked(recording, [278_400, 1_560_000])
-  expect track.tracked_count() == 2
+  track = track_of(recording, [278_400, 1_560_000])
+  expect tracked_count(track) == 2
 
   first = track.beats.filter(beat => beat.position < 1_560_000)
   expect first.size >= 44
@@ -1116,24 +881,24 @@ test "a mark doesn't move or count the tune after a pause, and one in the pause 
     == [first.find_where(beat => recording.beat_at(beat.position) == 8) else 0, unused_mark]
 
   second = track.beats[first.size..]
-  expect second == unmarked(recording).beats.filter(beat => beat.position > 1_560_000)
+  expect second == track_of(recording).beats.filter(beat => beat.position > 1_560_000)
   expect second.all(beat => beat.number == 0)
   expect bar_loops(track, 1).all(cut => cut.end < 1_560_000)
 }
 
 test "a mark on the \"and\" of a settled stretch is unused, and changes nothing" {
-  alone = marked(played(street_beat), [1_200_000])
-  both = marked(played(street_beat), [1_200_000, 1_790_400])
-  expect both.beats == alone.beats and both.stretches == alone.stretches
+  alone = track_of(played(street_beat), [1_200_000])
+  both = track_of(played(street_beat), [1_200_000, 1_790_400])
+  expect are_alike(both, alone)
   expect indexes_of(both) == indexes_of(alone) + [unused_mark]
   expect bar_loops(both, 4) == bar_loops(alone, 4)
 }
 
 test "with a mark that's between two sixteenths, or with none, nothing moves and there are no bars" {
   marks: List<Int> = each([1_203_600], [])
-  track = marked(played(street_beat), marks)
-  before = unmarked(played(street_beat))
-  expect track.beats == before.beats and track.stretches == before.stretches
+  track = track_of(played(street_beat), marks)
+  before = track_of(played(street_beat))
+  expect are_alike(track, before)
   expect indexes_of(track) == marks.map(_ => unused_mark)
   expect numbers_of(track) == List.filled(before.beats.size, 0)
   expect bar_loops(track, 1).is_empty() and bar_loops(before, 1).is_empty()
@@ -1143,14 +908,14 @@ test "moved beats follow the band's timing, and not the tap's" {
   var recording = drums.start()
   street_beat.play(edit recording, 48)
   late = each(-0.05, 0.05)
-  expect marked(recording, [recording.frame_of(20, late)]).beats
-    == marked(recording, [recording.frame_of(20)]).beats
+  expect track_of(recording, [recording.frame_of(20, late)]).beats
+    == track_of(recording, [recording.frame_of(20)]).beats
 }
 
 test "a recording that's trimmed to its first stroke is settled by a mark on its first frame" {
   var recording = Take.new()
   street_beat.play(edit recording, 96)
-  track = marked(recording, [0])
+  track = track_of(recording, [0])
   expect indexes_of(track) == [0]
   expect_settled(track, recording)
 }
@@ -1158,10 +923,8 @@ test "a recording that's trimmed to its first stroke is settled by a mark on its
 test "a moved stretch stays whole at the very edge of the range" {
   var recording = drums.start()
   Drums { ..street_beat, slop: 0.004 }.play(edit recording, 96)
-  samples = drums.finish(edit recording)
-  (slowest_bpm, fastest_bpm) = each((100, 120), (85, 100), (100, 100))
-  settings = Settings { ..usual, slowest_bpm, fastest_bpm }
-  expect_settled(find_marked_beats(samples, settings, [recording.frame_of(40)], 4), recording)
+  range = each((100, 120), (85, 100), (100, 100))
+  expect_settled(track_of(recording, [recording.frame_of(40)], range: range), recording)
 }
 
 test "a mark settles a band that slowly begins to swing" {
@@ -1174,12 +937,25 @@ test "a mark settles a band that slowly begins to swing" {
     )
   }
 
-  expect_settled(marked(recording, [recording.frame_of(each(4, 88))]), recording)
+  expect_settled(track_of(recording, [recording.frame_of(each(4, 88))]), recording)
 }
 
 type Sixteenth = Int where 1 <= it <= 3
-type TapMs = Int where -30 <= it <= 30
 type InnerBar = Int where 2 <= it <= 10
+
+// Expects the band's beats in bars from its first, given a mark that's near one of its ones.
+fn expect_obeyed(recording: Take, mark: Int) {
+  (before, track) = (track_of(recording), track_of(recording, [mark]))
+
+  // An early tap may reach a swung pickup that was taken for the beat, and then that stands.
+  if before.beats.any(beat => reaches(mark, beat)) {
+    expect positions_of(track) == positions_of(before)
+    return
+  }
+
+  expect tracked_count(track) == 1 and track.beats.size >= before.beats.size - 2
+  expect_numbered(track.beats, recording)
+}
 
 test "a mark settles a band that swings, whichever sixteenth its bass leans on" (
   leaning: Sixteenth,
@@ -1201,22 +977,8 @@ test "an early tap that reaches a swung pickup leaves the beats on it" {
   line = Drums { bass: "...9", snare: "7222", cymbal: ".", swing: Swing { sixteenths: 0.67 } }
   var recording = drums.start()
   line.play(edit recording, 48, 132.0)
-  expect unmarked(recording).beats.all(beat => recording.beat_at(beat.position) is none)
+  expect track_of(recording).beats.all(beat => recording.beat_at(beat.position) is none)
   expect_obeyed(recording, recording.frame_of(20, each(-0.03, 0.0)))
-}
-
-// Expects the band's beats in bars from its first, given a mark that's near one of its ones.
-fn expect_obeyed(recording: Take, mark: Int) {
-  (before, track) = (unmarked(recording), marked(recording, [mark]))
-
-  // An early tap may reach a swung pickup that was taken for the beat, and then that stands.
-  if before.beats.any(beat => reaches(mark, beat)) {
-    expect positions_of(track) == positions_of(before)
-    return
-  }
-
-  expect track.tracked_count() == 1 and track.beats.size >= before.beats.size - 2
-  expect_numbered(track.beats, recording)
 }
 
 test "a band that plays in triplets is settled from its \"and\" all the way to its ends" {
@@ -1227,12 +989,18 @@ test "a band that plays in triplets is settled from its \"and\" all the way to i
     48,
     88.0,
   )
-  expect_followed(marked(recording, [recording.frame_of(8)]), recording)
+  expect_followed(track_of(recording, [recording.frame_of(8)]), recording)
 }
 
 // In thousandths of the recording.
 type Share = Int where 0 <= it < 1000
 type Shares = List<Share> where it.size <= 12
+
+fn marks_at(shares: Shares, frames: Size) -> List<Int> {
+  var marks = shares.map(share => frames * share / 1000).sorted()
+  marks.dedup()
+  marks
+}
 
 test "the rules hold whatever is marked, and the unused marks change nothing" (
   parade: Parade,
@@ -1241,10 +1009,9 @@ test "the rules hold whatever is marked, and the unused marks change nothing" (
 ) {
   set_time_limit(120s)
   samples = samples_of([:tune(:march, 120)] + parade)
-  var marks = shares.map(share => samples.size * share / 1000).sorted()
-  marks.dedup()
+  marks = marks_at(shares, samples.size)
   track = find_marked_beats(samples, usual, marks, bar)
-  expect_rules_of(track, samples, usual)
+  expect_rules(track, samples, usual)
 
   var used = List<Int>()
   for at, index in indexes_of(track) {
@@ -1255,57 +1022,24 @@ test "the rules hold whatever is marked, and the unused marks change nothing" (
   }
 
   again = find_marked_beats(samples, usual, used, bar)
-  expect again.beats == track.beats and again.stretches == track.stretches
-}
-
-// A second of street, and then 48 beats at 100 a minute, a break and 48 more. The band's beats are
-// counted on through the break.
-fn with_break(line: Drums, pause: F64 = 2.4, back_bpm: F64 = 100.0) -> Take {
-  var recording = drums.start(48_000)
-  line.play(edit recording, 48)
-  rests = (pause / 0.6).round().to_int() else panic("a pause is finite")
-  recording.beats.append(List.filled_by(rests, beat => recording.now + 0.6 * F64(beat)))
-  recording.wait(pause)
-  line.play(edit recording, 48, back_bpm)
-  recording
-}
-
-// Ends the recording with a second of street, and looks for its beats at 85 to 140 a minute.
-fn carried(take recording: Take, limit: Int = 8, marks: [Int] = []) -> Track {
-  settings = settings_at(recording.rate)
-  find_carried_beats(drums.finish(edit recording), settings, marks, 4, limit)
-}
-
-fn Track.is_same_as(self, other: Track) -> Bool {
-  @beats == other.beats and @stretches == other.stretches
-}
-
-// Expects each beat that was heard, as it was, and no confidence in any other.
-fn expect_kept(heard: Track, track: Track) {
-  frames = positions_of(heard)
-  kept = track.beats.filter(beat => frames.has(beat.position) or beat.confidence != 0.0)
-  expect kept.map(beat => (beat.position, beat.confidence))
-    == heard.beats.map(beat => (beat.position, beat.confidence))
+  expect are_alike(again, track)
 }
 
 test "the beat is carried through a bar's break, and a loop takes it in" {
   recording = with_break(plain)
-  (heard, track) = (unmarked(recording), carried(recording))
-  expect heard.tracked_count() == 2 and track.end() == 2_976_000
-  expect track.tracked_count() == 1 and track.beats.size >= 96
+  (heard, track) = (track_of(recording), track_of(recording, limit: 8))
+  expect tracked_count(heard) == 2 and track.end() == 2_976_000
+  expect tracked_count(track) == 1 and track.beats.size >= 96
   expect_true(track.beats, recording)
   expect_kept(heard, track)
-
-  var found = [blank; 8]
-  expect suggest_loops(heard, 64, 15, edit found) == 0
-  expect suggest_loops(track, 64, 15, edit found) == 1
+  expect beat_loops(heard, 64).is_empty() and beat_loops(track, 64).size == 1
 }
 
 test "one mark counts both sides of a break, even from inside it" {
   (mark, beat) = each((278_400, 8), (1_430_400, 48))
   recording = with_break(plain)
-  track = carried(recording, marks: [mark])
-  expect track.tracked_count() == 1 and track.beats.size >= 96
+  track = track_of(recording, [mark], limit: 8)
+  expect tracked_count(track) == 1 and track.beats.size >= 96
   expect_numbered(track.beats, recording)
   expect recording.beat_at(track.beats[indexes_of(track)[0]].position) == beat
   expect bar_loops(track, 16) is [cut]
@@ -1315,31 +1049,31 @@ test "one mark counts both sides of a break, even from inside it" {
 
 test "a limit of just the missing beats is enough, and one fewer isn't" {
   recording = with_break(plain)
-  heard = unmarked(recording)
+  heard = track_of(recording)
   pause = heard.stretches[2]
   missing = (try recording.beat_at(pause.end)) - (try recording.beat_at(pause.start)) - 1
   expect 4 <= missing <= 5
-  expect carried(recording, missing).is_same_as(carried(recording))
-  expect carried(recording, missing - 1).is_same_as(heard)
-  expect carried(recording, 0).is_same_as(heard)
+  expect are_alike(track_of(recording, limit: missing), track_of(recording, limit: 8))
+  expect are_alike(track_of(recording, limit: missing - 1), heard)
+  expect are_alike(track_of(recording, limit: 0), heard)
 }
 
 test "a break of two bars needs a higher limit" {
   recording = with_break(plain, 4.8)
-  expect carried(recording, 7).is_same_as(unmarked(recording))
-  expect carried(recording, 7).tracked_count() == 2
-  expect carried(recording, 16).tracked_count() == 1
+  expect are_alike(track_of(recording, limit: 7), track_of(recording))
+  expect tracked_count(track_of(recording, limit: 7)) == 2
+  expect tracked_count(track_of(recording, limit: 16)) == 1
 }
 
 test "a band that's 30 ms late is carried" {
-  expect carried(with_break(plain, 2.43)).tracked_count() == 1
+  expect tracked_count(track_of(with_break(plain, 2.43), limit: 8)) == 1
 }
 
 test "a band that comes back off the beat, or at another tempo, isn't carried" {
   (pause, back_bpm) = each((2.55, 100.0), (2.7, 100.0), (2.264, 110.0))
   recording = with_break(plain, pause, back_bpm)
-  track = carried(recording)
-  expect track.is_same_as(unmarked(recording)) and track.tracked_count() == 2
+  track = track_of(recording, limit: 8)
+  expect are_alike(track, track_of(recording)) and tracked_count(track) == 2
 }
 
 test "the limit is for each break, and not for all of them" {
@@ -1349,20 +1083,20 @@ test "the limit is for each break, and not for all of them" {
     plain.play(edit recording, 32)
   }
 
-  track = carried(recording)
-  expect track.tracked_count() == 1 and track.beats.size >= 100
-  expect carried(recording, 5).is_same_as(track)
-  expect carried(recording, 3).tracked_count() == 3
+  track = track_of(recording, limit: 8)
+  expect tracked_count(track) == 1 and track.beats.size >= 100
+  expect are_alike(track_of(recording, limit: 5), track)
+  expect tracked_count(track_of(recording, limit: 3)) == 3
 }
 
 test "one mark moves both sides of a break off the \"and\"" {
   recording = with_break(street_beat)
-  heard = unmarked(recording)
-  expect heard.tracked_count() == 2
+  heard = track_of(recording)
+  expect tracked_count(heard) == 2
   expect heard.beats.all(beat => recording.beat_at(beat.position - 14_400) is not none)
 
-  track = carried(recording, marks: [278_400])
-  expect track.tracked_count() == 1 and track.beats.size >= 92
+  track = track_of(recording, [278_400], limit: 8)
+  expect tracked_count(track) == 1 and track.beats.size >= 92
   expect_numbered(track.beats, recording, within: 0.035)
 }
 
@@ -1384,15 +1118,13 @@ test "a break in dead silence stays uncertain" {
   var samples = drums.finish(edit recording)
   samples[recording.frame_of(50, -0.05)..recording.frame_of(50, 0.05)].fill(0)
   track = find_carried_beats(samples, settings_at(48_000), [], 4, 8)
-  expect track.is_same_as(find_beats(samples, settings_at(48_000))) and track.tracked_count() == 2
+  expect are_alike(track, find_beats(samples, settings_at(48_000))) and tracked_count(track) == 2
 }
 
 test "a late band at the very edge of the range isn't carried" {
-  var recording = with_break(plain, 2.43)
-  samples = drums.finish(edit recording)
-  settings = Settings { ..settings_at(48_000), slowest_bpm: 100 }
-  track = find_carried_beats(samples, settings, [], 4, 8)
-  expect track.is_same_as(find_beats(samples, settings)) and track.tracked_count() == 2
+  recording = with_break(plain, 2.43)
+  track = track_of(recording, limit: 8, range: (100, 140))
+  expect are_alike(track, track_of(recording, range: (100, 140))) and tracked_count(track) == 2
 }
 
 test "claps in a long break don't pull the beats that a mark moves, however the band swings" {
@@ -1407,9 +1139,9 @@ test "claps in a long break don't pull the beats that a mark moves, however the 
   }
 
   line.play(edit recording, 32)
-  expect unmarked(recording).tracked_count() == 2
+  expect tracked_count(track_of(recording)) == 2
 
-  track = carried(recording, 16, [recording.frame_of(8)])
+  track = track_of(recording, [recording.frame_of(8)], limit: 16)
   expect_followed(track, recording)
   expect_numbered(track.beats, recording)
 
@@ -1445,56 +1177,43 @@ test "the rules hold whatever is carried and marked" (
   samples = recording.samples()
   heard = find_beats(samples, usual)
   track = find_carried_beats(samples, usual, [], 4, limit)
-  expect_rules_of(track, samples, usual)
+  expect_rules(track, samples, usual)
   expect_kept(heard, track)
   for pause in heard.stretches.filter(stretch => not stretch.is_tracked) {
     filled = track.beats.count(beat => pause.start <= beat.position < pause.end)
     expect filled <= limit and (filled == 0) == track.stretches.has(pause)
   }
 
-  var marks = shares.map(share => samples.size * share / 1000).sorted()
-  marks.dedup()
+  marks = marks_at(shares, samples.size)
   settled = find_carried_beats(samples, usual, marks, 4, limit)
-  expect_rules_of(settled, samples, usual)
+  expect_rules(settled, samples, usual)
   used = marks.filter(mark => settled.beats.any(beat => reaches(mark, beat)))
-  expect find_carried_beats(samples, usual, used, 4, limit).is_same_as(settled)
+  expect are_alike(find_carried_beats(samples, usual, used, 4, limit), settled)
 }
-
-// Two more lines over the street beat's bass. One has only eighths, and one fills each sixteenth.
-const even_eighths = Drums { ..street_beat, snare: "4.4.9.4.", cymbal: "." }
-const late_bell = Drums { ..street_beat, cymbal: ".9.." }
 
 // Expects one stretch of most of the beats, at this tempo. They may be on any one sixteenth.
 fn expect_tempo(track: Track, recording: Take, bpm: F64) {
-  expect track.tracked_count() == 1 and track.beats.size >= recording.beats.size - 16
+  expect tracked_count(track) == 1 and track.beats.size >= recording.beats.size - 16
   for at in 1..track.beats.size {
     gap = F64(track.beats[at].position - track.beats[at - 1].position) / F64(recording.rate)
     expect (gap * bpm / 60.0).is_near(1.0, 0.1)
   }
 }
 
-// Expects only the band's beats, each with its number in a bar of four or else with none.
-fn expect_no_false_count(track: Track, recording: Take) {
-  expect_true(track.beats, recording)
-  expect_numbered(track.beats.filter(beat => beat.number != 0), recording)
-}
-
 test "a syncopated band isn't counted three or six sixteenths at a time" {
   (line, bpm) = each((street_beat, 138.0), (even_eighths, 135.0), (late_bell, 87.0))
   var recording = drums.start(48_000)
   line.play(edit recording, 96, bpm)
-  expect_tempo(unmarked(recording), recording, bpm)
-  expect_settled(marked(recording, [recording.frame_of(8)]), recording)
+  expect_tempo(track_of(recording), recording, bpm)
+  expect_settled(track_of(recording, [recording.frame_of(8)]), recording)
 }
 
 test "a syncopated band that's outside the range gets no beats and no loops" {
   (line, bpm) = each((late_bell, 80.0), (even_eighths, 140.0))
   var recording = drums.start(48_000)
   line.play(edit recording, 96, bpm)
-  settings = Settings { ..settings_at(48_000), slowest_bpm: 90, fastest_bpm: 130 }
-  track = find_beats(drums.finish(edit recording), settings)
-  var found = [blank; 8]
-  expect track.beats.size == 0 and suggest_loops(track, 16, 15, edit found) == 0
+  track = track_of(recording, range: (90, 130))
+  expect track.beats.size == 0 and beat_loops(track, 16).is_empty()
 }
 
 test "a band that's well over the range isn't counted six or seven sixteenths at a time" {
@@ -1505,7 +1224,7 @@ test "a band that's well over the range isn't counted six or seven sixteenths at
 
   var recording = drums.start(seed: 140)
   Drums { ..line, slop: 0.007 }.play(edit recording, 48, bpm)
-  expect track_of(edit recording).beats.size == 0
+  expect track_of(recording).beats.size == 0
 }
 
 test "a drifting band that's outside the range gets no beats" {
@@ -1515,6 +1234,12 @@ test "a drifting band that's outside the range gets no beats" {
   (slowest_bpm, fastest_bpm) = each((80, 105), (125, 170))
   track = find_beats(recording.samples(), Settings { ..usual, slowest_bpm, fastest_bpm })
   expect track.beats.is_empty()
+}
+
+// Expects only the band's beats, each with its number in a bar of four or else with none.
+fn expect_no_false_count(track: Track, recording: Take) {
+  expect_true(track.beats, recording)
+  expect_numbered(track.beats.filter(beat => beat.number != 0), recording)
 }
 
 // A tune that plays so many beats of its usual line on each side of some with another bass.
@@ -1533,29 +1258,9 @@ fn with_other_bass(
 
 test "four bars of bass in threes don't put the count out" {
   recording = with_other_bass(plain, "9..", (48, 16, 48), each(101.0, 86.0, 131.0))
-  track = marked(recording, [recording.frame_of(8)])
+  track = track_of(recording, [recording.frame_of(8)])
   expect_no_false_count(track, recording)
   expect_settled(track, recording)
-}
-
-table Snare  | part: Str {
-  street     | "7227227272272272"
-  eighths    | "4.4.9.4."
-  sixteenths | "3333933333339333"
-}
-
-table Bell | part: Str {
-  silent   | "."
-  late     | ".9.."
-  halfway  | "..9."
-  early    | "...9"
-}
-
-// Two bars of bass that strike each one, and any of the other eighths.
-fn syncopated(strokes: [Bool; 16]) -> Text {
-  List
-    .filled_by(16, at => if at % 8 == 0 { "9." } else if strokes[at] { "8." } else { ".." })
-    .join("")
 }
 
 type AnyTempo = Int where 72 <= it <= 165
@@ -1571,60 +1276,11 @@ test "a steady band is tracked at its own tempo, or not at all if that's outside
   line = Drums { bass: syncopated(strokes), snare: snare.part, cymbal: bell.part, slop: 0.007 }
   var recording = drums.start(seed: seed)
   line.play(edit recording, 48, F64(bpm))
-  track = track_of(edit recording)
+  track = track_of(recording)
 
   // A band that's just at a limit, or a beat a minute over it, has tests of its own.
   if 86 <= bpm <= 139 { expect_tempo(track, recording, F64(bpm)) }
   if not 84 <= bpm <= 141 { expect track.beats.size == 0 }
-}
-
-test "a pause of over two beats isn't tracked through when the band comes back late" {
-  track = carried(with_break(street_beat, 1.32), each(0, 16))
-  var found = [blank; 8]
-  expect track.tracked_count() == 2 and suggest_loops(track, 64, 15, edit found) == 0
-}
-
-test "a pause of two beats ends the stretch unless it's carried, and one of a beat doesn't" {
-  (pause, limit, stretches) = each((1.2, 0, 2), (1.2, 8, 1), (0.6, 0, 1))
-  expect carried(with_break(street_beat, pause), limit).tracked_count() == stretches
-}
-
-type PauseSixteenths = Int where 8 <= it <= 14
-type Loudness = Int where 20 <= it <= 100
-
-test "two beats with only the street end a stretch, whichever sixteenth the band is followed on" (
-  strokes: [Bool; 16],
-  snare: Snare,
-  bell: Bell,
-  pause: PauseSixteenths,
-  late: TapMs,
-  percent: Loudness,
-  bpm: DrumTempo,
-  seed: Int,
-) {
-  set_time_limit(120s)
-  line = Drums { bass: syncopated(strokes), snare: snare.part, cymbal: bell.part, slop: 0.007 }
-  var recording = drums.start(seed: seed)
-  line.play(edit recording, 24, F64(bpm))
-  stopped = recording.now
-  recording.wait(15.0 * F64(pause) / F64(bpm) + F64(late) / 1000.0)
-  resumed = recording.now
-  line.play(edit recording, 24, F64(bpm))
-  for edit level in recording.wave { level *= F64(percent) / 100.0 }
-
-  track = track_of(edit recording)
-  expect track.tracked_count() >= 2
-  expect not track.stretches.any(stretch => {
-    stretch.is_tracked and seconds(stretch.start) < stopped and seconds(stretch.end) > resumed
-  })
-}
-
-test "two beats in which the snare only plays softly don't end a stretch" {
-  var recording = drums.start()
-  street_beat.play(edit recording, 32)
-  Drums { bass: ".", snare: "3", cymbal: "." }.play(edit recording, 2)
-  street_beat.play(edit recording, 32)
-  expect track_of(edit recording).tracked_count() == 1
 }
 
 // Plays so many beats at this share of full strength, and then so many at all of it. Expects about
@@ -1675,18 +1331,18 @@ test "a band that comes nearer loses at most four bars of the beats that it got 
 
 test "four bars of bass on the \"and\" don't move the beat or cut the tune" {
   recording = with_other_bass(plain, "..9.", each((96, 16, 96), (32, 16, 32)), 100.0)
-  expect_followed(unmarked(recording), recording)
+  expect_followed(track_of(recording), recording)
 }
 
 test "three bars of bass on the sixteenth before each beat get no false beats" {
   recording = with_other_bass(plain, "...9", (96, 12, 96), 100.0)
-  track = marked(recording, [recording.frame_of(8)])
+  track = track_of(recording, [recording.frame_of(8)])
   expect_no_false_count(track, recording)
   expect track.beats.size >= 180
 }
 
 test "five bars of bass on the \"and\" are taken for a stumble" {
-  expect unmarked(with_other_bass(plain, "..9.", (48, 20, 48), 100.0)).tracked_count() == 3
+  expect tracked_count(track_of(with_other_bass(plain, "..9.", (48, 20, 48), 100.0))) == 3
 }
 
 test "a tempo that rises and falls isn't taken for a lean" {
@@ -1697,19 +1353,7 @@ test "a tempo that rises and falls isn't taken for a lean" {
     }
   }
 
-  expect_followed(unmarked(recording), recording)
-}
-
-test "a few bars between two pauses keep their beats, though they're out of step with the rest" {
-  var recording = drums.start()
-  plain.play(edit recording, 32)
-  recording.wait(0.6 * 2.25)
-  plain.play(edit recording, 16)
-  recording.wait(0.6 * 2.75)
-  plain.play(edit recording, 32)
-  track = unmarked(recording)
-  expect_true(track.beats, recording)
-  expect track.tracked_count() == 3
+  expect_followed(track_of(recording), recording)
 }
 
 table Favoring | part: Str {
@@ -1736,7 +1380,7 @@ test "up to four bars of any other bass line don't move the beat or misnumber it
   bass = figure.map(is_struck => if is_struck { "9" } else { "." }).join("")
   beats = (4 * bars.0, 4 * bars.1, 4 * bars.2)
   recording = with_other_bass(line, bass, beats, F64(bpm), drums.start(seed: seed))
-  track = marked(recording, [recording.frame_of(8)])
+  track = track_of(recording, [recording.frame_of(8)])
   expect_no_false_count(track, recording)
 
   // Those bars may be uncertain, with a bar or so on each side.
@@ -1754,5 +1398,5 @@ test "up to four bars on the \"and\" don't cut a tune, whatever its usual bass" 
   line = Drums { bass: usually.part, cymbal: if has_cymbal { "..9." } else { "." }, slop: 0.007 }
   beats = (4 * bars.0, 4 * bars.1, 4 * bars.2)
   recording = with_other_bass(line, "..9.", beats, F64(bpm), drums.start(seed: seed))
-  expect_followed(unmarked(recording), recording)
+  expect_followed(track_of(recording), recording)
 }
