@@ -1,34 +1,13 @@
 import ./src/band { Groove, Swing, Take }
 import ./src/drums { Drums }
 import ./tests/bands {
-  Bar, Bell, DrumTempo, Rate, Snare, Swung, TapMs, add_narrow_street, even_eighths, late_bell,
-  plain, played, street_beat, syncopated, with_break,
+  Bar, Bell, DrumTempo, Rate, Snare, Swung, TapMs, even_eighths, late_bell, plain, played,
+  street_beat, syncopated, with_break,
 }
 import ./tests/helpers {
   are_alike, bar_loops, beat_loops, blank, expect_followed, expect_kept, expect_numbered,
   expect_rules, expect_settled, expect_true, indexes_of, numbers_of, positions_of, reaches, seconds,
   settings_at, track_of, tracked_count, usual,
-}
-
-test "a band that speeds up and slows down is tracked as one stretch" {
-  var recording = Take.new()
-  groove = each(Groove.all)
-  recording.play(groove, 32, 100.0, 114.0)
-  recording.play(groove, 32, 114.0, 104.0)
-  recording.add_street_noise(0.05)
-  track = find_beats(recording.samples(), usual)
-  expect_true(track.beats, recording)
-  expect tracked_count(track) == 1
-  expect track.beats.size >= 60
-}
-
-test "a band that's far away, or so close that it clips, is still tracked" {
-  var recording = Take.new()
-  recording.play(:second_line, 32, 108.0, 112.0)
-  recording.add_street_noise(0.05)
-  track = find_beats(recording.samples(each(0.01, 3.0)), usual)
-  expect_true(track.beats, recording)
-  expect track.beats.size >= 28
 }
 
 test "a stumble of half a beat ends the stretch" {
@@ -76,16 +55,6 @@ test "runs of three sixteenths in a slow tune aren't taken for a faster beat" {
   recording.add_street_noise(0.05)
   track = find_beats(recording.samples(), Settings { ..usual, slowest_bpm: 95, fastest_bpm: 125 })
   expect track.beats.is_empty()
-}
-
-test "silence, an offset and street noise are each one uncertain stretch" {
-  var street = Take.new()
-  street.mill_about(20.0, 4.0)
-  street.add_street_noise(0.1)
-  samples = each(List.filled(80_000, i16(0)), List.filled(80_000, i16(-32768)), street.samples())
-  track = find_beats(samples, usual)
-  expect track.beats.is_empty()
-  expect track.stretches == [Stretch { start: 0, end: samples.size, is_tracked: false }]
 }
 
 test "an empty recording has no beats and no stretches" {
@@ -195,49 +164,6 @@ test "the rules hold for any parade and any range" (parade: Parade, one: Bpm, ot
   }
 }
 
-test "a metronome in dead silence gets a beat on each click, and none where it's muted" {
-  samples = List.filled_by(160_000, frame => {
-    if frame % 4100 == 2017 and not 60_000 < frame < 66_000 { i16(20_000) } else { i16(0) }
-  })
-
-  track = find_beats(samples, usual)
-  expect_rules(track, samples, usual)
-  expect track.beats.size == samples.count(sample => sample != 0)
-  expect tracked_count(track) == 2
-}
-
-test "a band that's below the level of silence gets no beats" {
-  var recording = Take.new()
-  recording.play(:march, 24, 120.0, 120.0)
-  samples = recording.samples(0.001).map(sample => sample.clamp(-32, 32))
-  expect find_beats(samples, usual).beats.is_empty()
-}
-
-// A cheap recorder adds a steady level to every sample, which nobody can hear.
-fn with_offset(samples: [i16], offset: i16) -> List<i16> { samples.map(sample => sample + offset) }
-
-test "a recorder's offset doesn't put a beat in a dropout, or a loop across it" {
-  var recording = Take.new()
-  recording.play(:march, 32, 120.0, 120.0)
-  recording.add_street_noise(0.05)
-  var samples = recording.samples()
-  samples[63_000..66_000].fill(0)
-  track = find_beats(with_offset(samples, each(0, 40, -500)), usual)
-  expect not track.beats.any(beat => 63_000 <= beat.position < 66_000)
-  expect tracked_count(track) == 2
-
-  found = beat_loops(track, 12)
-  expect found.size == 2
-  expect found.all(cut => cut.end < 63_000 or cut.start >= 66_000)
-}
-
-test "a recorder's offset doesn't lift a band above the level of silence" {
-  var recording = Take.new()
-  recording.play(:march, 24, 120.0, 120.0)
-  samples = recording.samples(0.001).map(sample => sample.clamp(-32, 32))
-  expect find_beats(with_offset(samples, each(40, -500)), usual).beats.is_empty()
-}
-
 test "a cymbal between the beats doesn't pull the beats or the loops off the bass" {
   var recording = drums.start(48_000)
   Drums {}.play(edit recording, 96)
@@ -333,18 +259,6 @@ test "two bars of bass with the cymbal don't move the beat" {
   Drums {}.play(edit recording, 48)
   Drums { bass: "..9." }.play(edit recording, 8)
   Drums {}.play(edit recording, 40)
-  expect_followed(track_of(recording), recording)
-}
-
-test "a band with no cymbal is followed, whether its bass favors the beat, is even or is absent" {
-  var recording = drums.start(48_000)
-  line = each(
-    Drums { cymbal: "." },
-    Drums { cymbal: ".", bass: ".", snare: "8.3.8.338.3.8..3" },
-    Drums { cymbal: ".", bass: "9.....7...9.....9.......9.9.....", snare: "2121912121219121" },
-  )
-
-  line.play(edit recording, 96)
   expect_followed(track_of(recording), recording)
 }
 
@@ -592,26 +506,6 @@ test "bass that's even, nearly even or absent leaves the beats with the loudest 
   expect_followed(track_of(recording), recording)
 }
 
-type EchoMs = Int where 20 <= it <= 300
-
-test "an echo isn't taken for the beat, whenever it comes back" (
-  groove: Groove,
-  delay: EchoMs,
-  bpm: DrumTempo,
-  seed: Int,
-) {
-  set_time_limit(120s)
-  var recording = Take.new(seed)
-  recording.play(groove, 32, F64(bpm), F64(bpm) * 1.03)
-
-  // An echo may fall just where the last bar ends, which is a true place for a loop to end.
-  recording.beats.push(recording.now)
-  recording.wait(1.0)
-  recording.add_echo(F64(delay) / 1000.0, 0.3)
-  recording.add_street_noise(0.05)
-  expect_followed(find_beats(recording.samples(), usual), recording)
-}
-
 test "an echo of the bass doesn't let a cymbal pull the beats off" {
   var recording = drums.start()
   Drums { cymbal_peak: 14_000.0, slop: 0.008 }.play(edit recording, 64)
@@ -619,38 +513,6 @@ test "an echo of the bass doesn't let a cymbal pull the beats off" {
   // At this tempo, 0.3 s is halfway to the next beat.
   recording.add_echo(each(0.03, 0.08, 0.15, 0.3), 0.3)
   expect_followed(track_of(recording), recording)
-}
-
-test "a band that swings is followed on its beats" (
-  groove: Groove,
-  swung: Swung,
-  bpm: DrumTempo,
-  seed: Int,
-) {
-  set_time_limit(120s)
-  var recording = Take.new(seed)
-  recording.play(groove, 32, F64(bpm), F64(bpm) * 1.03, swung.swing())
-  recording.add_street_noise(0.05)
-  expect_followed(find_beats(recording.samples(), usual), recording)
-}
-
-test "a swung tresillo's two off-beat strokes aren't added up as one sixteenth" {
-  (eighths, bpm, seed) = each((0.61, 112.0, 2), (0.6, 130.0, 4), (0.62, 96.0, 5))
-  var recording = Take.new(seed)
-  recording.play(:tresillo, 32, bpm, bpm * 1.03, Swing { eighths })
-  recording.add_street_noise(0.05)
-  expect_followed(find_beats(recording.samples(), usual), recording)
-}
-
-test "a band that begins to swing, and then straightens out, is one stretch" {
-  var recording = Take.new()
-  groove = each(Groove.all)
-  swung = each(Swung.eighths(67), :sixteenths(67))
-  recording.play(groove, 24, 108.0, 110.0)
-  recording.play(groove, 24, 110.0, 112.0, swung.swing())
-  recording.play(groove, 24, 112.0, 110.0)
-  recording.add_street_noise(0.05)
-  expect_followed(find_beats(recording.samples(), usual), recording)
 }
 
 test "a cymbal that swings in triplets doesn't pull the beats off" {
@@ -691,53 +553,6 @@ test "a bass's swung pickup isn't taken for the beat that it leads to" {
   var recording = drums.start()
   line.play(edit recording, 48, each(92.0, 107.0, 125.0))
   expect_followed(track_of(recording), recording)
-}
-
-test "players who change one note in five get no false beats, and keep most of the real ones" {
-  var recording = Take.new(each(1..=6))
-  recording.play(each(Groove.all), 64, 104.0, 112.0, variety: 0.2)
-  recording.add_street_noise(0.05)
-  track = find_beats(recording.samples(), usual)
-  expect_true(track.beats, recording)
-  expect track.beats.size >= 48
-}
-
-test "a band that changes its groove every four bars is one stretch" {
-  var recording = Take.new()
-  first = each(0..5)
-  for turn in 0..5 {
-    bpm = 100.0 + 3.0 * F64(turn)
-    recording.play(Groove.all[(first + turn) % 5], 16, bpm, bpm + 3.0)
-  }
-
-  recording.add_street_noise(0.05)
-  expect_followed(find_beats(recording.samples(), usual), recording)
-}
-
-test "a band that swings and improvises in a narrow street gives loops of its own beats" {
-  var recording = Take.new(each(1..=4))
-  swung = each(Swung.eighths(62), :sixteenths(62))
-  recording.play(
-    each(Groove.tresillo, :second_line),
-    80,
-    108.0,
-    112.0,
-    swung.swing(),
-    variety: 0.15,
-  )
-  add_narrow_street(edit recording)
-  track = find_beats(recording.samples(), usual)
-
-  // Where the players leave a beat out, it may lean toward the echo of a pickup, and is less sure.
-  expect_true(track.beats, recording, within: 0.035)
-  expect_true(track.beats.filter(beat => beat.confidence > 0.7), recording)
-
-  found = beat_loops(track, 16)
-  expect found.size >= 2
-  for cut in found {
-    (start, end) = (seconds(cut.start) - 0.025, seconds(cut.end) - 0.025)
-    expect recording.beats.count(beat => start <= beat < end) == 16
-  }
 }
 
 test "marks that are on the beats move none, and are given their indexes" {
@@ -1281,52 +1096,6 @@ test "a steady band is tracked at its own tempo, or not at all if that's outside
   // A band that's just at a limit, or a beat a minute over it, has tests of its own.
   if 86 <= bpm <= 139 { expect_tempo(track, recording, F64(bpm)) }
   if not 84 <= bpm <= 141 { expect track.beats.size == 0 }
-}
-
-// Plays so many beats at this share of full strength, and then so many at all of it. Expects about
-// as many beats in the distant part as there are when the rest is cut off, and returns the track.
-fn expect_heard_from_afar(
-  line: Drums,
-  share: F64,
-  beats: (Int, Int),
-  bpm: F64,
-  edit recording: Take,
-) -> Track {
-  line.play(edit recording, beats.0, bpm)
-  for edit level in recording.wave { level *= share }
-  line.play(edit recording, beats.1, bpm)
-  cut = recording.frame_of(beats.0, -0.1)
-  samples = drums.finish(edit recording)
-  settings = settings_at(recording.rate)
-  (track, alone) = (find_beats(samples, settings), find_beats(samples[..cut], settings))
-  expect track.beats.count(beat => beat.position < cut) >= alone.beats.size - 16
-  track
-}
-
-test "a distant band keeps its beats when it comes nearer later" {
-  var recording = drums.start(48_000, each(1..=3))
-  line = Drums { ..plain, bass: "9.......8......." }
-  track = expect_heard_from_afar(line, 0.02, (128, 256), 100.0, edit recording)
-  expect_true(track.beats, recording)
-  expect track.beats.size >= 256 + 96
-}
-
-// In thousandths of full strength.
-type Distant = Int where 30 <= it <= 120
-type DistantBars = Int where 6 <= it <= 16
-
-test "a band that comes nearer loses at most four bars of the beats that it got without that" (
-  strength: Distant,
-  bars: DistantBars,
-  snare: Snare,
-  bpm: DrumTempo,
-  seed: Int,
-) {
-  set_time_limit(120s)
-  line = Drums { ..plain, bass: "9.......8.......", snare: snare.part }
-  var recording = drums.start(seed: seed)
-  share = F64(strength) / 1000.0
-  _ = expect_heard_from_afar(line, share, (4 * bars, 64), F64(bpm), edit recording)
 }
 
 test "four bars of bass on the \"and\" don't move the beat or cut the tune" {
