@@ -57,6 +57,8 @@ refuses() {
 }
 
 refuses "can't read" missing.raw 44100 2 85 140 16
+printf abc > odd.raw
+refuses "ends partway through a sample" odd.raw 44100 2 85 140 16
 refuses "whole number" empty.raw 44.1k 2 85 140 16
 refuses "sample rate" empty.raw 100 2 85 140 16
 refuses "channels" parade.raw 44100 11 85 140 16
@@ -68,3 +70,9 @@ refuses "strictly increase" parade.raw 44100 2 85 140 4 4 9 5
 refuses "0 to 16" --carry 17 empty.raw 44100 2 85 140 16
 refuses "0 to 16" --carry -1 empty.raw 44100 2 85 140 4 4
 refuses "2 to 12" --carry 17 empty.raw 44100 2 85 140 4 13
+
+# With too few arguments, it prints its usage.
+status=0
+./find_loops parade.raw 44100 2 85 140 2> error.txt || status=$?
+test "$status" = 2
+grep -q '^usage: find_loops ' error.txt

@@ -16,6 +16,9 @@ pub const even_eighths = Drums { ..street_beat, snare: "4.4.9.4.", cymbal: "." }
 // The street beat, with its cymbal on the sixteenth after each beat.
 pub const late_bell = Drums { ..street_beat, cymbal: ".9.." }
 
+// In three, with eighths on the snare.
+pub const waltz = Drums { bass: "9...........", snare: "7.3.", cymbal: "." }
+
 // A second of street, and then 96 beats at 100 a minute.
 pub fn played(line: Drums) -> Take {
   var recording = drums.start(48_000)

@@ -2,7 +2,7 @@
 
 import ../brassbeat { find_beats, find_carried_beats }
 import ../src/drums { Drums }
-import ./bands { Swung, plain, street_beat, with_break }
+import ./bands { Swung, plain, street_beat, waltz, with_break }
 import ./helpers {
   are_alike, bar_loops, beat_loops, expect_followed, expect_kept, expect_numbered, expect_true,
   indexes_of, settings_at, track_of, tracked_count,
@@ -90,6 +90,17 @@ test "one mark counts both sides of a break, even from inside it" {
   expect bar_loops(track, 16) is [cut]
     and recording.beat_at(cut.start) is some(first)
     and first % 4 == 0
+}
+
+test "a waltz is counted and looped through a bar's break, but only if that's carried" {
+  recording = with_break(waltz, 1.8)
+  track = track_of(recording, [307_200], bar: 3, limit: 8)
+  expect_followed(track, recording)
+  expect_numbered(track.beats, recording, 3)
+  expect bar_loops(track, 24).size == 1
+
+  cut = track_of(recording, [307_200], bar: 3, limit: 0)
+  expect tracked_count(cut) == 2 and bar_loops(cut, 24).is_empty()
 }
 
 test "one mark moves both sides of a break off the \"and\"" {

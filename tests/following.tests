@@ -1,12 +1,13 @@
 // A band is followed on its beats as it drifts, swings, improvises, echoes and comes nearer.
 
-import ../brassbeat { find_beats }
+import ../brassbeat { Settings, find_beats, find_marked_beats }
 import ../src/band { Groove, Swing, Take }
 import ../src/drums { Drums }
 import ../src/track { Track }
-import ./bands { DrumTempo, Snare, Swung, add_narrow_street, plain }
+import ./bands { DrumTempo, Snare, Swung, add_narrow_street, plain, played }
 import ./helpers {
-  beat_loops, expect_followed, expect_true, seconds, settings_at, track_of, tracked_count, usual,
+  beat_loops, expect_followed, expect_numbered, expect_true, seconds, settings_at, track_of,
+  tracked_count, usual,
 }
 
 // Plays so many beats at this share of full strength, and then so many at all of it. Expects about
@@ -48,6 +49,24 @@ test "a band that's far away, or so close that it clips, is still tracked" {
   track = find_beats(recording.samples(each(0.01, 3.0)), usual)
   expect_true(track.beats, recording)
   expect track.beats.size >= 28
+}
+
+test "a tune of six beats is too short to follow, and one of twelve isn't" {
+  line = Drums { ..plain, bass: "9..." }
+  var short = drums.start(48_000), long = drums.start(48_000)
+  line.play(edit short, 6)
+  line.play(edit long, 12)
+  expect track_of(short).beats.is_empty()
+  expect_followed(track_of(long), long, missing: 2)
+}
+
+test "a band that's only on the last of six channels is followed and counted" {
+  var recording = played(plain)
+  samples = drums.finish(edit recording).flat_map(sample => [0, 0, 0, 0, 0, sample])
+  track = find_marked_beats(samples, Settings { ..settings_at(48_000), channels: 6 }, [278_400], 4)
+  expect_followed(track, recording)
+  expect_numbered(track.beats, recording)
+  expect track.stretches.last()?.end == 2_860_800
 }
 
 test "a band with no cymbal is followed, whether its bass favors the beat, is even or is absent" {

@@ -6,8 +6,8 @@ import ../src/drums { Drums }
 import ../src/track { Track }
 import ./bands { Bar, DrumTempo, Snare, plain, syncopated }
 import ./helpers {
-  expect_followed, expect_numbered, expect_settled, expect_true, seconds, track_of, tracked_count,
-  usual,
+  expect_followed, expect_numbered, expect_settled, expect_true, positions_of, seconds, track_of,
+  tracked_count, usual,
 }
 
 // Expects only the band's beats, each with its number in a bar of four or else with none.
@@ -114,6 +114,18 @@ test "three bars of bass on the sixteenth before each beat get no false beats" {
   track = track_of(recording, [recording.frame_of(8)])
   expect_no_false_count(track, recording)
   expect track.beats.size >= 180
+}
+
+test "the count stops at bars that are left uncertain, and a second mark takes it up again" {
+  recording = with_other_bass(plain, "...9", (96, 12, 96), 100.0)
+  once = track_of(recording, [278_400])
+  [before, after] = once.beats.chunks_by(beat => beat.stretch) else panic("there are two stretches")
+  expect_numbered(before, recording)
+  expect after.all(beat => beat.number == 0)
+
+  twice = track_of(recording, [278_400, 3_504_000])
+  expect positions_of(twice) == positions_of(once) and twice.stretches == once.stretches
+  expect_numbered(twice.beats, recording)
 }
 
 test "four bars of bass in threes don't put the count out" {

@@ -2,8 +2,9 @@
 
 import ../brassbeat { find_beats, suggest_bar_loops, suggest_loops }
 import ../src/band { Take }
+import ../src/drums
 import ./bands { plain, played, street_beat }
-import ./helpers { bar_loops, beat_loops, blank, seconds, track_of, usual }
+import ./helpers { bar_loops, beat_loops, blank, expect_true, seconds, track_of, usual }
 
 test "loops are cut where the tempo holds, and not where the band speeds up" {
   var recording = Take.new()
@@ -26,6 +27,22 @@ test "loops are cut where the tempo holds, and not where the band speeds up" {
   expect suggest_loops(track, 4, 15, edit found[..0]) == 0
   expect suggest_loops(track, each(-1, 0), 15, edit found) fails :bad_loop_length
   expect suggest_loops(track, 4, each(-1, 1001), edit found) fails :bad_tolerance
+}
+
+test "a band that jumps to another tempo gets loops at each, and none across the jump" {
+  var recording = drums.start(48_000)
+  plain.play(edit recording, 64, 96.0)
+  plain.play(edit recording, 64, 112.0)
+  track = track_of(recording)
+  expect_true(track.beats, recording)
+  expect track.beats.size >= 120
+
+  found = beat_loops(track, 16)
+  at_each = [F32(96), 112.0].map(bpm => {
+    found.count(cut => cut.start_bpm.is_near(bpm, 2.0) and cut.end_bpm.is_near(bpm, 2.0))
+  })
+
+  expect at_each.all(count => count >= 1) and at_each.sum() == found.size
 }
 
 test "a loop of bars has no bar that was cut short, though a loop of beats may" {

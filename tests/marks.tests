@@ -3,7 +3,7 @@
 import ../brassbeat { unused_mark }
 import ../src/band { Swing, Take }
 import ../src/drums { Drums }
-import ./bands { DrumTempo, Swung, TapMs, plain, played, street_beat }
+import ./bands { DrumTempo, Swung, TapMs, plain, played, street_beat, waltz }
 import ./helpers {
   are_alike, bar_loops, expect_followed, expect_numbered, expect_settled, indexes_of, numbers_of,
   positions_of, reaches, track_of, tracked_count,
@@ -32,6 +32,15 @@ test "marks that are on the beats move none, and are given their indexes" {
   expect track.beats.size == 96
   expect positions_of(track) == positions_of(track_of(recording))
   expect indexes_of(track) == [8, 42, 64]
+}
+
+test "two marks may share a beat, and the second then changes nothing" {
+  recording = played(plain)
+  track = track_of(recording, [277_440, 279_360])
+  expect indexes_of(track) is [first, second]
+    and first == second
+    and recording.beat_at(track.beats[first].position) == 8
+  expect are_alike(track, track_of(recording, [277_440]))
 }
 
 test "a mark on the recording's last frame is accepted, and unused" {
@@ -90,8 +99,15 @@ test "each mark starts the count afresh, and may cut the bar before it short" {
 }
 
 test "a waltz is counted and looped in threes" {
-  waltz = Drums { bass: "9...........", snare: "7.3.", cymbal: "." }
   expect_settled(track_of(played(waltz), [912_000], 3), played(waltz), 3)
+}
+
+test "a quick waltz is counted in threes, once the range rules out twos" {
+  var recording = drums.start(48_000)
+  waltz.play(edit recording, 96, 132.0)
+  track = track_of(recording, [244_364], bar: 3, range: (100, 140))
+  expect_settled(track, recording, 3)
+  expect bar_loops(track, 4).size >= 4
 }
 
 // ---- Moving the beats ----
