@@ -44,7 +44,7 @@ export fn find_beats(samples: [i16], settings: Settings) -> Track fails Problem 
     sound.steady_level_is_silent(samples, settings.sample_rate, settings.channels, level)
   }
 
-  claim if succeeds { is_carried(result, samples, settings, 0) }
+  claim if succeeds { carries_what_is_heard(result, samples, settings, 0) }
 
   find_marked_beats(samples, settings, [], usual_bar_beats)
 }
@@ -68,7 +68,7 @@ export fn find_marked_beats(
 
   claim if succeeds { keeps_the_rules(result, samples, settings) }
   claim if succeeds { counts_its_bars(result, marks, beats_in_bar) }
-  claim if succeeds and marks.is_empty() { is_carried(result, samples, settings, 0) }
+  claim if succeeds and marks.is_empty() { carries_what_is_heard(result, samples, settings, 0) }
 
   find_carried_beats(samples, settings, marks, beats_in_bar, 0)
 }
@@ -95,7 +95,9 @@ export fn find_carried_beats(
 
   claim if succeeds { keeps_the_rules(result, samples, settings) }
   claim if succeeds { counts_its_bars(result, marks, beats_in_bar) }
-  claim if succeeds and marks.is_empty() { is_carried(result, samples, settings, break_limit) }
+  claim if succeeds and marks.is_empty() {
+    carries_what_is_heard(result, samples, settings, break_limit)
+  }
 
   rate = SampleRate.of(settings.sample_rate) else fail :bad_sample_rate
   channels = Channels.of(settings.channels) else fail :bad_channels
@@ -144,7 +146,8 @@ proof fn compares_with_none_carried(
   settings: Settings,
   limit: Int,
 ) {
-  require is_carried(heard, samples, settings, 0), is_carried(track, samples, settings, limit)
+  require carries_what_is_heard(heard, samples, settings, 0),
+    carries_what_is_heard(track, samples, settings, limit)
   claim breaks.keeps_beats(heard, track) and breaks.keeps_limit(heard, track, limit)
 }
 
@@ -193,7 +196,12 @@ spec fn marking_problem(
 }
 
 // The track is what's heard in the recording, with its breaks carried up to the limit.
-spec fn is_carried(track: Track, samples: [i16], settings: Settings, limit: Int) -> Bool {
+spec fn carries_what_is_heard(
+  track: Track,
+  samples: [i16],
+  settings: Settings,
+  limit: Int,
+) -> Bool {
   rate = SampleRate.of(settings.sample_rate) else return false
   channels = Channels.of(settings.channels) else return false
   slowest = Bpm.of(settings.slowest_bpm) else return false

@@ -1,5 +1,6 @@
 // Weighs the low sound's strokes, to say which of two sets of moments has the beat.
 
+import ./meter { common_time_beats }
 import ./onsets { Powers, high_from_hz, low_from_hz, middle_from_hz }
 import ./signal { best_of, mean, window }
 
@@ -13,10 +14,8 @@ pub fn favors(powers: Powers, steps: [Size], others: [Size]) -> Bool {
   own.is_bass and own.strength >= deciding_ratio * total(powers, others).strength
 }
 
-pub const bar_beats = 4
-
 // The bass may lean another way for this long, and not move the beat.
-pub const lean_beats = 4 * bar_beats
+pub const lean_beats = 4 * common_time_beats
 
 // Whether the bass favors `steps`, or would but for one lean. That has to be at least `margin`
 // beats from each end, and shorter than the rest.
@@ -32,8 +31,10 @@ pub fn mostly_favors(powers: Powers, steps: [Size], others: [Size], margin: Size
   if not is_a_lean or from < margin or beats - to < margin { return false }
 
   (own, rivals) = (without_bars(steps, from), without_bars(others, from))
-  for at in 0..=min(own.size, rivals.size) - bar_beats {
-    if favors(powers, rivals[at..at + bar_beats], own[at..at + bar_beats]) { return false }
+  for at in 0..=min(own.size, rivals.size) - common_time_beats {
+    if favors(powers, rivals[at..at + common_time_beats], own[at..at + common_time_beats]) {
+      return false
+    }
   }
 
   favors(powers, own, rivals)
@@ -41,7 +42,7 @@ pub fn mostly_favors(powers: Powers, steps: [Size], others: [Size], margin: Size
 
 // Whether the bass favors `steps` for longer than a lean, so that it does without their best bars.
 pub fn insists(powers: Powers, steps: [Size], others: [Size]) -> Bool {
-  if min(steps.size, others.size) < lean_beats + bar_beats { return false }
+  if min(steps.size, others.size) < lean_beats + common_time_beats { return false }
 
   from = strongest_bars(powers, steps, others)
   favors(powers, without_bars(steps, from), without_bars(others, from))

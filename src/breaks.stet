@@ -20,7 +20,7 @@ const slip_ms = 60
 
 // Whether the break that ends on heard beat `at` is to be carried, as `gaps` beats from the one
 // before.
-spec fn is_carried(heard: Track, sound: Sound, limit: Int, at: Int, gaps: Int) -> Bool {
+spec fn can_carry(heard: Track, sound: Sound, limit: Int, at: Int, gaps: Int) -> Bool {
   beats = heard.beats
   if not (5 <= at and at + 4 < beats.size and 1 <= gaps - 1 <= limit) { return false }
 
@@ -60,16 +60,16 @@ spec fn even_frame(last: Int, first: Int, i: Int, gaps: Int) -> Int {
 // Whether `gaps` is how many there should be from the heard beat before `at`. That's one, unless a
 // break is carried there.
 spec fn is_due(heard: Track, sound: Sound, limit: Int, at: Int, gaps: Int) -> Bool {
-  is_carried(heard, sound, limit, at, gaps)
-    or (gaps == 1 and every other in 2..=17 { not is_carried(heard, sound, limit, at, other) })
+  can_carry(heard, sound, limit, at, gaps)
+    or (gaps == 1 and every other in 2..=17 { not can_carry(heard, sound, limit, at, other) })
 }
 
 // Whether the track's beats `from` and `to` are two neighbours that were heard, and those between
 // them are even and have no confidence. They're in one stretch if they were, or if any are between.
 spec fn bridges(track: Track, from: Int, to: Int, last: Beat, first: Beat) -> Bool {
   0 <= from < to < track.beats.size
-    and is_same(track.beats[from], last)
-    and is_same(track.beats[to], first)
+    and is_same_beat(track.beats[from], last)
+    and is_same_beat(track.beats[to], first)
     and every i in from + 1..to {
       track.beats[i].confidence == 0.0
         and track.beats[i].position
@@ -81,7 +81,7 @@ spec fn bridges(track: Track, from: Int, to: Int, last: Beat, first: Beat) -> Bo
     }
 }
 
-spec fn is_same(beat: Beat, other: Beat) -> Bool {
+spec fn is_same_beat(beat: Beat, other: Beat) -> Bool {
   beat.position == other.position and beat.confidence == other.confidence
 }
 
@@ -106,7 +106,7 @@ pub spec fn fills_what_is_due(heard: Track, track: Track, sound: Sound, limit: I
 // No beat that was heard is moved or dropped, or changes its confidence.
 pub spec fn keeps_beats(heard: Track, track: Track) -> Bool {
   every beat in heard.beats {
-    any kept in track.beats { is_same(kept, beat) }
+    any kept in track.beats { is_same_beat(kept, beat) }
   }
 }
 
@@ -144,23 +144,30 @@ pub fn carry(heard: Track, sound: Sound, limit: BreakLimit) -> Track {
   claim fills_what_is_due(heard, result, sound, limit)
 
   var guesses = List<Guess>()
-  spec var places: [Int] = []  // The index of each heard beat's guess.
+  spec var indexes: [Int] = []  // The index of each heard beat's guess.
   for at, beat in heard.beats {
-    invariant places.size == at and every place in places { 0 <= place < guesses.size }
+    invariant indexes.size == at and every index in indexes { 0 <= index < guesses.size }
     invariant if at == 0 {
       guesses.is_empty()
     } else {
-      places[0] == 0 and places[at - 1] == guesses.size - 1
+      indexes[0] == 0 and indexes[at - 1] == guesses.size - 1
     }
 
-    invariant every k, place in places {
-      guesses[place].position == heard.beats[k].position
-        and guesses[place].confidence == heard.beats[k].confidence
+    invariant every k, index in indexes {
+      guesses[index].position == heard.beats[k].position
+        and guesses[index].confidence == heard.beats[k].confidence
     }
 
-    invariant every k in 1..at { is_due(heard, sound, limit, k, places[k] - places[k - 1]) }
+    invariant every k in 1..at { is_due(heard, sound, limit, k, indexes[k] - indexes[k - 1]) }
     invariant every k in 1..at {
-      leads_up(guesses, places[k - 1], places[k], heard.beats[k - 1], heard.beats[k], heard.spacing)
+      leads_up(
+        guesses,
+        indexes[k - 1],
+        indexes[k],
+        heard.beats[k - 1],
+        heard.beats[k],
+        heard.spacing,
+      )
     }
 
     invariant are_sound(guesses, sound)
@@ -170,17 +177,17 @@ pub fn carry(heard: Track, sound: Sound, limit: BreakLimit) -> Track {
 
     follows = missing.size > 0 or (at > 0 and heard.beats[at - 1].stretch == beat.stretch)
     guesses.push(Guess { position: beat.position, confidence: beat.confidence, follows })
-    spec places = places + [guesses.size - 1]
+    spec indexes = indexes + [guesses.size - 1]
   }
 
   track = Track.from_guesses(sound, heard.spacing, guesses)
   prove track.mirrors(guesses)
-  prove every k, place in places { is_same(track.beats[place], heard.beats[k]) }
+  prove every k, index in indexes { is_same_beat(track.beats[index], heard.beats[k]) }
   prove every k in 1..heard.beats.size {
-    bridges(track, places[k - 1], places[k], heard.beats[k - 1], heard.beats[k])
+    bridges(track, indexes[k - 1], indexes[k], heard.beats[k - 1], heard.beats[k])
   }
 
-  proof limit_is_kept(heard, track, limit, places)
+  proof limit_is_kept(heard, track, limit, indexes)
   track
 }
 

@@ -77,7 +77,8 @@ test "a break isn't carried at all if one of its gaps would be outside the tempo
   expect filled([Tune { pause: each(4199, 4801) }], 8) == []
 }
 
-// The ticket's rule, a stretch at a time. Returns the frames of each tracked stretch's beats.
+// README.md's rule under "Carrying a break", a stretch at a time. Returns the frames of each
+// tracked stretch's beats.
 fn model(heard: Track, limit: Int, rests: [Int]) -> List<List<Int>> {
   tunes = heard.beats
     .chunks_by(beat => beat.stretch)
@@ -105,9 +106,8 @@ fn model_fill(earlier: [Int], later: [Int], limit: Int, rests: [Int]) -> List<In
 
   beat = (before + after) / 8.0
   count = try (F64(first - last) / beat).round().to_int()
-  if (F64(first - last) - F64(count) * beat).abs() > 480.0 or not 1 <= count - 1 <= limit {
-    return none
-  }
+  late_ms = 1000.0 * (F64(first - last) - F64(count) * beat) / 8000.0
+  if late_ms.abs() > 60.0 or not 1 <= count - 1 <= limit { return none }
 
   frames = List.filled_by(count + 1, i => last + (first - last) * i / count)
   for i in 1..=count {

@@ -1,8 +1,9 @@
 // Finds where a few bars led the beats astray. A bass figure can pull the chain to another
 // sixteenth or another tempo, and what shows it is that the beats then come back in step.
 
-import ./bass { bar_beats, lean_beats }
-import ./phase { Hearing, Held }
+import ./bass { lean_beats }
+import ./meter { common_time_beats }
+import ./phase { Evidence, Run }
 import ./pulse
 import ./spans { Span }
 import ./tempo
@@ -11,7 +12,7 @@ import ./tempo
 const longest_beats = 2 * lean_beats
 
 // Returns the detours in order, each from just past the last good beat up to the next one.
-pub fn find(hearing: Hearing, runs: [Held]) -> List<Span> {
+pub fn find(evidence: Evidence, runs: [Run]) -> List<Span> {
   legs = runs.flat_map(run => legs_of(run.steps))
   steps = runs.flat_map(run => copy run.steps)
   var found = List<Span>()
@@ -21,7 +22,7 @@ pub fn find(hearing: Hearing, runs: [Held]) -> List<Span> {
 
       grid = grid_between(before, after) else continue
       taken = (Span { start: before.last, end: after.first + 1 }).within(steps)
-      if goes_astray(hearing, taken, grid) {
+      if goes_astray(evidence, taken, grid) {
         found.push(Span { start: grid.step(0.5), end: after.first })
         break
       }
@@ -68,8 +69,8 @@ fn Grid.gap(self) -> F64 { F64(@last - @first) / F64(@gaps) }
 fn Grid.step(self, beat: F64) -> Size { (F64(@first) + beat * @gap()).to_int_clamped(0, 1 << 56) }
 
 // How many beats a step is after the first, and how far it is from the nearest.
-fn Grid.place(self, step: Size) -> F64 { F64(step - @first) / @gap() }
-fn Grid.miss(self, step: Size) -> F64 { (@place(step) - @place(step).round()).abs() }
+fn Grid.beat_at(self, step: Size) -> F64 { F64(step - @first) / @gap() }
+fn Grid.miss(self, step: Size) -> F64 { (@beat_at(step) - @beat_at(step).round()).abs() }
 
 fn beats_between(before: Leg, after: Leg) -> F64 {
   2.0 * F64(after.first - before.last) / (before.closing + after.opening)
@@ -80,7 +81,7 @@ fn beats_between(before: Leg, after: Leg) -> F64 {
 fn grid_between(before: Leg, after: Leg) -> Grid? {
   beats = beats_between(before, after)
   gaps = beats.round().to_int_clamped(1, longest_beats)
-  if (beats - F64(gaps)).abs() > 0.125 or not tempo.is_same(before.closing, after.opening) {
+  if (beats - F64(gaps)).abs() > 0.125 or not tempo.is_same_tempo(before.closing, after.opening) {
     return none
   }
 
@@ -92,19 +93,19 @@ const stray_beats = 0.1875
 
 // Whether the beats that were `taken` leave the grid while the band plays on, and not for so long
 // that the band has stumbled.
-fn goes_astray(hearing: Hearing, taken: [Size], grid: Grid) -> Bool {
+fn goes_astray(evidence: Evidence, taken: [Size], grid: Grid) -> Bool {
   [first, .., last] = taken.filter(step => grid.miss(step) > stray_beats) else return false
   if not lurches(taken, grid.gap()) { return false }
 
   for beat in 0..grid.gaps {
     (step, next) = (grid.step(F64(beat)), grid.step(F64(beat) + 1.0))
-    if pulse.is_rest(hearing.powers, hearing.contour, step, next) { return false }
+    if pulse.is_rest(evidence.powers, evidence.contour, step, next) { return false }
   }
 
   strays = (Span { start: first, end: last + 1 }).within(taken)
-  beside = List.filled_by(strays.size, at => grid.step(grid.place(first).round() + F64(at)))
-  grid.place(last) - grid.place(first) < F64(lean_beats + bar_beats - 1)
-    or not bass.insists(hearing.powers, strays, beside)
+  beside = List.filled_by(strays.size, at => grid.step(grid.beat_at(first).round() + F64(at)))
+  grid.beat_at(last) - grid.beat_at(first) < F64(lean_beats + common_time_beats - 1)
+    or not bass.insists(evidence.powers, strays, beside)
 }
 
 // Whether some three gaps differ from the next three by a sixth of a beat. A tempo that rises and

@@ -4,7 +4,7 @@ import ./breaks { BreakLimit }
 import ./chain
 import ./detours
 import ./onsets { StepFrames }
-import ./phase { Hearing, Held }
+import ./phase { Evidence, Run }
 import ./pulse
 import ./settle { Place }
 import ./sixteenths
@@ -46,20 +46,15 @@ pub fn hear(sound: Sound, spacing: Spacing) -> Heard {
   powers = onsets.powers(sound)
   contour = onsets.contour(onsets.strength(powers))
   periods = tempo.periods(contour, spacing, step_frames)
-  hearing = Hearing { powers, contour, periods }
-  held = runs(hearing, spacing, step_frames)
-  guesses = in_range(held, detours.find(hearing, held), spacing, step_frames)
+  evidence = Evidence { powers, contour, periods }
+  held = runs(evidence, spacing, step_frames)
+  guesses = in_range(held, detours.find(evidence, held), spacing, step_frames)
   track = Track.from_guesses(sound, spacing, guesses)
   Heard { track, contour, periods }
 }
 
 // Returns the parts of the runs that keep to the tempo range, and aren't `astray`.
-fn in_range(
-  held: [Held],
-  astray: [Span],
-  spacing: Spacing,
-  step_frames: StepFrames,
-) -> List<Guess> {
+fn in_range(held: [Run], astray: [Span], spacing: Spacing, step_frames: StepFrames) -> List<Guess> {
   proved require phase.runs_lie_below(held, (1 << 56) / step_frames)
 
   var pieces = List<List<Guess>>()
@@ -71,7 +66,7 @@ fn in_range(
         continue
       }
 
-      position = place(step, previous, spacing, step_frames)
+      position = nudged_frame(step, previous, spacing, step_frames)
       follows = previous is some(before) and spacing.allows(position - before)
       guess = Guess { position, confidence: run.confidences[beat], follows }
       if follows and edit pieces.last() is some(piece) {
@@ -88,18 +83,18 @@ fn in_range(
   pieces.filter(piece => piece.size >= pulse.shortest_run).flat_map(piece => piece)
 }
 
-fn runs(hearing: Hearing, spacing: Spacing, step_frames: StepFrames) -> List<Held> {
+fn runs(evidence: Evidence, spacing: Spacing, step_frames: StepFrames) -> List<Run> {
   require spacing.shortest >= step_frames
-  claim phase.runs_lie_below(result, hearing.contour.size)
+  claim phase.runs_lie_below(result, evidence.contour.size)
 
-  (powers, contour, periods) = (hearing.powers, hearing.contour, hearing.periods)
-  var best = hearing.runs(chain.chains(contour, periods, spacing, step_frames))
+  (powers, contour, periods) = (evidence.powers, evidence.contour, evidence.periods)
+  var best = evidence.runs(chain.chains(contour, periods, spacing, step_frames))
   for sixteenths in tempo.miscounts {
     other = tempo.other_reading(contour, periods, sixteenths, spacing, step_frames)
     if other == periods { continue }
 
-    again = Hearing { powers, contour, periods: other }
-    best = hearing.choose(best, again.runs(chain.chains(contour, other, spacing, step_frames)))
+    again = Evidence { powers, contour, periods: other }
+    best = evidence.choose(best, again.runs(chain.chains(contour, other, spacing, step_frames)))
   }
 
   best
@@ -126,7 +121,7 @@ fn sixteenths_of(found: Track, heard: Heard, frames: Size, step_frames: StepFram
         // A recording may be trimmed to its first stroke, and a beat sits just ahead of that.
         if not -furthest_nudge_steps <= row[column] <= frames / step_frames { continue }
 
-        position = place(max(row[column], 0), previous, found.spacing, step_frames)
+        position = nudged_frame(max(row[column], 0), previous, found.spacing, step_frames)
         if position >= frames { continue }
 
         beat = beats[max(at - 1, 0)]
@@ -151,7 +146,7 @@ const furthest_nudge_steps = 4
 // Returns the frame for a beat at this step. Steps are coarser than frames, so at the edge of the
 // tempo range a beat may have to be nudged to keep its distance from the previous one. If that
 // would take it off its stroke, it stays, and the pulse is lost there.
-fn place(step: Size, previous: Frame?, spacing: Spacing, step_frames: StepFrames) -> Frame {
+fn nudged_frame(step: Size, previous: Frame?, spacing: Spacing, step_frames: StepFrames) -> Frame {
   proved require step * step_frames <= 1 << 56
 
   heard = step * step_frames

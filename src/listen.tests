@@ -1,9 +1,9 @@
 // At 40 frames a step, a beat may move by 160.
-fn placed(step: Size, previous: Frame?) -> Int {
-  place(step, previous, Spacing { shortest: 4010, longest: 4090 }, 40)
+fn nudged(step: Size, previous: Frame?) -> Int {
+  nudged_frame(step, previous, Spacing { shortest: 4010, longest: 4090 }, 40)
 }
 
-test placed {
+test nudged {
   100, none => 4000
   101, 0    => 4040
   100, 0    => 4010

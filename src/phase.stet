@@ -1,8 +1,9 @@
 // Settles which is the beat and which is the "and". The chain follows whatever is loudest, which
 // may be a cymbal between the beats, so the bass has the last word over each whole run.
 
-import ./bass { bar_beats }
+import ./bass
 import ./confidence { Confidence }
+import ./meter { common_time_beats }
 import ./onsets { Powers }
 import ./pulse
 import ./signal { best_of, mean, window }
@@ -10,28 +11,28 @@ import ./spans { Span }
 import ./tempo
 
 // What the earlier stages made of the recording.
-pub data Hearing { powers: read Powers, contour: [F32], periods: [F64] }
+pub data Evidence { powers: read Powers, contour: [F32], periods: [F64] }
   where periods.size == contour.size.ceil_div(tempo.block_steps)
 
 // A run of beats in which the pulse is held.
-pub data Held { steps: List<Size>, confidences: List<Confidence> }
+pub data Run { steps: List<Size>, confidences: List<Confidence> }
   where steps.size == confidences.size and steps.size > 0
 
 spec fn lies_below(steps: [Size], size: Int) -> Bool {
   every step in steps { step < size }
 }
 
-pub spec fn runs_lie_below(runs: [Held], size: Int) -> Bool {
+pub spec fn runs_lie_below(runs: [Run], size: Int) -> Bool {
   every run in runs { lies_below(run.steps, size) }
 }
 
 // Returns the runs in which the chains hold the pulse, in order. Each is moved by half a beat or a
 // sixteenth if that's where its bass is.
-pub fn Hearing.runs(self, chains: [List<Size>]) -> List<Held> {
+pub fn Evidence.runs(self, chains: [List<Size>]) -> List<Run> {
   proved require every chain in chains { lies_below(chain, @contour.size) }
   claim runs_lie_below(result, @contour.size)
 
-  var runs = List<Held>()
+  var runs = List<Run>()
   for run in @rejoined(chains) {
     if @bass_elsewhere(run.steps) is some(beats) {
       runs.append(@held(beats))
@@ -45,7 +46,7 @@ pub fn Hearing.runs(self, chains: [List<Size>]) -> List<Held> {
 
 // Returns the steps between these that the bass puts the beat on, if it does. A bass may well lean
 // on a sixteenth, so one only takes the beat if it's favored over all three of the others.
-fn Hearing.bass_elsewhere(self, steps: [Size]) -> List<Size>? {
+fn Evidence.bass_elsewhere(self, steps: [Size]) -> List<Size>? {
   claim if result is some(beats) { lies_below(beats, @contour.size) }
 
   early = sixteenths_after(@contour, steps, 1)
@@ -56,17 +57,17 @@ fn Hearing.bass_elsewhere(self, steps: [Size]) -> List<Size>? {
   if bass.mostly_favors(@powers, half, steps) { half } else { none }
 }
 
-fn Hearing.leads(self, steps: [Size], rivals: [[Size]]) -> Bool {
+fn Evidence.leads(self, steps: [Size], rivals: [[Size]]) -> Bool {
   rivals.all(others => bass.mostly_favors(@powers, steps, others))
 }
 
 // Chooses between two readings of the tempo. The first stands, except where the bass favors the
 // beats of the second and more of it falls on them.
-pub fn Hearing.choose(self, first: [Held], second: [Held]) -> List<Held> {
+pub fn Evidence.choose(self, first: [Run], second: [Run]) -> List<Run> {
   proved require runs_lie_below(first, @contour.size) and runs_lie_below(second, @contour.size)
   claim runs_lie_below(result, @contour.size)
 
-  var runs = List<Held>()
+  var runs = List<Run>()
   for tune in spans.merged((first + second).map(run => run.span())) {
     (usual, rivals) = (runs_in(tune, first), runs_in(tune, second))
     is_better =
@@ -77,18 +78,18 @@ pub fn Hearing.choose(self, first: [Held], second: [Held]) -> List<Held> {
   runs
 }
 
-fn Hearing.bass_on(self, runs: [Held]) -> F32 { runs.sum(run => bass.strength(@powers, run.steps)) }
+fn Evidence.bass_on(self, runs: [Run]) -> F32 { runs.sum(run => bass.strength(@powers, run.steps)) }
 
-fn runs_in(span: Span, runs: [Held]) -> [Held] { span.among(runs, run => run.span().start) }
+fn runs_in(span: Span, runs: [Run]) -> [Run] { span.among(runs, run => run.span().start) }
 
 // When a cymbal comes in or the bass leans the other way, the chain slips: one ends, and the next
 // begins half a beat off. Where the pulse goes on through a slip, and the bass of the whole passage
 // says where the beat is, its pieces are replaced by a run that keeps to that beat.
-fn Hearing.rejoined(self, chains: [List<Size>]) -> List<Held> {
+fn Evidence.rejoined(self, chains: [List<Size>]) -> List<Run> {
   proved require every chain in chains { lies_below(chain, @contour.size) }
   claim runs_lie_below(result, @contour.size)
 
-  var pieces = List<Held>()
+  var pieces = List<Run>()
   for chain in chains {
     invariant runs_lie_below(pieces, @contour.size)
 
@@ -98,7 +99,7 @@ fn Hearing.rejoined(self, chains: [List<Size>]) -> List<Held> {
   steady = @straightened(chains)
   slips = chains.filter_map(chain => chain.first())
 
-  var runs = List<Held>()
+  var runs = List<Run>()
   for tune in spans.merged((pieces + @held(steady)).map(run => run.span())) {
     invariant runs_lie_below(runs, @contour.size)
 
@@ -123,7 +124,7 @@ fn has_slip(steps: [Size], slips: [Size]) -> Bool {
 }
 
 // Returns these steps or those halfway between them, if the bass favors either.
-fn Hearing.on_bass(self, steps: [Size]) -> List<Size>? {
+fn Evidence.on_bass(self, steps: [Size]) -> List<Size>? {
   claim if lies_below(steps, @contour.size) and result is some(beats) {
     lies_below(beats, @contour.size)
   }
@@ -131,13 +132,13 @@ fn Hearing.on_bass(self, steps: [Size]) -> List<Size>? {
   others = halfway(@contour, steps)
 
   // The steps may run through a slip, and one in the first or last few bars may be a stumble.
-  if bass.mostly_favors(@powers, steps, others, margin: bar_beats) { return copy steps }
-  if bass.mostly_favors(@powers, others, steps, margin: bar_beats) { others } else { none }
+  if bass.mostly_favors(@powers, steps, others, margin: common_time_beats) { return copy steps }
+  if bass.mostly_favors(@powers, others, steps, margin: common_time_beats) { others } else { none }
 }
 
 // Returns one chain through the whole recording. Each of the chains is moved by half a beat if that
 // puts it more nearly in step with the one before, and the gaps between them are filled.
-fn Hearing.straightened(self, chains: [List<Size>]) -> List<Size> {
+fn Evidence.straightened(self, chains: [List<Size>]) -> List<Size> {
   proved require every chain in chains { lies_below(chain, @contour.size) }
   claim lies_below(result, @contour.size)
 
@@ -169,7 +170,7 @@ fn Hearing.straightened(self, chains: [List<Size>]) -> List<Size> {
 
 // Divides a tune at each slip that was the band's own. After one of those the bass stays on the
 // other side for more than a few bars.
-fn Hearing.between_stumbles(self, tune: Span, steady: [Size], slips: [Size]) -> List<Span> {
+fn Evidence.between_stumbles(self, tune: Span, steady: [Size], slips: [Size]) -> List<Span> {
   var stumbles = List<Size>(), was_in_step: Bool? = none
   for leg in tune.divided(slips) {
     steps = leg.within(steady)
@@ -184,16 +185,16 @@ fn Hearing.between_stumbles(self, tune: Span, steady: [Size], slips: [Size]) -> 
   tune.divided(stumbles)
 }
 
-fn Held.span(self) -> Span { Span { start: @steps[0], end: @steps[@steps.size - 1] + 1 } }
+fn Run.span(self) -> Span { Span { start: @steps[0], end: @steps[@steps.size - 1] + 1 } }
 
-fn Hearing.held(self, chain: [Size]) -> List<Held> {
+fn Evidence.held(self, chain: [Size]) -> List<Run> {
   proved require lies_below(chain, @contour.size)
   claim runs_lie_below(result, @contour.size)
 
   if chain.size < pulse.shortest_run { return [] }
 
   confidences = pulse.confidences(@powers, @contour, @periods, chain)
-  pulse.held_runs(confidences).map(run => Held {
+  pulse.held_runs(confidences).map(run => Run {
     steps: copy chain[run.from..run.to],
     confidences: copy confidences[run.from..run.to],
   })
@@ -205,7 +206,7 @@ fn halfway(contour: [F32], chain: [Size]) -> List<Size> {
 
   if chain.size < 2 { return [] }
 
-  middles = marks_after(chain, 2)
+  middles = straight_steps(chain, 2)
   var steps = List<Size>()
   for at, middle in middles {
     beat = at.clamp(1, chain.size - 1)
@@ -219,30 +220,31 @@ fn halfway(contour: [F32], chain: [Size]) -> List<Size> {
 
 // Returns the steps that are so many sixteenths after a chain's beats. They all have the same
 // swing, or they could gather a sixteenth's stroke from one beat and a swung "and" from the next.
-fn sixteenths_after(contour: [F32], chain: [Size], sixteenths: Sixteenths) -> List<Size> {
+fn sixteenths_after(contour: [F32], chain: [Size], sixteenths: Offbeat) -> List<Size> {
   claim lies_below(result, contour.size)
 
   [first, .., last] = chain else return []
-  marks = marks_after(chain, sixteenths)
-  shift = swing(contour, marks, (last - first) / (chain.size - 1))
+  straight = straight_steps(chain, sixteenths)
+  shift = swing(contour, straight, (last - first) / (chain.size - 1))
   var steps = List<Size>()
-  for mark in marks {
-    if 0 <= mark + shift < contour.size { steps.push(mark + shift) }
+  for step in straight {
+    if 0 <= step + shift < contour.size { steps.push(step + shift) }
   }
 
   steps
 }
 
-type Sixteenths = Int where 1 <= it <= 3
+// How many sixteenths after a beat.
+type Offbeat = Int where 1 <= it <= 3
 
 // Where a band that plays straight is so many sixteenths after each beat, beginning with the one
 // that would come before the chain's first.
-fn marks_after(chain: [Size], sixteenths: Sixteenths) -> List<Mark> {
+fn straight_steps(chain: [Size], sixteenths: Offbeat) -> List<LooseStep> {
   require chain.size >= 2
   claim result.size == chain.size + 1
 
   last = chain.size - 1
-  List<Mark>.filled_by(chain.size + 1, at => {
+  List<LooseStep>.filled_by(chain.size + 1, at => {
     before = if at == 0 { 2 * chain[0] - chain[1] } else { chain[at - 1] }
     after = if at > last { 2 * chain[last] - chain[last - 1] } else { chain[at] }
     ((4 - sixteenths) * before + sixteenths * after) / 4
@@ -250,27 +252,27 @@ fn marks_after(chain: [Size], sixteenths: Sixteenths) -> List<Mark> {
 }
 
 // A step that may lie a little outside the recording.
-type Mark = Int where -(1 << 57) <= it <= 1 << 57
+type LooseStep = Int where -(1 << 57) <= it <= 1 << 57
 
 // A band's swing is judged from two bars on each side.
 pub const swing_beats = 8
 
-// What it costs to look a sixth of a beat from the mark, where a drum stroke earns about 3. It
-// keeps to the mark when nothing is played there, and off a swung sixteenth that's next to a
+// What it costs to look a sixth of a beat from straight, where a drum stroke earns about 3. It
+// stays straight when nothing is played there, and keeps off a swung sixteenth that's next to a
 // beat.
 const swing_cost: F32 = 0.9
 
-// How many steps after these marks the band plays, to within a sixth of a beat either way. That
-// reaches an "and" that swings in triplets, and stops short of a straight sixteenth.
-fn swing(contour: [F32], marks: [Mark], gap: Int) -> Int {
+// How many steps after the `straight` ones the band plays, to within a sixth of a beat either way.
+// That reaches an "and" that swings in triplets, and stops short of a straight sixteenth.
+fn swing(contour: [F32], straight: [LooseStep], gap: Int) -> Int {
   proved require gap <= 1 << 56
   claim result.abs() <= 1 << 56
 
   reach = max(gap / 6, 1)
   scores = List.filled_by(2 * reach + 1, at => {
     shift = at - reach
-    heard = marks.sum(mark => mean(window(contour, mark + shift, mark + shift + 1)))
-    heard / F32(marks.size) - swing_cost * (F32(shift) / F32(reach)).powi(2)
+    heard = straight.sum(step => mean(window(contour, step + shift, step + shift + 1)))
+    heard / F32(straight.size) - swing_cost * (F32(shift) / F32(reach)).powi(2)
   })
 
   best_of(scores) - reach

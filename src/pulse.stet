@@ -1,6 +1,7 @@
 // Judges how sure each beat of a chain is, and where the chain has lost the pulse.
 
 import ./confidence { Confidence }
+import ./meter { common_time_beats }
 import ./onsets { Powers }
 import ./signal { likeness, magnitude, mean, ramp, window }
 import ./tempo
@@ -47,7 +48,7 @@ const band_share: F32 = 0.15
 pub fn is_rest(powers: Powers, contour: [F32], beat: Size, next: Size) -> Bool {
   if window(contour, beat, next + 1).any(onset => onset > plain_onset) { return false }
 
-  bar = 4 * (next - beat)
+  bar = common_time_beats * (next - beat)
   band = min(powers.loudest_rise(beat - bar, beat), powers.loudest_rise(next, next + bar))
   powers.loudest_rise(beat, next + 1)
     < min(street_share * powers.level(beat, next + 1), band_share * band)
@@ -115,7 +116,7 @@ fn steadiness(chain: [Size], beat: Size) -> F32 {
 }
 
 // The beats `from..to` of a chain.
-pub data Run { from: Size, to: Size } where from <= to
+pub data BeatRange { from: Size, to: Size } where from <= to
 
 // A beat that's surer than this counts toward a pulse, and one that's less sure counts against it.
 const even_odds: F32 = 0.45
@@ -128,13 +129,13 @@ const patience: F32 = 0.8
 pub const shortest_run = 8
 
 // Returns the runs of beats in which the pulse is held, in order.
-pub fn held_runs(confidences: [F32]) -> List<Run> {
+pub fn held_runs(confidences: [F32]) -> List<BeatRange> {
   claim every run in result { run.from < run.to <= confidences.size }
 
-  var runs = List<Run>(), from = 0
+  var runs = List<BeatRange>(), from = 0
   while from < confidences.size {
     to = from + held_count(confidences[from..])
-    run = trimmed(confidences, Run { from, to })
+    run = trimmed(confidences, BeatRange { from, to })
     if run.to - run.from >= shortest_run { runs.push(run) }
     from = to + 1
   }
@@ -161,7 +162,7 @@ const longest_trim = shortest_run
 
 // Claps next to the music can half resemble it. So a run begins and ends with two beats that are
 // nearly as sure as its average, if those are near enough to its ends.
-fn trimmed(confidences: [F32], run: Run) -> Run {
+fn trimmed(confidences: [F32], run: BeatRange) -> BeatRange {
   require run.to <= confidences.size
   claim result.to <= run.to
 
@@ -180,5 +181,5 @@ fn trimmed(confidences: [F32], run: Run) -> Run {
     to -= 1
   }
 
-  Run { from, to }
+  BeatRange { from, to }
 }

@@ -1,7 +1,10 @@
 import ./spacing { Spacing }
 import ./track { Stretch }
 
-// At 8 kHz, a mark reaches 480 frames, and a beat of 4000 has a sixteenth every 1000.
+// How far a mark reaches, which is 60 ms at 8 kHz.
+const reach_frames = 480
+
+// A beat of 4000 frames has a sixteenth every 1000.
 const allowed = Spacing { shortest: 3500, longest: 4500 }
 
 // It's silent for 500 frames to either side of each of the `rests`.
@@ -113,10 +116,12 @@ test "an unused mark changes nothing, and a stretch that no used mark is near ke
 
   expect marked(starts, used, rests).beats == track.beats
 
+  // A stretch has three sixteenths beyond each end.
+  near = 3000 + reach_frames
   before = marked(starts, [], rests)
   for stretch in before.stretches {
     if stretch.is_tracked
-        and not used.any(mark => stretch.start - 3480 <= mark < stretch.end + 3480) {
+        and not used.any(mark => stretch.start - near <= mark < stretch.end + near) {
       expect track.stretches.has(stretch)
       expect positions_in(track, stretch) == positions_in(before, stretch)
     }

@@ -15,7 +15,7 @@ pub const silence_level = 32
 
 pub fn Sound.frames(self) -> Size { @samples.size / @channels }
 
-// Whether some channel swings further than a wave of -60 dB does, within a fiftieth of a second of
+// Whether some channel varies more than a wave of -60 dB does, within a fiftieth of a second of
 // `position`. A steady level makes no sound, however far it is from zero.
 pub spec fn has_sound_near(samples: [i16], rate: Int, channels: Int, position: Int) -> Bool {
   from = max(position - rate / 50, 0)
@@ -34,7 +34,7 @@ pub proof fn steady_level_is_silent(samples: [i16], rate: Int, channels: Int, le
   claim every position: Int { not has_sound_near(samples, rate, channels, position) }
 }
 
-// Whether `position` is in the recording, and any channel swings beyond silence within 20 ms of it.
+// Whether `position` is in the recording, and any channel varies beyond silence within 20 ms of it.
 // The margin lets a beat sit just ahead of a drum's attack.
 pub fn Sound.is_audible_at(self, position: Int) -> Bool {
   claim result
@@ -46,14 +46,14 @@ pub fn Sound.is_audible_at(self, position: Int) -> Bool {
   from = max(position - reach, 0)
   to = min(position + reach + 1, @frames())
   for channel in 0..@channels {
-    if @swing(channel, from, to) > 2 * silence_level { return true }
+    if @peak_to_peak(channel, from, to) > 2 * silence_level { return true }
   }
 
   false
 }
 
 // From a channel's lowest sample in these frames to its highest.
-fn Sound.swing(self, channel: Size, from: Size, to: Size) -> Int {
+fn Sound.peak_to_peak(self, channel: Size, from: Size, to: Size) -> Int {
   proved require channel < @channels and from < to <= @frames()
   claim any crest in from..to {
     any trough in from..to { result == @at(crest, channel) - @at(trough, channel) }

@@ -173,7 +173,7 @@ fn recounted(contour: [F32], path: [F64], middle: F64) -> List<F64> {
     for way, count in choices[block] {
       var arrivals = copy previous
       for from, before in choices[max(block - 1, 0)] {
-        if not is_same(before.period, count.period) { arrivals[from] -= recount_cost }
+        if not is_same_tempo(before.period, count.period) { arrivals[from] -= recount_cost }
       }
 
       origin = best_of(arrivals)
@@ -192,7 +192,7 @@ fn recounted(contour: [F32], path: [F64], middle: F64) -> List<F64> {
 }
 
 // Whether two periods differ by no more than a band drifts.
-pub fn is_same(period: F64, other: F64) -> Bool { (period / other - 1.0).abs() < 0.05 }
+pub fn is_same_tempo(period: F64, other: F64) -> Bool { (period / other - 1.0).abs() < 0.05 }
 
 // Where bars repeat about as well either way, the path's own count stands.
 const tie_margin: F32 = 0.01

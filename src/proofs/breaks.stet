@@ -43,20 +43,20 @@ spec fn leads_up(
     }
 }
 
-// `places` has the index in the track of each beat that was heard.
-proof fn limit_is_kept(heard: Track, track: Track, limit: Int, places: [Int]) {
-  require places.size == heard.beats.size
-  require every k, place in places {
-    0 <= place < track.beats.size and track.beats[place].position == heard.beats[k].position
+// `indexes` has the index in the track of each beat that was heard.
+proof fn limit_is_kept(heard: Track, track: Track, limit: Int, indexes: [Int]) {
+  require indexes.size == heard.beats.size
+  require every k, index in indexes {
+    0 <= index < track.beats.size and track.beats[index].position == heard.beats[k].position
   }
 
-  require if places.is_empty() {
+  require if indexes.is_empty() {
     track.beats.is_empty()
   } else {
-    places[0] == 0 and places[places.size - 1] == track.beats.size - 1
+    indexes[0] == 0 and indexes[indexes.size - 1] == track.beats.size - 1
   }
 
-  require every k in 1..places.size { places[k] - places[k - 1] - 1 <= limit }
+  require every k in 1..indexes.size { indexes[k] - indexes[k - 1] - 1 <= limit }
   claim keeps_limit(heard, track, limit)
 
   prove every stretch in heard.stretches {
@@ -70,7 +70,7 @@ proof fn limit_is_kept(heard: Track, track: Track, limit: Int, places: [Int]) {
       }
     }
   } by {
-    if places.find_where(place => place >= from) is some(next) { prove places[next] > to }
+    if indexes.find_where(index => index >= from) is some(next) { prove indexes[next] > to }
   }
 }
 

@@ -1,0 +1,4 @@
+// The bars that the analysis thinks in. It can't hear the one, so it measures lengths of music in
+// common time, whatever bar the caller counts in.
+
+pub const common_time_beats = 4
