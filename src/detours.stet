@@ -2,9 +2,10 @@
 // sixteenth or another tempo, and what shows it is that the beats then come back in step.
 
 import ./bass { lean_beats }
+import ./evidence { Evidence }
 import ./meter { common_time_beats }
-import ./phase { Evidence, Run }
 import ./pulse
+import ./run { Run }
 import ./spans { Span }
 import ./tempo
 

@@ -3,9 +3,11 @@
 import ./breaks { BreakLimit }
 import ./chain
 import ./detours
+import ./evidence { Evidence }
 import ./onsets { StepFrames }
-import ./phase { Evidence, Run }
+import ./phase
 import ./pulse
+import ./run { Run, runs_lie_below }
 import ./settle { Place }
 import ./sixteenths
 import ./sound { Sound }
@@ -55,7 +57,7 @@ pub fn hear(sound: Sound, spacing: Spacing) -> Heard {
 
 // Returns the parts of the runs that keep to the tempo range, and aren't `astray`.
 fn in_range(held: [Run], astray: [Span], spacing: Spacing, step_frames: StepFrames) -> List<Guess> {
-  proved require phase.runs_lie_below(held, (1 << 56) / step_frames)
+  proved require runs_lie_below(held, (1 << 56) / step_frames)
 
   var pieces = List<List<Guess>>()
   for run in held {
@@ -85,16 +87,20 @@ fn in_range(held: [Run], astray: [Span], spacing: Spacing, step_frames: StepFram
 
 fn runs(evidence: Evidence, spacing: Spacing, step_frames: StepFrames) -> List<Run> {
   require spacing.shortest >= step_frames
-  claim phase.runs_lie_below(result, evidence.contour.size)
+  claim runs_lie_below(result, evidence.contour.size)
 
   (powers, contour, periods) = (evidence.powers, evidence.contour, evidence.periods)
-  var best = evidence.runs(chain.chains(contour, periods, spacing, step_frames))
+  var best = phase.runs(evidence, chain.chains(contour, periods, spacing, step_frames))
   for sixteenths in tempo.miscounts {
     other = tempo.other_reading(contour, periods, sixteenths, spacing, step_frames)
     if other == periods { continue }
 
     again = Evidence { powers, contour, periods: other }
-    best = evidence.choose(best, again.runs(chain.chains(contour, other, spacing, step_frames)))
+    best = phase.choose(
+      evidence,
+      best,
+      phase.runs(again, chain.chains(contour, other, spacing, step_frames)),
+    )
   }
 
   best

@@ -2,111 +2,96 @@
 // may be a cymbal between the beats, so the bass has the last word over each whole run.
 
 import ./bass
-import ./confidence { Confidence }
+import ./evidence { Evidence }
 import ./meter { common_time_beats }
-import ./onsets { Powers }
 import ./pulse
+import ./run { Run, lies_below, runs_in, runs_lie_below }
 import ./signal { best_of, mean, window }
 import ./spans { Span }
 import ./tempo
 
-// What the earlier stages made of the recording.
-pub data Evidence { powers: read Powers, contour: [F32], periods: [F64] }
-  where periods.size == contour.size.ceil_div(tempo.block_steps)
-
-// A run of beats in which the pulse is held.
-pub data Run { steps: List<Size>, confidences: List<Confidence> }
-  where steps.size == confidences.size and steps.size > 0
-
-spec fn lies_below(steps: [Size], size: Int) -> Bool {
-  every step in steps { step < size }
-}
-
-pub spec fn runs_lie_below(runs: [Run], size: Int) -> Bool {
-  every run in runs { lies_below(run.steps, size) }
-}
-
 // Returns the runs in which the chains hold the pulse, in order. Each is moved by half a beat or a
 // sixteenth if that's where its bass is.
-pub fn Evidence.runs(self, chains: [List<Size>]) -> List<Run> {
-  proved require every chain in chains { lies_below(chain, @contour.size) }
-  claim runs_lie_below(result, @contour.size)
+pub fn runs(evidence: Evidence, chains: [List<Size>]) -> List<Run> {
+  proved require every chain in chains { lies_below(chain, evidence.contour.size) }
+  claim runs_lie_below(result, evidence.contour.size)
 
-  var runs = List<Run>()
-  for run in @rejoined(chains) {
-    if @bass_elsewhere(run.steps) is some(beats) {
-      runs.append(@held(beats))
+  var found = List<Run>()
+  for run in rejoined(evidence, chains) {
+    if bass_elsewhere(evidence, run.steps) is some(beats) {
+      found.append(pulse.runs(evidence, beats))
     } else {
-      runs.push(run)
+      found.push(run)
     }
   }
 
-  runs
+  found
 }
 
 // Returns the steps between these that the bass puts the beat on, if it does. A bass may well lean
 // on a sixteenth, so one only takes the beat if it's favored over all three of the others.
-fn Evidence.bass_elsewhere(self, steps: [Size]) -> List<Size>? {
-  claim if result is some(beats) { lies_below(beats, @contour.size) }
+fn bass_elsewhere(evidence: Evidence, steps: [Size]) -> List<Size>? {
+  claim if result is some(beats) { lies_below(beats, evidence.contour.size) }
 
-  early = sixteenths_after(@contour, steps, 1)
-  half = halfway(@contour, steps)
-  late = sixteenths_after(@contour, steps, 3)
-  if @leads(early, [steps, half, late]) { return early }
-  if @leads(late, [steps, half, early]) { return late }
-  if bass.mostly_favors(@powers, half, steps) { half } else { none }
+  early = sixteenths_after(evidence.contour, steps, 1)
+  half = halfway(evidence.contour, steps)
+  late = sixteenths_after(evidence.contour, steps, 3)
+  if leads(evidence, early, [steps, half, late]) { return early }
+  if leads(evidence, late, [steps, half, early]) { return late }
+  if bass.mostly_favors(evidence.powers, half, steps) { half } else { none }
 }
 
-fn Evidence.leads(self, steps: [Size], rivals: [[Size]]) -> Bool {
-  rivals.all(others => bass.mostly_favors(@powers, steps, others))
+fn leads(evidence: Evidence, steps: [Size], rivals: [[Size]]) -> Bool {
+  rivals.all(others => bass.mostly_favors(evidence.powers, steps, others))
 }
 
 // Chooses between two readings of the tempo. The first stands, except where the bass favors the
 // beats of the second and more of it falls on them.
-pub fn Evidence.choose(self, first: [Run], second: [Run]) -> List<Run> {
-  proved require runs_lie_below(first, @contour.size) and runs_lie_below(second, @contour.size)
-  claim runs_lie_below(result, @contour.size)
+pub fn choose(evidence: Evidence, first: [Run], second: [Run]) -> List<Run> {
+  proved require runs_lie_below(first, evidence.contour.size)
+    and runs_lie_below(second, evidence.contour.size)
+  claim runs_lie_below(result, evidence.contour.size)
 
   var runs = List<Run>()
   for tune in spans.merged((first + second).map(run => run.span())) {
     (usual, rivals) = (runs_in(tune, first), runs_in(tune, second))
-    is_better =
-      @bass_on(rivals) > @bass_on(usual) and rivals.all(run => @on_bass(run.steps) is not none)
+    is_better = bass_on(evidence, rivals) > bass_on(evidence, usual)
+      and rivals.all(run => on_bass(evidence, run.steps) is not none)
     runs.extend(if is_better { rivals } else { usual })
   }
 
   runs
 }
 
-fn Evidence.bass_on(self, runs: [Run]) -> F32 { runs.sum(run => bass.strength(@powers, run.steps)) }
-
-fn runs_in(span: Span, runs: [Run]) -> [Run] { span.among(runs, run => run.span().start) }
+fn bass_on(evidence: Evidence, runs: [Run]) -> F32 {
+  runs.sum(run => bass.strength(evidence.powers, run.steps))
+}
 
 // When a cymbal comes in or the bass leans the other way, the chain slips: one ends, and the next
 // begins half a beat off. Where the pulse goes on through a slip, and the bass of the whole passage
 // says where the beat is, its pieces are replaced by a run that keeps to that beat.
-fn Evidence.rejoined(self, chains: [List<Size>]) -> List<Run> {
-  proved require every chain in chains { lies_below(chain, @contour.size) }
-  claim runs_lie_below(result, @contour.size)
+fn rejoined(evidence: Evidence, chains: [List<Size>]) -> List<Run> {
+  proved require every chain in chains { lies_below(chain, evidence.contour.size) }
+  claim runs_lie_below(result, evidence.contour.size)
 
   var pieces = List<Run>()
   for chain in chains {
-    invariant runs_lie_below(pieces, @contour.size)
+    invariant runs_lie_below(pieces, evidence.contour.size)
 
-    pieces.append(@held(chain))
+    pieces.append(pulse.runs(evidence, chain))
   }
 
-  steady = @straightened(chains)
+  steady = straightened(evidence, chains)
   slips = chains.filter_map(chain => chain.first())
 
   var runs = List<Run>()
-  for tune in spans.merged((pieces + @held(steady)).map(run => run.span())) {
-    invariant runs_lie_below(runs, @contour.size)
+  for tune in spans.merged((pieces + pulse.runs(evidence, steady)).map(run => run.span())) {
+    invariant runs_lie_below(runs, evidence.contour.size)
 
-    for passage in @between_stumbles(tune, steady, slips) {
+    for passage in between_stumbles(evidence, tune, steady, slips) {
       steps = passage.within(steady)
-      if has_slip(steps, slips) and @on_bass(steps) is some(beats) {
-        runs.append(@held(beats))
+      if has_slip(steps, slips) and on_bass(evidence, steps) is some(beats) {
+        runs.append(pulse.runs(evidence, beats))
       } else {
         runs.extend(runs_in(passage, pieces))
       }
@@ -124,27 +109,34 @@ fn has_slip(steps: [Size], slips: [Size]) -> Bool {
 }
 
 // Returns these steps or those halfway between them, if the bass favors either.
-fn Evidence.on_bass(self, steps: [Size]) -> List<Size>? {
-  claim if lies_below(steps, @contour.size) and result is some(beats) {
-    lies_below(beats, @contour.size)
+fn on_bass(evidence: Evidence, steps: [Size]) -> List<Size>? {
+  claim if lies_below(steps, evidence.contour.size) and result is some(beats) {
+    lies_below(beats, evidence.contour.size)
   }
 
-  others = halfway(@contour, steps)
+  others = halfway(evidence.contour, steps)
 
   // The steps may run through a slip, and one in the first or last few bars may be a stumble.
-  if bass.mostly_favors(@powers, steps, others, margin: common_time_beats) { return copy steps }
-  if bass.mostly_favors(@powers, others, steps, margin: common_time_beats) { others } else { none }
+  if bass.mostly_favors(evidence.powers, steps, others, margin: common_time_beats) {
+    return copy steps
+  }
+
+  if bass.mostly_favors(evidence.powers, others, steps, margin: common_time_beats) {
+    others
+  } else {
+    none
+  }
 }
 
 // Returns one chain through the whole recording. Each of the chains is moved by half a beat if that
 // puts it more nearly in step with the one before, and the gaps between them are filled.
-fn Evidence.straightened(self, chains: [List<Size>]) -> List<Size> {
-  proved require every chain in chains { lies_below(chain, @contour.size) }
-  claim lies_below(result, @contour.size)
+fn straightened(evidence: Evidence, chains: [List<Size>]) -> List<Size> {
+  proved require every chain in chains { lies_below(chain, evidence.contour.size) }
+  claim lies_below(result, evidence.contour.size)
 
   var steady = List<Size>()
   for chain in chains {
-    invariant lies_below(steady, @contour.size)
+    invariant lies_below(steady, evidence.contour.size)
 
     first = chain.first() else continue
     last = steady.last() else {
@@ -152,11 +144,11 @@ fn Evidence.straightened(self, chains: [List<Size>]) -> List<Size> {
       continue
     }
 
-    period = @periods[first / tempo.block_steps]
+    period = evidence.periods[first / tempo.block_steps]
     distance = F64(first - last) / period
     is_in_step = (distance - distance.round()).abs() < 0.25
-    moved = if is_in_step { copy chain } else { halfway(@contour, chain) }
-    earliest = last + (period / 2.0).to_int_clamped(0, @contour.size)
+    moved = if is_in_step { copy chain } else { halfway(evidence.contour, chain) }
+    earliest = last + (period / 2.0).to_int_clamped(0, evidence.contour.size)
     from = moved.find_where(step => step > earliest) else continue
     gap = moved[from] - last
     beats = (F64(gap) / period).round().to_int_clamped(1, gap)
@@ -170,34 +162,19 @@ fn Evidence.straightened(self, chains: [List<Size>]) -> List<Size> {
 
 // Divides a tune at each slip that was the band's own. After one of those the bass stays on the
 // other side for more than a few bars.
-fn Evidence.between_stumbles(self, tune: Span, steady: [Size], slips: [Size]) -> List<Span> {
+fn between_stumbles(evidence: Evidence, tune: Span, steady: [Size], slips: [Size]) -> List<Span> {
   var stumbles = List<Size>(), was_in_step: Bool? = none
   for leg in tune.divided(slips) {
     steps = leg.within(steady)
-    others = halfway(@contour, steps)
-    is_in_step = bass.insists(@powers, steps, others)
-    if not is_in_step and not bass.insists(@powers, others, steps) { continue }
+    others = halfway(evidence.contour, steps)
+    is_in_step = bass.insists(evidence.powers, steps, others)
+    if not is_in_step and not bass.insists(evidence.powers, others, steps) { continue }
 
     if was_in_step == not is_in_step { stumbles.push(leg.start) }
     was_in_step = is_in_step
   }
 
   tune.divided(stumbles)
-}
-
-fn Run.span(self) -> Span { Span { start: @steps[0], end: @steps[@steps.size - 1] + 1 } }
-
-fn Evidence.held(self, chain: [Size]) -> List<Run> {
-  proved require lies_below(chain, @contour.size)
-  claim runs_lie_below(result, @contour.size)
-
-  if chain.size < pulse.shortest_run { return [] }
-
-  confidences = pulse.confidences(@powers, @contour, @periods, chain)
-  pulse.held_runs(confidences).map(run => Run {
-    steps: copy chain[run.from..run.to],
-    confidences: copy confidences[run.from..run.to],
-  })
 }
 
 // Returns the steps halfway between a chain's beats, and half a beat beyond each end.

@@ -1,20 +1,31 @@
 // Judges how sure each beat of a chain is, and where the chain has lost the pulse.
 
 import ./confidence { Confidence }
+import ./evidence { Evidence }
 import ./meter { common_time_beats }
 import ./onsets { Powers }
+import ./run { Run, lies_below, runs_lie_below }
 import ./signal { likeness, magnitude, mean, ramp, window }
 import ./tempo
+
+// Returns the parts of a chain in which the pulse is held, in order.
+pub fn runs(evidence: Evidence, chain: [Size]) -> List<Run> {
+  proved require lies_below(chain, evidence.contour.size)
+  claim runs_lie_below(result, evidence.contour.size)
+
+  if chain.size < shortest_run { return [] }
+
+  sureness = confidences(evidence.powers, evidence.contour, evidence.periods, chain)
+  held_ranges(sureness).map(range => Run {
+    steps: copy chain[range.from..range.to],
+    confidences: copy sureness[range.from..range.to],
+  })
+}
 
 // Returns a confidence from 0 to 1 for each beat. A chain will find loud moments even in a crowd's
 // noise, so loudness shows little. What shows a pulse is that the rhythm within a beat comes round
 // again on other beats, and that the chain didn't have to lurch to reach it.
-pub fn confidences(
-  powers: Powers,
-  contour: [F32],
-  periods: [F64],
-  chain: [Size],
-) -> List<Confidence> {
+fn confidences(powers: Powers, contour: [F32], periods: [F64], chain: [Size]) -> List<Confidence> {
   require chain.size >= 2, periods.size == contour.size.ceil_div(tempo.block_steps)
   proved require every step in chain { step < contour.size }
   claim result.size == chain.size
@@ -116,7 +127,7 @@ fn steadiness(chain: [Size], beat: Size) -> F32 {
 }
 
 // The beats `from..to` of a chain.
-pub data BeatRange { from: Size, to: Size } where from <= to
+data BeatRange { from: Size, to: Size } where from <= to
 
 // A beat that's surer than this counts toward a pulse, and one that's less sure counts against it.
 const even_odds: F32 = 0.45
@@ -128,19 +139,19 @@ const patience: F32 = 0.8
 // Random noise can keep time for a few beats, but seldom for two bars.
 pub const shortest_run = 8
 
-// Returns the runs of beats in which the pulse is held, in order.
-pub fn held_runs(confidences: [F32]) -> List<BeatRange> {
-  claim every run in result { run.from < run.to <= confidences.size }
+// Returns the ranges of beats in which the pulse is held, in order.
+fn held_ranges(confidences: [F32]) -> List<BeatRange> {
+  claim every range in result { range.from < range.to <= confidences.size }
 
-  var runs = List<BeatRange>(), from = 0
+  var ranges = List<BeatRange>(), from = 0
   while from < confidences.size {
     to = from + held_count(confidences[from..])
-    run = trimmed(confidences, BeatRange { from, to })
-    if run.to - run.from >= shortest_run { runs.push(run) }
+    range = trimmed(confidences, BeatRange { from, to })
+    if range.to - range.from >= shortest_run { ranges.push(range) }
     from = to + 1
   }
 
-  runs
+  ranges
 }
 
 // How many beats from the first one make the strongest case for a pulse.
@@ -162,21 +173,21 @@ const longest_trim = shortest_run
 
 // Claps next to the music can half resemble it. So a run begins and ends with two beats that are
 // nearly as sure as its average, if those are near enough to its ends.
-fn trimmed(confidences: [F32], run: BeatRange) -> BeatRange {
-  require run.to <= confidences.size
-  claim result.to <= run.to
+fn trimmed(confidences: [F32], range: BeatRange) -> BeatRange {
+  require range.to <= confidences.size
+  claim result.to <= range.to
 
   // However sure the rest is, an end loses no more than two bars.
-  claim result.from <= run.from + 8 and run.to - 8 <= result.to
+  claim result.from <= range.from + 8 and range.to - 8 <= result.to
 
-  least = 0.85 * mean(confidences[run.from..run.to])
-  var from = run.from, to = run.to
-  while to - from >= 2 and from - run.from < longest_trim {
+  least = 0.85 * mean(confidences[range.from..range.to])
+  var from = range.from, to = range.to
+  while to - from >= 2 and from - range.from < longest_trim {
     if min(confidences[from], confidences[from + 1]) >= least { break }
     from += 1
   }
 
-  while to - from >= 2 and run.to - to < longest_trim {
+  while to - from >= 2 and range.to - to < longest_trim {
     if min(confidences[to - 2], confidences[to - 1]) >= least { break }
     to -= 1
   }

@@ -46,7 +46,7 @@ test "a band outside the range isn't mistaken for a tempo inside it" {
   (slowest, fastest) = each((80, 105), (125, 170))
   recording = band_in_noise(each(Groove.march, :second_line), 0.05)
   beats = beats_in(recording, slowest, fastest)
-  for run in held_runs(beats.map(beat => beat.1)) {
+  for run in held_ranges(beats.map(beat => beat.1)) {
     for at in run.from + 1..run.to {
       expect not slowest <= 12_000 / (beats[at].0 - beats[at - 1].0) <= fastest
     }
@@ -54,11 +54,11 @@ test "a band outside the range isn't mistaken for a tempo inside it" {
 }
 
 // Each digit is a beat's confidence, in ninths.
-fn runs_in(digits: Str) -> List<(Int, Int)> {
-  held_runs(digits.bytes.map(digit => F32(digit - '0') / 9.0)).map(run => (run.from, run.to))
+fn ranges_in(digits: Str) -> List<(Int, Int)> {
+  held_ranges(digits.bytes.map(digit => F32(digit - '0') / 9.0)).map(run => (run.from, run.to))
 }
 
-test runs_in {
+test ranges_in {
   ""                        => []
   "9999999"                 => []
   "99999999"                => [(0, 8)]
