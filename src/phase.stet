@@ -4,9 +4,9 @@
 import ./bass
 import ./evidence { Evidence }
 import ./meter { common_time_beats }
+import ./offbeats
 import ./pulse
 import ./run { Run, lies_below, runs_in, runs_lie_below }
-import ./signal { best_of, mean, window }
 import ./spans { Span }
 import ./tempo
 
@@ -33,9 +33,9 @@ pub fn runs(evidence: Evidence, chains: [List<Size>]) -> List<Run> {
 fn bass_elsewhere(evidence: Evidence, steps: [Size]) -> List<Size>? {
   claim if result is some(beats) { lies_below(beats, evidence.contour.size) }
 
-  early = sixteenths_after(evidence.contour, steps, 1)
-  half = halfway(evidence.contour, steps)
-  late = sixteenths_after(evidence.contour, steps, 3)
+  early = offbeats.sixteenths_after(evidence.contour, steps, 1)
+  half = offbeats.halfway(evidence.contour, steps)
+  late = offbeats.sixteenths_after(evidence.contour, steps, 3)
   if leads(evidence, early, [steps, half, late]) { return early }
   if leads(evidence, late, [steps, half, early]) { return late }
   if bass.mostly_favors(evidence.powers, half, steps) { half } else { none }
@@ -114,7 +114,7 @@ fn on_bass(evidence: Evidence, steps: [Size]) -> List<Size>? {
     lies_below(beats, evidence.contour.size)
   }
 
-  others = halfway(evidence.contour, steps)
+  others = offbeats.halfway(evidence.contour, steps)
 
   // The steps may run through a slip, and one in the first or last few bars may be a stumble.
   if bass.mostly_favors(evidence.powers, steps, others, margin: common_time_beats) {
@@ -147,7 +147,7 @@ fn straightened(evidence: Evidence, chains: [List<Size>]) -> List<Size> {
     period = evidence.periods[first / tempo.block_steps]
     distance = F64(first - last) / period
     is_in_step = (distance - distance.round()).abs() < 0.25
-    moved = if is_in_step { copy chain } else { halfway(evidence.contour, chain) }
+    moved = if is_in_step { copy chain } else { offbeats.halfway(evidence.contour, chain) }
     earliest = last + (period / 2.0).to_int_clamped(0, evidence.contour.size)
     from = moved.find_where(step => step > earliest) else continue
     gap = moved[from] - last
@@ -166,7 +166,7 @@ fn between_stumbles(evidence: Evidence, tune: Span, steady: [Size], slips: [Size
   var stumbles = List<Size>(), was_in_step: Bool? = none
   for leg in tune.divided(slips) {
     steps = leg.within(steady)
-    others = halfway(evidence.contour, steps)
+    others = offbeats.halfway(evidence.contour, steps)
     is_in_step = bass.insists(evidence.powers, steps, others)
     if not is_in_step and not bass.insists(evidence.powers, others, steps) { continue }
 
@@ -175,82 +175,4 @@ fn between_stumbles(evidence: Evidence, tune: Span, steady: [Size], slips: [Size
   }
 
   tune.divided(stumbles)
-}
-
-// Returns the steps halfway between a chain's beats, and half a beat beyond each end.
-fn halfway(contour: [F32], chain: [Size]) -> List<Size> {
-  claim lies_below(result, contour.size)
-
-  if chain.size < 2 { return [] }
-
-  middles = straight_steps(chain, 2)
-  var steps = List<Size>()
-  for at, middle in middles {
-    beat = at.clamp(1, chain.size - 1)
-    nearby = middles[max(at - swing_beats, 0)..min(at + swing_beats + 1, middles.size)]
-    step = middle + swing(contour, nearby, chain[beat] - chain[beat - 1])
-    if 0 <= step < contour.size { steps.push(step) }
-  }
-
-  steps
-}
-
-// Returns the steps that are so many sixteenths after a chain's beats. They all have the same
-// swing, or they could gather a sixteenth's stroke from one beat and a swung "and" from the next.
-fn sixteenths_after(contour: [F32], chain: [Size], sixteenths: Offbeat) -> List<Size> {
-  claim lies_below(result, contour.size)
-
-  [first, .., last] = chain else return []
-  straight = straight_steps(chain, sixteenths)
-  shift = swing(contour, straight, (last - first) / (chain.size - 1))
-  var steps = List<Size>()
-  for step in straight {
-    if 0 <= step + shift < contour.size { steps.push(step + shift) }
-  }
-
-  steps
-}
-
-// How many sixteenths after a beat.
-type Offbeat = Int where 1 <= it <= 3
-
-// Where a band that plays straight is so many sixteenths after each beat, beginning with the one
-// that would come before the chain's first.
-fn straight_steps(chain: [Size], sixteenths: Offbeat) -> List<LooseStep> {
-  require chain.size >= 2
-  claim result.size == chain.size + 1
-
-  last = chain.size - 1
-  List<LooseStep>.filled_by(chain.size + 1, at => {
-    before = if at == 0 { 2 * chain[0] - chain[1] } else { chain[at - 1] }
-    after = if at > last { 2 * chain[last] - chain[last - 1] } else { chain[at] }
-    ((4 - sixteenths) * before + sixteenths * after) / 4
-  })
-}
-
-// A step that may lie a little outside the recording.
-type LooseStep = Int where -(1 << 57) <= it <= 1 << 57
-
-// A band's swing is judged from two bars on each side.
-pub const swing_beats = 8
-
-// What it costs to look a sixth of a beat from straight, where a drum stroke earns about 3. It
-// stays straight when nothing is played there, and keeps off a swung sixteenth that's next to a
-// beat.
-const swing_cost: F32 = 0.9
-
-// How many steps after the `straight` ones the band plays, to within a sixth of a beat either way.
-// That reaches an "and" that swings in triplets, and stops short of a straight sixteenth.
-fn swing(contour: [F32], straight: [LooseStep], gap: Int) -> Int {
-  proved require gap <= 1 << 56
-  claim result.abs() <= 1 << 56
-
-  reach = max(gap / 6, 1)
-  scores = List.filled_by(2 * reach + 1, at => {
-    shift = at - reach
-    heard = straight.sum(step => mean(window(contour, step + shift, step + shift + 1)))
-    heard / F32(straight.size) - swing_cost * (F32(shift) / F32(reach)).powi(2)
-  })
-
-  best_of(scores) - reach
 }

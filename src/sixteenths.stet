@@ -1,7 +1,11 @@
 // Finds where the band plays the three sixteenths between its beats, for a mark to choose from. The
 // beats may themselves be on any sixteenth, so the swing may seem to go either way.
+//
+// offbeats.stet does the like for the bass, but only looks near each straight sixteenth, and passes
+// over a soft stroke. A mark may put the beats on any of the three, so this search places them
+// together and follows soft strokes too. It's slower, and only runs if there are marks.
 
-import ./phase { swing_beats }
+import ./meter { swing_beats }
 import ./signal { mean, window }
 
 // A beat is divided into this many cells, which are about a step each at a marching tempo.
