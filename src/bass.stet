@@ -1,69 +1,17 @@
 // Weighs the low sound's strokes, to say which of two sets of moments has the beat.
 
-import ./meter { common_time_beats }
 import ./onsets { Powers, high_from_hz, low_from_hz, middle_from_hz }
-import ./signal { best_of, mean, window }
+import ./signal { mean, window }
 
 // One set has the beat if its strokes are twice as strong as the other's. Noise and ringing put a
 // measurement out by a few percent, so this is a little less, to let in a band that's just twice.
 const deciding_ratio: F32 = 1.85
 
-// Whether the bass puts the beat on `steps` and not on `others`.
+// Whether the bass puts the beat on `steps` and not on `others`, with every stroke counted. To
+// judge a run of beats, ask leans.stet, which allows for a few bars that go the other way.
 pub fn favors(powers: Powers, steps: [Size], others: [Size]) -> Bool {
   own = total(powers, steps)
   own.is_bass and own.strength >= deciding_ratio * total(powers, others).strength
-}
-
-// The bass may lean another way for this long, and not move the beat.
-pub const lean_beats = 4 * common_time_beats
-
-// Whether the bass favors `steps`, or would but for one lean. That has to be at least `margin`
-// beats from each end, and shorter than the rest.
-pub fn mostly_favors(powers: Powers, steps: [Size], others: [Size], margin: Size = 0) -> Bool {
-  if favors(powers, steps, others) { return true }
-
-  beats = min(steps.size, others.size)
-  if beats <= 2 * lean_beats or favors(powers, others, steps) { return false }
-
-  from = strongest_bars(powers, others, steps)
-  to = from + lean_beats
-  is_a_lean = strength(powers, others[from..to]) >= strength(powers, steps[from..to])
-  if not is_a_lean or from < margin or beats - to < margin { return false }
-
-  (own, rivals) = (without_bars(steps, from), without_bars(others, from))
-  for at in 0..=min(own.size, rivals.size) - common_time_beats {
-    if favors(powers, rivals[at..at + common_time_beats], own[at..at + common_time_beats]) {
-      return false
-    }
-  }
-
-  favors(powers, own, rivals)
-}
-
-// Whether the bass favors `steps` for longer than a lean, so that it does without their best bars.
-pub fn insists(powers: Powers, steps: [Size], others: [Size]) -> Bool {
-  if min(steps.size, others.size) < lean_beats + common_time_beats { return false }
-
-  from = strongest_bars(powers, steps, others)
-  favors(powers, without_bars(steps, from), without_bars(others, from))
-}
-
-// The first beat of the four bars in which `steps` most outweigh `others`.
-fn strongest_bars(powers: Powers, steps: [Size], others: [Size]) -> Size {
-  require min(steps.size, others.size) >= lean_beats
-  claim result + lean_beats <= min(steps.size, others.size)
-
-  leads = List.filled_by(min(steps.size, others.size), at => {
-    strength(powers, [steps[at]]) - strength(powers, [others[at]])
-  })
-
-  best_of(List.filled_by(leads.size - lean_beats + 1, from => mean(leads[from..from + lean_beats])))
-}
-
-fn without_bars(steps: [Size], from: Size) -> List<Size> {
-  require from + lean_beats <= steps.size
-
-  steps[..from] + steps[from + lean_beats..]
 }
 
 // The total strength of the strokes at these steps.

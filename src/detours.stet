@@ -1,9 +1,8 @@
 // Finds where a few bars led the beats astray. A bass figure can pull the chain to another
 // sixteenth or another tempo, and what shows it is that the beats then come back in step.
 
-import ./bass { lean_beats }
 import ./evidence { Evidence }
-import ./meter { common_time_beats }
+import ./leans { lean_beats }
 import ./pulse
 import ./run { Run }
 import ./spans { Span }
@@ -105,8 +104,7 @@ fn goes_astray(evidence: Evidence, taken: [Size], grid: Grid) -> Bool {
 
   strays = (Span { start: first, end: last + 1 }).within(taken)
   beside = List.filled_by(strays.size, at => grid.step(grid.beat_at(first).round() + F64(at)))
-  grid.beat_at(last) - grid.beat_at(first) < F64(lean_beats + common_time_beats - 1)
-    or not bass.insists(evidence.powers, strays, beside)
+  leans.is_only_a_lean(evidence.powers, strays, beside, grid.beat_at(last) - grid.beat_at(first))
 }
 
 // Whether some three gaps differ from the next three by a sixth of a beat. A tempo that rises and

@@ -3,7 +3,7 @@
 
 import ./bass
 import ./evidence { Evidence }
-import ./meter { common_time_beats }
+import ./leans
 import ./offbeats
 import ./pulse
 import ./run { Run, lies_below, runs_in, runs_lie_below }
@@ -38,11 +38,11 @@ fn bass_elsewhere(evidence: Evidence, steps: [Size]) -> List<Size>? {
   late = offbeats.sixteenths_after(evidence.contour, steps, 3)
   if leads(evidence, early, [steps, half, late]) { return early }
   if leads(evidence, late, [steps, half, early]) { return late }
-  if bass.mostly_favors(evidence.powers, half, steps) { half } else { none }
+  if leans.favors_but_for_a_lean(evidence.powers, half, steps) { half } else { none }
 }
 
 fn leads(evidence: Evidence, steps: [Size], rivals: [[Size]]) -> Bool {
-  rivals.all(others => bass.mostly_favors(evidence.powers, steps, others))
+  rivals.all(others => leans.favors_but_for_a_lean(evidence.powers, steps, others))
 }
 
 // Chooses between two readings of the tempo. The first stands, except where the bass favors the
@@ -88,7 +88,7 @@ fn rejoined(evidence: Evidence, chains: [List<Size>]) -> List<Run> {
   for tune in spans.merged((pieces + pulse.runs(evidence, steady)).map(run => run.span())) {
     invariant runs_lie_below(runs, evidence.contour.size)
 
-    for passage in between_stumbles(evidence, tune, steady, slips) {
+    for passage in leans.between_stumbles(evidence, tune, steady, slips) {
       steps = passage.within(steady)
       if has_slip(steps, slips) and on_bass(evidence, steps) is some(beats) {
         runs.append(pulse.runs(evidence, beats))
@@ -117,15 +117,9 @@ fn on_bass(evidence: Evidence, steps: [Size]) -> List<Size>? {
   others = offbeats.halfway(evidence.contour, steps)
 
   // The steps may run through a slip, and one in the first or last few bars may be a stumble.
-  if bass.mostly_favors(evidence.powers, steps, others, margin: common_time_beats) {
-    return copy steps
-  }
+  if leans.favors_but_for_an_inner_lean(evidence.powers, steps, others) { return copy steps }
 
-  if bass.mostly_favors(evidence.powers, others, steps, margin: common_time_beats) {
-    others
-  } else {
-    none
-  }
+  if leans.favors_but_for_an_inner_lean(evidence.powers, others, steps) { others } else { none }
 }
 
 // Returns one chain through the whole recording. Each of the chains is moved by half a beat if that
@@ -158,21 +152,4 @@ fn straightened(evidence: Evidence, chains: [List<Size>]) -> List<Size> {
   }
 
   steady
-}
-
-// Divides a tune at each slip that was the band's own. After one of those the bass stays on the
-// other side for more than a few bars.
-fn between_stumbles(evidence: Evidence, tune: Span, steady: [Size], slips: [Size]) -> List<Span> {
-  var stumbles = List<Size>(), was_in_step: Bool? = none
-  for leg in tune.divided(slips) {
-    steps = leg.within(steady)
-    others = offbeats.halfway(evidence.contour, steps)
-    is_in_step = bass.insists(evidence.powers, steps, others)
-    if not is_in_step and not bass.insists(evidence.powers, others, steps) { continue }
-
-    if was_in_step == not is_in_step { stumbles.push(leg.start) }
-    was_in_step = is_in_step
-  }
-
-  tune.divided(stumbles)
 }
