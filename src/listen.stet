@@ -10,6 +10,7 @@ import ./pulse
 import ./run { Run, runs_lie_below }
 import ./settle { Place }
 import ./sixteenths
+import ./slips
 import ./sound { Sound }
 import ./spacing { Spacing }
 import ./spans { Span }
@@ -89,21 +90,36 @@ fn runs(evidence: Evidence, spacing: Spacing, step_frames: StepFrames) -> List<R
   require spacing.shortest >= step_frames
   claim runs_lie_below(result, evidence.contour.size)
 
-  (powers, contour, periods) = (evidence.powers, evidence.contour, evidence.periods)
-  var best = phase.runs(evidence, chain.chains(contour, periods, spacing, step_frames))
+  var best = runs_at(evidence, spacing, step_frames)
   for sixteenths in tempo.miscounts {
-    other = tempo.other_reading(contour, periods, sixteenths, spacing, step_frames)
-    if other == periods { continue }
+    other =
+      tempo.other_reading(evidence.contour, evidence.periods, sixteenths, spacing, step_frames)
+    if other == evidence.periods { continue }
 
-    again = Evidence { powers, contour, periods: other }
-    best = phase.choose(
-      evidence,
-      best,
-      phase.runs(again, chain.chains(contour, other, spacing, step_frames)),
-    )
+    again = Evidence { ..evidence, periods: other }
+    best = phase.choose(evidence, best, runs_at(again, spacing, step_frames))
   }
 
   best
+}
+
+// Returns the runs in which the pulse is held at the evidence's tempos, in order. Each is moved by
+// half a beat or a sixteenth if that's where its bass is.
+fn runs_at(evidence: Evidence, spacing: Spacing, step_frames: StepFrames) -> List<Run> {
+  require spacing.shortest >= step_frames
+  claim runs_lie_below(result, evidence.contour.size)
+
+  chains = chain.chains(evidence.contour, evidence.periods, spacing, step_frames)
+  var found = List<Run>()
+  for run in slips.rejoined(evidence, chains) {
+    if phase.bass_elsewhere(evidence, run.steps) is some(beats) {
+      found.append(pulse.runs(evidence, beats))
+    } else {
+      found.push(run)
+    }
+  }
+
+  found
 }
 
 // Returns the sixteenths of each tracked stretch that are in the recording, placed as they would be
