@@ -1,4 +1,5 @@
 import ./band { Groove, Take, mono }
+import ./miscounts
 import ./onsets
 import ./tempo
 
@@ -51,7 +52,8 @@ test "the chain finds each beat of a band that speeds up" {
   recording.add_street_noise(0.05)
   samples = recording.samples()
   contour = onsets.contour(onsets.strength(onsets.powers(mono(samples))))
-  found = chains(contour, tempo.periods(contour, wide, 40), wide, 40)
+  periods = miscounts.corrected(contour, tempo.periods(contour, wide, 40), wide, 40)
+  found = chains(contour, periods, wide, 40)
   expect found.size == 1
 
   // A chain may run on to where the next beat would have been, once the band has stopped.

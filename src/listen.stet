@@ -4,6 +4,7 @@ import ./breaks { BreakLimit }
 import ./chain
 import ./detours
 import ./evidence { Evidence }
+import ./miscounts
 import ./onsets { StepFrames }
 import ./phase
 import ./pulse
@@ -48,20 +49,21 @@ pub fn hear(sound: Sound, spacing: Spacing) -> Heard {
   step_frames = onsets.step_frames(sound.rate)
   powers = onsets.powers(sound)
   contour = onsets.contour(onsets.strength(powers))
-  periods = tempo.periods(contour, spacing, step_frames)
+  estimate = tempo.periods(contour, spacing, step_frames)
+  periods = miscounts.corrected(contour, estimate, spacing, step_frames)
   evidence = Evidence { powers, contour, periods }
-  held = runs(evidence, spacing, step_frames)
-  guesses = in_range(held, detours.find(evidence, held), spacing, step_frames)
+  runs = best_runs(evidence, spacing, step_frames)
+  guesses = in_range(runs, detours.find(evidence, runs), spacing, step_frames)
   track = Track.from_guesses(sound, spacing, guesses)
   Heard { track, contour, periods }
 }
 
 // Returns the parts of the runs that keep to the tempo range, and aren't `astray`.
-fn in_range(held: [Run], astray: [Span], spacing: Spacing, step_frames: StepFrames) -> List<Guess> {
-  proved require runs_lie_below(held, (1 << 56) / step_frames)
+fn in_range(runs: [Run], astray: [Span], spacing: Spacing, step_frames: StepFrames) -> List<Guess> {
+  proved require runs_lie_below(runs, (1 << 56) / step_frames)
 
   var pieces = List<List<Guess>>()
-  for run in held {
+  for run in runs {
     var previous: Frame? = none
     for beat, step in run.steps {
       if spans.cover(astray, step) {
@@ -86,18 +88,15 @@ fn in_range(held: [Run], astray: [Span], spacing: Spacing, step_frames: StepFram
   pieces.filter(piece => piece.size >= pulse.shortest_run).flat_map(piece => piece)
 }
 
-fn runs(evidence: Evidence, spacing: Spacing, step_frames: StepFrames) -> List<Run> {
+// Returns the runs of each tune, at whichever reading of its tempo the bass prefers.
+fn best_runs(evidence: Evidence, spacing: Spacing, step_frames: StepFrames) -> List<Run> {
   require spacing.shortest >= step_frames
   claim runs_lie_below(result, evidence.contour.size)
 
   var best = runs_at(evidence, spacing, step_frames)
-  for sixteenths in tempo.miscounts {
-    other =
-      tempo.other_reading(evidence.contour, evidence.periods, sixteenths, spacing, step_frames)
-    if other == evidence.periods { continue }
-
-    again = Evidence { ..evidence, periods: other }
-    best = phase.choose(evidence, best, runs_at(again, spacing, step_frames))
+  for periods in miscounts.other_readings(evidence, spacing, step_frames) {
+    others = runs_at(Evidence { ..evidence, periods }, spacing, step_frames)
+    best = miscounts.better_reading(evidence, best, others)
   }
 
   best

@@ -3,6 +3,7 @@
 import ./confidence { Confidence }
 import ./evidence { Evidence }
 import ./meter { common_time_beats }
+import ./miscounts
 import ./onsets { Powers }
 import ./run { Run, lies_below, runs_lie_below }
 import ./signal { likeness, magnitude, mean, ramp, window }
@@ -42,7 +43,7 @@ fn confidences(powers: Powers, contour: [F32], periods: [F64], chain: [Size]) ->
 
     // The better side counts, so that the beats next to a pause aren't marked down for it.
     echo = max(recurrence(rhythms, beat, -1), recurrence(rhythms, beat, 1))
-    clarity = tempo.clarity(contour, chain[beat], periods[chain[beat] / tempo.block_steps])
+    clarity = miscounts.clarity(contour, chain[beat], periods[chain[beat] / tempo.block_steps])
     confidence.nearest(echo * clarity * steadiness(chain, beat))
   })
 }

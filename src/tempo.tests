@@ -1,12 +1,14 @@
 import ./band { Groove, Take, mono }
+import ./miscounts
 import ./onsets
 import ./spacing { Bpm }
 
-// The estimated beats per minute in each half second.
+// The estimated beats per minute in each half second, once any miscounts are corrected.
 fn tempos(recording: Take, slowest: Bpm, fastest: Bpm) -> List<F64> {
   samples = recording.samples()
   spacing = Spacing.for_tempos(slowest, fastest, 8000) else panic("the range has tempos")
-  periods(onsets.contour(onsets.strength(onsets.powers(mono(samples)))), spacing, 40)
+  contour = onsets.contour(onsets.strength(onsets.powers(mono(samples))))
+  miscounts.corrected(contour, periods(contour, spacing, 40), spacing, 40)
     .map(steps => 12_000.0 / steps)
 }
 
@@ -44,29 +46,6 @@ test "the range decides between a tempo and its half" {
   recording.play(:march, 32, 170.0, 170.0)
   expect tempos(recording, 60, 115).all(bpm => is_near(bpm, 85.0))
   expect tempos(recording, 115, 220).all(bpm => is_near(bpm, 170.0))
-}
-
-test "the quicker reading is only offered where the eighths are even and it's in the range" {
-  // A stroke every 45 steps is even eighths at 133 a minute, and one every 135 is a bare beat
-  // at 89.
-  (every_steps, fastest, expected) = each((45, 140, 90.0), (135, 140, 135.0), (45, 125, 135.0))
-  contour = onsets.contour(List.filled_by(3000, step => if step % every_steps == 0 {
-    F32(1)
-  } else {
-    F32(0)
-  }))
-
-  spacing = Spacing.for_tempos(85, fastest, 8000) else panic("the range has tempos")
-  expect other_reading(contour, List.filled(30, 135.0), 6.0, spacing, 40)
-    == List.filled(30, expected)
-}
-
-test "even sixteenths offer a reading of three or five as four, if that's in the range" {
-  contour = onsets.contour(List.filled_by(3000, step => F32(if step % 26 == 0 { 1 } else { 0 })))
-  (sixteenths, slowest, expected) = each((3.0, 85, 104.0), (5.0, 85, 104.0), (3.0, 120, 78.0))
-  spacing = Spacing.for_tempos(slowest, 160, 8000) else panic("the range has tempos")
-  expect other_reading(contour, List.filled(30, 26.0 * sixteenths), sixteenths, spacing, 40)
-    == List.filled(30, expected)
 }
 
 test "an empty recording has no estimates" { expect tempos(Take.new(), 80, 150).is_empty() }
