@@ -1,4 +1,8 @@
 // Finds the beats in a street recording whose tempo drifts, and suggests practice loops.
+//
+// This file is the interface. The terms that its claims use are defined in src/promises.stet.
+
+part src/promises, src/proofs/brassbeat
 
 must not panic
 
@@ -25,6 +29,8 @@ pub type Problem =
   | bad_bar_length   // It isn't from min_bar_beats to max_bar_beats.
   | bad_marks        // They don't strictly increase, or one is outside the recording.
   | bad_break_limit  // It isn't from 0 to max_break_limit.
+
+// ---- Finding beats ----
 
 // Finds the beats in a whole recording of 16-bit samples, whose channels are interleaved.
 export fn find_beats(samples: [i16], settings: Settings) -> Track fails Problem {
@@ -123,148 +129,7 @@ export fn find_carried_beats(
   found
 }
 
-// With no marks, carrying keeps each beat that find_beats gives, and no stretch that it leaves
-// uncertain gets more beats than the limit.
-pub proof fn carrying_does_no_harm(samples: [i16], settings: Settings, bar: Int, limit: Int) {
-  claim if find_beats(samples, settings) returns heard {
-    if find_carried_beats(samples, settings, [], bar, limit) returns track {
-      breaks.keeps_beats(heard, track) and breaks.keeps_limit(heard, track, limit)
-    }
-  }
-
-  if find_beats(samples, settings) returns heard {
-    if find_carried_beats(samples, settings, [], bar, limit) returns track {
-      compares_with_none_carried(heard, track, samples, settings, limit)
-    }
-  }
-}
-
-proof fn compares_with_none_carried(
-  heard: Track,
-  track: Track,
-  samples: [i16],
-  settings: Settings,
-  limit: Int,
-) {
-  require carries_what_is_heard(heard, samples, settings, 0),
-    carries_what_is_heard(track, samples, settings, limit)
-  claim breaks.keeps_beats(heard, track) and breaks.keeps_limit(heard, track, limit)
-}
-
-fn checked_marks(marks: [Int], frames: Size) -> List<Size> fails Problem {
-  claim succeeds
-    == every i, mark in marks { 0 <= mark < frames and (i == 0 or marks[i - 1] < mark) }
-  claim if fails { fails :bad_marks }
-  claim if succeeds {
-    result.size == marks.size and every i, mark in marks { result[i] == mark }
-  }
-
-  for i, mark in marks {
-    if not 0 <= mark < frames or (i > 0 and mark <= marks[i - 1]) { fail :bad_marks }
-  }
-
-  marks.map(mark => Size(mark))
-}
-
-// The first of the settings that makes no sense, if any doesn't.
-spec fn settings_problem(samples: [i16], settings: Settings) -> Problem? {
-  has_good_rate = 8000 <= settings.sample_rate <= 768_000
-  has_whole_frames = settings.channels >= 1 and samples.size % settings.channels == 0
-  has_good_range = 20 <= settings.slowest_bpm <= settings.fastest_bpm <= 600
-    and (settings.slowest_bpm < settings.fastest_bpm
-      or 60 * settings.sample_rate % settings.slowest_bpm == 0)
-
-  if not has_good_rate { return :bad_sample_rate }
-  if not has_whole_frames { return :bad_channels }
-  if has_good_range { none } else { :bad_tempo_range }
-}
-
-// The first problem with the settings, the bar's length or the marks, if there is one.
-spec fn marking_problem(
-  samples: [i16],
-  settings: Settings,
-  marks: [Int],
-  beats_in_bar: Int,
-) -> Problem? {
-  has_good_marks = every i, mark in marks {
-    0 <= mark and mark * settings.channels < samples.size and (i == 0 or marks[i - 1] < mark)
-  }
-
-  if settings_problem(samples, settings) is some(problem) { return problem }
-  if not 2 <= beats_in_bar <= 12 { return :bad_bar_length }
-  if has_good_marks { none } else { :bad_marks }
-}
-
-// The track is what's heard in the recording, with its breaks carried up to the limit.
-spec fn carries_what_is_heard(
-  track: Track,
-  samples: [i16],
-  settings: Settings,
-  limit: Int,
-) -> Bool {
-  rate = SampleRate.of(settings.sample_rate) else return false
-  channels = Channels.of(settings.channels) else return false
-  slowest = Bpm.of(settings.slowest_bpm) else return false
-  fastest = Bpm.of(settings.fastest_bpm) else return false
-  spacing = Spacing.for_tempos(slowest, fastest, rate) else return false
-  sound = Sound { samples, rate, channels }
-  breaks.is_carried_from(listen.hear(sound, spacing).track, track, sound, limit)
-}
-
-// Each mark has its beat, and the beats are numbered from those.
-spec fn counts_its_bars(track: Track, marks: [Int], beats_in_bar: Int) -> Bool {
-  // A used mark's beat is a one, and no beat is numbered past the end of its bar.
-  track.places_marks(marks)
-    and track.beats_in_bar == beats_in_bar
-    and track.counts_from_marks()
-    and every marked in track.mark_beats {
-      if marked is some(one) { track.beats[one].number == 1 }
-    }
-    and every beat in track.beats { beat.number <= beats_in_bar }
-}
-
-// What holds of a recording's track, whatever is marked. That the beats strictly increase is a
-// claim of every Track.
-spec fn keeps_the_rules(track: Track, samples: [i16], settings: Settings) -> Bool {
-  if settings.channels < 1 { return false }
-
-  frames = samples.size / settings.channels
-  is_inside = every beat in track.beats { beat.position < frames }
-
-  avoids_silence = every beat in track.beats {
-    has_sound_near(samples, settings.sample_rate, settings.channels, beat.position)
-  }
-
-  // The stretches cover the whole recording, and the loops' tempos are worked out from its rate.
-  is_inside
-    and keeps_tempo(track, settings)
-    and avoids_silence
-    and track.end() == frames
-    and track.rate == settings.sample_rate
-}
-
-// Two neighbouring beats in one tracked stretch keep to the tempo range.
-spec fn keeps_tempo(track: Track, settings: Settings) -> Bool {
-  every stretch in track.stretches {
-    every i in 1..track.beats.size {
-      if stretch.start <= track.beats[i - 1].position and track.beats[i].position < stretch.end {
-        is_in_tempo(track.beats[i].position - track.beats[i - 1].position, settings)
-      }
-    }
-  }
-}
-
-proof fn spacing_keeps_tempo(track: Track, settings: Settings) {
-  require every gap: Int {
-    if track.spacing.allows(gap) { is_in_tempo(gap, settings) }
-  }
-
-  claim keeps_tempo(track, settings)
-}
-
-spec fn is_in_tempo(gap: Int, settings: Settings) -> Bool {
-  gap * settings.slowest_bpm <= 60 * settings.sample_rate <= gap * settings.fastest_bpm
-}
+// ---- Reading a track ----
 
 // How many items fill_beats needs room for.
 export fn beat_count(track: Track) -> Int { track.beats.size }
@@ -367,6 +232,8 @@ export fn fill_marks(track: Track, edit indexes: [Int]) -> Int fails Problem {
   track.mark_beats.size
 }
 
+// ---- Suggesting loops ----
+
 // Writes loops of `beats` beats, best first, and returns how many. They don't overlap, and it stops
 // when the array is full. The tempos at a loop's two ends differ by at most `tolerance_per_mille`
 // thousandths of the slower one, so 20 allows 2%.
@@ -467,4 +334,21 @@ export fn suggest_bar_loops(
   found = loops.best(track, length, tolerance, suggestions.size, :bars)
   suggestions[..found.size].copy_from(found)
   found.size
+}
+
+// ---- Helpers ----
+
+fn checked_marks(marks: [Int], frames: Size) -> List<Size> fails Problem {
+  claim succeeds
+    == every i, mark in marks { 0 <= mark < frames and (i == 0 or marks[i - 1] < mark) }
+  claim if fails { fails :bad_marks }
+  claim if succeeds {
+    result.size == marks.size and every i, mark in marks { result[i] == mark }
+  }
+
+  for i, mark in marks {
+    if not 0 <= mark < frames or (i > 0 and mark <= marks[i - 1]) { fail :bad_marks }
+  }
+
+  marks.map(mark => Size(mark))
 }
