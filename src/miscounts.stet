@@ -12,6 +12,7 @@
 //    each, and `better_reading` lets the bass choose. That settles the ties, but only for a bass
 //    that favors the beat, and only inside the range.
 
+import hint
 import ./bass
 import ./evidence { Evidence }
 import ./onsets { StepFrames }
@@ -48,6 +49,9 @@ pub fn corrected(
   step_frames: StepFrames,
 ) -> List<F64> {
   claim result.size == path.size
+
+  // Inlined, its arrays stay on the stack through the later stages, and the header asks C for more.
+  hint.no_inline()
 
   (shortest, longest) = tempo.period_range(spacing, step_frames)
   middle = (shortest * longest).sqrt()
