@@ -244,30 +244,18 @@ export fn suggest_loops(
   edit suggestions: [Loop],
 ) -> Int fails Problem {
   claim terminates
-  claim fails == (beats < 1 or not 0 <= tolerance_per_mille <= 1000)
-  claim if beats < 1 { fails :bad_loop_length } else if fails { fails :bad_tolerance }
+  claim if loop_problem(beats, tolerance_per_mille) is some(problem) {
+    fails problem
+  } else {
+    succeeds
+  }
+
   claim if fails { identical(suggestions, old suggestions) }
-  claim if succeeds { 0 <= result <= suggestions.size }
+  claim if succeeds { changes_only_the_first(result, suggestions, old suggestions) }
+
+  // The loops are valid and apart, and unless the array is full, no other could be added.
   claim if succeeds {
-    every i in 0..result {
-      loops.spans_exactly(track, suggestions[i], beats)
-        and loops.avoids_uncertainty(track, suggestions[i].start, suggestions[i].end)
-        and loops.has_matching_ends(track, suggestions[i].first_beat, beats, tolerance_per_mille)
-        and loops.reports_its_tempos(track, suggestions[i], beats)
-        and 0.0 <= suggestions[i].confidence <= 1.0
-    }
-  }
-
-  claim if succeeds { loops.are_apart(suggestions[..result]) }
-
-  // Unless the array is full, no other loop could be added.
-  claim if succeeds and result < suggestions.size {
-    loops.leaves_none_out(track, suggestions[..result], beats, :beats, tolerance_per_mille)
-  }
-
-  // The items past the count are left alone.
-  claim if succeeds {
-    identical(suggestions[result..], (old suggestions)[result..])
+    keeps_the_loop_rules(track, suggestions, result, beats, :beats, tolerance_per_mille)
   }
 
   length = LoopBeats.of(beats) else fail :bad_loop_length
@@ -288,19 +276,18 @@ export fn suggest_bar_loops(
   spec beats = bars * track.beats_in_bar
 
   claim terminates
-  claim fails == (bars < 1 or not 0 <= tolerance_per_mille <= 1000)
-  claim if bars < 1 { fails :bad_loop_length } else if fails { fails :bad_tolerance }
+  claim if loop_problem(bars, tolerance_per_mille) is some(problem) {
+    fails problem
+  } else {
+    succeeds
+  }
+
   claim if fails { identical(suggestions, old suggestions) }
-  claim if succeeds { 0 <= result <= suggestions.size }
+  claim if succeeds { changes_only_the_first(result, suggestions, old suggestions) }
+
+  // The loops are valid and apart, and unless the array is full, no other could be added.
   claim if succeeds {
-    every i in 0..result {
-      loops.spans_exactly(track, suggestions[i], beats)
-        and loops.holds_whole_bars(track, suggestions[i].first_beat, beats)
-        and loops.avoids_uncertainty(track, suggestions[i].start, suggestions[i].end)
-        and loops.has_matching_ends(track, suggestions[i].first_beat, beats, tolerance_per_mille)
-        and loops.reports_its_tempos(track, suggestions[i], beats)
-        and 0.0 <= suggestions[i].confidence <= 1.0
-    }
+    keeps_the_loop_rules(track, suggestions, result, beats, :bars, tolerance_per_mille)
   }
 
   // Going round a loop, the player comes back to a one.
@@ -312,18 +299,6 @@ export fn suggest_bar_loops(
         }
       }
     }
-  }
-
-  claim if succeeds { loops.are_apart(suggestions[..result]) }
-
-  // Unless the array is full, no other loop could be added.
-  claim if succeeds and result < suggestions.size {
-    loops.leaves_none_out(track, suggestions[..result], beats, :bars, tolerance_per_mille)
-  }
-
-  // The items past the count are left alone.
-  claim if succeeds {
-    identical(suggestions[result..], (old suggestions)[result..])
   }
 
   if bars < 1 { fail :bad_loop_length }

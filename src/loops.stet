@@ -123,7 +123,8 @@ spec fn overlaps_any(suggestions: [Loop], first: Int, beats: Int) -> Bool {
   any other in suggestions { first - beats < other.first_beat < first + beats }
 }
 
-spec fn is_valid(track: Track, suggestion: Loop, beats: Int, cut: Cut, per_mille: Int) -> Bool {
+// All that holds of one loop by itself.
+pub spec fn is_valid(track: Track, suggestion: Loop, beats: Int, cut: Cut, per_mille: Int) -> Bool {
   spans_exactly(track, suggestion, beats)
     and avoids_uncertainty(track, suggestion.start, suggestion.end)
     and has_matching_ends(track, suggestion.first_beat, beats, per_mille)

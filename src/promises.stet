@@ -112,3 +112,35 @@ pub proof fn carrying_does_no_harm(samples: [i16], settings: Settings, bar: Int,
     }
   }
 }
+
+// ---- Suggesting loops ----
+
+// The first problem with a loop's length, in beats or in bars, or with the tolerance.
+spec fn loop_problem(length: Int, tolerance_per_mille: Int) -> Problem? {
+  if length < 1 { return :bad_loop_length }
+  if 0 <= tolerance_per_mille <= 1000 { none } else { :bad_tolerance }
+}
+
+// The count fits the array, and the items past it are left alone.
+spec fn changes_only_the_first(count: Int, after: [Loop], before: [Loop]) -> Bool {
+  0 <= count <= after.size == before.size and identical(after[count..], before[count..])
+}
+
+// Each of the first `count` loops is valid, and no two overlap. Unless the array is full, no other
+// loop could be added.
+spec fn keeps_the_loop_rules(
+  track: Track,
+  suggestions: [Loop],
+  count: Int,
+  beats: Int,
+  cut: loops.Cut,
+  per_mille: Int,
+) -> Bool {
+  if not 0 <= count <= suggestions.size { return false }
+
+  are_valid = every i in 0..count { loops.is_valid(track, suggestions[i], beats, cut, per_mille) }
+  are_valid
+    and loops.are_apart(suggestions[..count])
+    and (count == suggestions.size
+      or loops.leaves_none_out(track, suggestions[..count], beats, cut, per_mille))
+}
