@@ -10,7 +10,7 @@
 4. A loop starts on a beat and ends exactly as many beats later as I asked for.
 5. A loop never crosses a stretch that is marked uncertain.
 6. A loop ends at the tempo it began with, to within the tolerance I gave.
-7. When the bass is at least twice as strong on the beats as halfway between, high sound between the beats doesn't pull them off. This gives way to a used mark, and has the limits that README.md gives under "What to expect".
+7. When the bass is at least twice as strong on the beats as halfway between, high sound between the beats doesn't pull them off. This gives way to a used mark, and has the limits that README.md gives under "Limits".
 8. Short of running out of memory, no recording and no setting crashes my editor, or writes past the arrays I passed.
 9. A tracked stretch runs from its first beat to just past its last.
 10. Every confidence is a number from 0 to 1.
@@ -22,7 +22,7 @@
 16. No break gets more beats than my limit. That counts the beats that are filled in, before any mark moves them.
 17. With no marks, carrying a break never moves or drops a beat that's found without carrying.
 18. Two beats in a row with only the street end a tracked stretch, unless that break is carried.
-19. In the middle of a tune whose bass favors the beat, up to four bars of another bass line over a steady snare don't move the beat or misnumber it. Those bars may be uncertain, unless the bass is on the "and". This has the limits that README.md gives under "What to expect".
+19. In the middle of a tune whose bass favors the beat, up to four bars of another bass line over a steady snare don't move the beat or misnumber it. Those bars may be uncertain, unless the bass is on the "and". This has the limits that README.md gives under "Limits".
 20. A band that comes nearer later doesn't lose more than four bars of the beats that it got without that.
 
 ## Other rules that a user would notice
