@@ -1,7 +1,6 @@
 import ./band { Groove, Take, mono }
 import ./miscounts
 import ./onsets
-import ./tempo
 
 // From 80 to 150 beats a minute, at 8 kHz.
 const wide = Spacing { shortest: 3200, longest: 6000 }
@@ -52,7 +51,7 @@ test "the chain finds each beat of a band that speeds up" {
   recording.add_street_noise(0.05)
   samples = recording.samples()
   contour = onsets.contour(onsets.strength(onsets.powers(mono(samples))))
-  periods = miscounts.corrected(contour, tempo.periods(contour, wide, 40), wide, 40)
+  periods = miscounts.corrected_periods(contour, wide, 40)
   found = chains(contour, periods, wide, 40)
   expect found.size == 1
 

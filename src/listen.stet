@@ -49,8 +49,7 @@ pub fn hear(sound: Sound, spacing: Spacing) -> Heard {
   step_frames = onsets.step_frames(sound.rate)
   powers = onsets.powers(sound)
   contour = onsets.contour(onsets.strength(powers))
-  estimate = tempo.periods(contour, spacing, step_frames)
-  periods = miscounts.corrected(contour, estimate, spacing, step_frames)
+  periods = miscounts.corrected_periods(contour, spacing, step_frames)
   evidence = Evidence { powers, contour, periods }
   runs = best_runs(evidence, spacing, step_frames)
   guesses = in_range(runs, detours.find(evidence, runs), spacing, step_frames)

@@ -3,8 +3,9 @@
 // The same happens to a band that's outside the tempo range, where the estimate can't follow it.
 //
 // Three stages act on that, in this order. Each has something to go on that the one before lacked.
-// 1. `corrected` changes the tempo before there are any beats, wherever another count's bars repeat
-//    better. It alone can leave the tempo range, but it can't help where the bars repeat alike.
+// 1. `corrected_periods` changes the tempo before there are any beats, wherever another count's
+//    bars repeat better. It alone can leave the tempo range, but it can't help where the bars
+//    repeat alike.
 // 2. `clarity` marks each beat down if its tempo fits less well than a rival does just there. The
 //    first stage holds one count for bars on end, so this is what doubts the beats that it missed.
 //    It can only take beats away.
@@ -12,7 +13,6 @@
 //    each, and `better_reading` lets the bass choose. That settles the ties, but only for a bass
 //    that favors the beat, and only inside the range.
 
-import hint
 import ./bass
 import ./evidence { Evidence }
 import ./onsets { StepFrames }
@@ -39,22 +39,20 @@ fn Miscount.true_period(self, period: F64) -> F64 { period * 4.0 / @sixteenths }
 
 // ---- 1. Correcting the estimate ----
 
-// Returns the estimated `path` of periods with its miscounts put right. A syncopated line may
-// repeat better after six sixteenths than after four, but its bars only come round at the band's
-// own tempo.
-pub fn corrected(
-  contour: [F32],
-  path: [F64],
-  spacing: Spacing,
-  step_frames: StepFrames,
-) -> List<F64> {
-  claim result.size == path.size
-
-  // Inlined, its arrays stay on the stack through the later stages, and the header asks C for more.
-  hint.no_inline()
+// Returns the steps between beats in each block, as tempo.stet estimates them, with the miscounts
+// put right.
+pub fn corrected_periods(contour: [F32], spacing: Spacing, step_frames: StepFrames) -> List<F64> {
+  claim result.size == contour.size.ceil_div(block_steps)
 
   (shortest, longest) = tempo.period_range(spacing, step_frames)
-  middle = (shortest * longest).sqrt()
+  recounted(contour, tempo.periods(contour, spacing, step_frames), (shortest * longest).sqrt())
+}
+
+// Picks a count for each block of the path. A syncopated line may repeat better after six
+// sixteenths than after four, but its bars only come round at the band's own tempo.
+fn recounted(contour: [F32], path: [F64], middle: F64) -> List<F64> {
+  claim result.size == path.size
+
   choices = List.filled_by(path.size, block => {
     counts(contour, block_center(contour, block), path[block], middle)
   })

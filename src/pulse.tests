@@ -9,7 +9,7 @@ fn beats_in(recording: Take, slowest: Bpm = 80, fastest: Bpm = 150) -> List<(Siz
   spacing = Spacing.for_tempos(slowest, fastest, 8000) else panic("the range has tempos")
   powers = onsets.powers(mono(samples))
   contour = onsets.contour(onsets.strength(powers))
-  periods = miscounts.corrected(contour, tempo.periods(contour, spacing, 40), spacing, 40)
+  periods = miscounts.corrected_periods(contour, spacing, 40)
   chain.chains(contour, periods, spacing, 40).flat_map(steps => {
     sureness = confidences(powers, contour, periods, steps)
     List<(Size, F32)>.filled_by(steps.size, beat => (steps[beat], sureness[beat]))

@@ -18,7 +18,10 @@ const jump_cost: F32 = 1.0
 
 // Returns the steps between beats in each block of the contour. They're inside the tempo range, and
 // may be miscounted, which miscounts.stet deals with.
-pub fn periods(contour: [F32], spacing: Spacing, step_frames: StepFrames) -> List<F64> {
+//
+// Unless this is inline, its caller is small enough to be inlined into listen.hear. That one's
+// frame then stays on the stack through the later stages, and the header asks C for 4 KB more.
+pub inline fn periods(contour: [F32], spacing: Spacing, step_frames: StepFrames) -> List<F64> {
   claim result.size == contour.size.ceil_div(block_steps)
 
   (shortest, longest) = period_range(spacing, step_frames)

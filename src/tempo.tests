@@ -8,8 +8,7 @@ fn tempos(recording: Take, slowest: Bpm, fastest: Bpm) -> List<F64> {
   samples = recording.samples()
   spacing = Spacing.for_tempos(slowest, fastest, 8000) else panic("the range has tempos")
   contour = onsets.contour(onsets.strength(onsets.powers(mono(samples))))
-  miscounts.corrected(contour, periods(contour, spacing, 40), spacing, 40)
-    .map(steps => 12_000.0 / steps)
+  miscounts.corrected_periods(contour, spacing, 40).map(steps => 12_000.0 / steps)
 }
 
 fn is_near(bpm: F64, real: F64) -> Bool { (bpm / real - 1.0).abs() < 0.02 }

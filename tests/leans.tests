@@ -4,7 +4,7 @@ import ../brassbeat { find_beats }
 import ../src/band { Take }
 import ../src/drums { Drums }
 import ../src/track { Track }
-import ./bands { Bar, DrumTempo, Snare, plain, syncopated }
+import ./bands { Bar, DrumTempo, Snare, plain }
 import ./helpers {
   expect_followed, expect_numbered, expect_settled, expect_true, positions_of, seconds, track_of,
   tracked_count, usual,
